@@ -1,0 +1,18 @@
+# Notes
+
+## Open questions
+- **Who is in a team?** SPEC.md doesn't say. Here a team is one account, which its people and
+  scripts all log in to. There are no roles, so an auditor needs the team's login too.
+- **Which tokens are a label's "top" ones?** Here they're its most frequent, so "the" may lead every
+  label. Ranking by how well a token tells the labels apart would be the other reading.
+- **Does a file that's uploaded twice count twice?** Here it does, since two customers can send the
+  same message. A script that retries an upload should send an `idempotency-key` header.
+
+## Rules that must always hold
+1. A label's token count is the number of tokens in that label's files, no more and no fewer.
+2. The same files give the same model, bit for bit, in whatever order they come.
+3. Every smoothed log probability is finite and at most zero.
+4. A message gets the label with the highest score, and a tie goes to the name that sorts first.
+5. An upload or a training that was accepted isn't lost, even if the server crashes.
+6. A trained model never changes, and its files are kept for as long as it is.
+7. No team can see or change another team's files or models.
