@@ -1,0 +1,75 @@
+// The routes for a team's batches of labeled files.
+import error
+import json { Json }
+import multipart
+import server/http { Created, Request, Response, SignedIn }
+import server/private_rows { Private }
+import server/verbs { Verbs }
+import ./access
+import ./corpus { Label }
+import ./state { Batch, database, File, FileName }
+
+const max_upload_bytes = 10_000_000
+
+pub fn add_routes(edit router: http.Router<Text>) {
+  router.with(http.Options { max_body: max_upload_bytes, cpu: 2s }, group => {
+    group.write("POST /batches", upload)
+  })
+}
+
+data BatchSummary is Json { id: Text, uploaded_at: Moment, file_count: Int, bytes: Int }
+
+fn summary(id: Str, batch: Batch) -> BatchSummary {
+  BatchSummary {
+    id,
+    uploaded_at: batch.uploaded_at,
+    file_count: batch.files.size,
+    bytes: batch.files.sum(file => file.text.size),
+  }
+}
+
+fn upload(caller: SignedIn<Text>, request: Request, form: multipart.Form) -> Response {
+  files = labeled_files(form)
+  database.write(request, caller, (state, tx) => {
+    id = tx.new_id()
+    batch = Batch { uploaded_at: tx.now, files }
+    response = Created(summary(id, batch)).respond()
+    state.batches.insert(access.writer_for(tx).key(id), Private(tx.user_id, batch))
+    response
+  })
+}
+
+// Pairs the first `label` field with the first file, the second with the second, and so on.
+fn labeled_files(form: multipart.Form) -> List<File> {
+  labels = form.fields.get_all("label")
+
+  // A part that has no file name arrives as a field, and ignoring it would lose a file.
+  if labels.size != form.fields.all.size {
+    fail error.bad_request("Send only label fields, and files that have names.", code: "bad_field")
+  }
+
+  if form.files.is_empty() {
+    fail error.bad_request("Send at least one file.", code: "no_files")
+  }
+
+  if labels.size != form.files.size {
+    fail error.bad_request("Send one label field for each file.", code: "unpaired_labels")
+  }
+
+  var files = List<File>()
+  for at, file in form.files { files.push(labeled_file(at + 1, labels[at], file)) }
+  files
+}
+
+fn labeled_file(number: Int, label: Str, file: multipart.UploadedFile) -> File {
+  File {
+    name: FileName.of(file.header.client_file_name)
+      else fail error.bad_request("File {number}'s name is over 1,000 bytes.", code: "bad_name"),
+    label: Label.of(label) else fail error.bad_request(
+      "Label {number} must be 1 to 100 bytes, with no control characters or spaces at its ends.",
+      code: "bad_label",
+    ),
+    text: file.content.utf8()
+      else fail error.bad_request("File {number} isn't UTF-8 text.", code: "not_text"),
+  }
+}
