@@ -16,3 +16,10 @@
 5. An upload or a training that was accepted isn't lost, even if the server crashes.
 6. A trained model never changes, and its files are kept for as long as it is.
 7. No team can see or change another team's files or models.
+
+## Other rules
+- A batch with a bad file or label in it is refused whole.
+- A label is 1 to 100 bytes, with no control characters and no spaces at its ends. Labels are
+  compared exactly, so `Bug` and `bug` are two.
+- An upload that repeats an `idempotency-key` within a day gets 409 `already_done`, and saves nothing.
+- Files' names and labels count toward a team's quota, along with their text.

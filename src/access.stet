@@ -1,12 +1,20 @@
 // Who may do what. A team may do anything with its own rows, and nothing with another's. Handlers
 // look inside rows only through these functions.
 
+import error
+import server/http
 import server/private_rows { Private, Reader }
 import server/saved_state { Tx }
-import ./state { Key }
+import ./state { Batch, Key, State }
 
 // Who is asking. The field is private, so that handlers can't read a row themselves.
 pub check Viewer { reader: Reader }
+
+pub fn viewer_for(caller: http.SignedIn<Text>) -> Viewer {
+  claim result.reader.owner == caller.id
+
+  Viewer { reader: private_rows.read_as(caller.id) }
+}
 
 // Who a change is for, which a handler can't set.
 pub fn writer_for(tx: Tx) -> Viewer {
@@ -19,3 +27,16 @@ pub fn Viewer.team(self) -> Str { @reader.owner }
 
 // The key of one of the team's rows.
 pub fn Viewer.key(self, id: Str) -> Key { (@team(), id) }
+
+// Returns none if the row is another team's.
+pub fn Viewer.open<T>(self, stored: Private<T>) -> read T? {
+  claim if result is not none { stored.owner == @reader.owner }
+
+  stored.read(@reader)
+}
+
+// Returns what `use` makes of a batch, which is too large to copy. Another team's batch gets 404,
+// as if it didn't exist.
+pub fn Viewer.with_batch<R: Owned>(self, state: State, id: Str, use: fn(Batch) -> R) -> R {
+  error.found(state.batches.read(@key(id), stored => use(error.found(@open(stored)))))
+}

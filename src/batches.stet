@@ -1,12 +1,15 @@
 // The routes for a team's batches of labeled files.
+import codec
 import error
 import json { Json }
 import multipart
+import sha256
 import server/http { Created, Request, Response, SignedIn }
 import server/private_rows { Private }
 import server/verbs { Verbs }
 import ./access
 import ./corpus { Label }
+import ./paging
 import ./state { Batch, database, File, FileName }
 
 const max_upload_bytes = 10_000_000
@@ -15,6 +18,10 @@ pub fn add_routes(edit router: http.Router<Text>) {
   router.with(http.Options { max_body: max_upload_bytes, cpu: 2s }, group => {
     group.write("POST /batches", upload)
   })
+
+  router.read("GET /batches", list)
+  router.read("GET /batches/:id", show)
+  router.write("DELETE /batches/:id", delete)
 }
 
 data BatchSummary is Json { id: Text, uploaded_at: Moment, file_count: Int, bytes: Int }
@@ -72,4 +79,43 @@ fn labeled_file(number: Int, label: Str, file: multipart.UploadedFile) -> File {
     text: file.content.utf8()
       else fail error.bad_request("File {number} isn't UTF-8 text.", code: "not_text"),
   }
+}
+
+data BatchList { batches: List<BatchSummary>, next: Text? }
+BatchList is Json { writes_null = true }
+
+fn list(caller: SignedIn<Text>, request: Request, wanted: paging.Page) -> BatchList {
+  database.read(request, state => {
+    viewer = access.viewer_for(caller)
+    rows = state.batches.all().under(viewer.team()).reversed()
+    page = rows.page(wanted.from, wanted.limit, ((_, id), stored) => {
+      summary(id, try viewer.open(stored))
+    })
+
+    BatchList { batches: page.items, next: page.next }
+  })
+}
+
+// An auditor can match `sha256` against their own copy of the file.
+data FileSummary { name: Text, label: Text, bytes: Int, sha256: Text }
+data BatchDetail is Json { id: Text, uploaded_at: Moment, files: List<FileSummary> }
+
+fn show(caller: SignedIn<Text>, request: Request, id: Str) -> BatchDetail {
+  database.read(request, state => access.viewer_for(caller).with_batch(state, id, batch => {
+    BatchDetail { id, uploaded_at: batch.uploaded_at, files: batch.files.map(file_summary) }
+  }))
+}
+
+fn file_summary(file: File) -> FileSummary {
+  digest = codec.hex(sha256.sha256(file.text))
+  FileSummary { name: file.name, label: file.label, bytes: file.text.size, sha256: digest }
+}
+
+fn delete(caller: SignedIn<Text>, request: Request, id: Str) -> Response {
+  database.write(request, caller, (state, tx) => {
+    key = access.writer_for(tx).key(id)
+    if not state.batches.has(key) { fail error.not_found() }
+    state.batches.remove(key)
+    http.empty(204)
+  })
 }

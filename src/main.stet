@@ -17,7 +17,7 @@ import ./state { database }
 
 // A saved row can only be read for the team that owns it. That takes this claim and those in
 // access.stet. It trusts sign-in, and doesn't hide keys, counts or what's in an index.
-claim never uses private_rows.read_as except [access.writer_for]
+claim never uses private_rows.read_as except [access.viewer_for, access.writer_for]
 
 fn add_routes(edit router: http.Router<Text>) {
   accounts.add_routes(edit router)

@@ -1,8 +1,10 @@
 // These tests run the real server on a simulated network, disk and clock.
 import multipart
+import tasks
 import server/access_test { Customer }
 import server/request_search
 import server/scenarios { Reply, TestClient, anonymous, as_user, day, stored_rows, wait }
+import server/two_worlds
 
 fn with_server(scenario: fn()) { scenarios.run(main, scenario) }
 
@@ -67,6 +69,52 @@ test "a batch with any fault in it is refused whole" with scenarios {
   })
 }
 
+test "batches are listed newest first, shown and deleted" with scenarios {
+  with_server(() => {
+    ann = sign_up("ann")
+    older = upload(ann, [("bug", "abc"), ("spam", "")]).text_at("id")
+    newer = upload(ann, [("bug", "x")]).text_at("id")
+    first_page = ann.get("/batches?limit=1")
+    expect first_page.text_at("batches.0.id") == newer
+    expect ann.get("/batches?from={first_page.text_at("next")}").text_at("batches.0.id") == older
+
+    shown = ann.get("/batches/{older}")
+    expect shown.text_at("files.0.label") == "bug" and shown.text_at("files.1.label") == "spam"
+    expect shown.text_at("files.0.sha256")
+      == "ba7816bf8f01cfea414140de5dae2223b00361a396177a9cb410ff61f20015ad"
+
+    statuses = simulate(only: [], () => {
+      tasks.map_index(2, _ => ann.delete("/batches/{older}").status())
+    })
+
+    expect statuses.sorted() == [204, 404]
+    expect ann.get("/batches/{older}").status() == 404
+    expect ann.get("/batches").int_at("batches.size") == 1
+  })
+}
+
+fn upload_once(client: TestClient, number: Int) -> Reply {
+  upload(client.with_header("idempotency-key", "upload-{number}"), [("bug", "crash {number}")])
+}
+
+test "whatever fails, an accepted upload is kept and a retry doesn't save it twice" with scenarios {
+  with_server(() => {
+    ann = sign_up("ann")
+    replies = simulate(() => tasks.map_index(2, i => upload_once(ann, i)))
+    saved = ann.get("/batches")
+    for reply in replies {
+      if reply.end is :status(201) { expect saved.contains(reply.text_at("id")) }
+    }
+
+    // The library doesn't keep the response to a form, so a repeat is told that it's already done.
+    retries = tasks.map_index(2, i => upload_once(ann, i))
+    repeats = retries.count(reply => reply.status() == 409 and reply.contains("already_done"))
+    expect repeats == saved.int_at("batches.size")
+    expect retries.count(reply => reply.status() == 201) == 2 - repeats
+    expect ann.get("/batches").int_at("batches.size") == 2
+  })
+}
+
 // The next two tests find each route by themselves. If one of them can't make a request work, send
 // that route one here.
 fn set_up_customer(name: Str) -> Customer {
@@ -82,6 +130,15 @@ test "each route keeps teams apart" with scenarios {
 
 test "no sequence of requests breaks a rule" (seed: request_search.Seed) with scenarios {
   request_search.run(with_server, seed, set_up_customer)
+}
+
+test "nobody else can tell what Ann has uploaded" with scenarios {
+  two_worlds.run(with_server, worlds => {
+    (ann, bo) = (set_up_customer("ann").people[0], set_up_customer("bo").people[0])
+    _ = worlds.secretly(owner: ann, outsiders: [bo, anonymous()], () => upload(ann, [
+      ("billing", "refund"),
+    ]))
+  })
 }
 
 test "an old session needs the password to delete the account" with scenarios {

@@ -14,7 +14,23 @@ pub data File { name: FileName, label: Label, text: Text }
 // The files of one upload.
 pub data Batch { uploaded_at: Moment, files: List<File> }
 
-pub type State { pub batches: store.Table<Key, Private<Batch>> = store.Table() }
+pub data BatchIndexes { bytes_of_team: store.Index<Text> }
+
+pub BatchIndexes is store.Indexes<Key, Private<Batch>> {
+  fn add_keys(edit self, key: Key, stored: Private<Batch>) {
+    files = stored.read_for_index(@bytes_of_team).files
+    bytes = files.sum(file => file.name.size + file.label.size + file.text.size)
+    @bytes_of_team.add_amount(key.0, bytes)
+  }
+}
+
+const max_batches = 1_000
+const max_batch_bytes_of_team = 64_000_000
+
+pub type State {
+  pub batches: store.Table<Key, Private<Batch>, store.InMemory, BatchIndexes> = store.Table(),
+}
+
 pub State is store.Tables
 
 pub const database = saved_state.Database<State>.new()
@@ -45,5 +61,14 @@ pub State is saved_state.Stored {
     )
 
     tx.guard_rule("a batch is never edited", batches_are_fixed)
+
+    batches_fit = batches.count_under(tx.user_id) <= max_batches
+      and batches.sum_by(it => it.bytes_of_team, tx.user_id) <= max_batch_bytes_of_team
+
+    tx.guard_rule(
+      "a team's batches fit its quota",
+      batches_fit,
+      message: "A team can keep 1,000 batches, and 64 MB of files. Delete some first.",
+    )
   }
 }

@@ -35,6 +35,16 @@ test "a batch is never edited" {
   expect not is_allowed("ann", state => put_batch(edit state, "ann", "b0", "other words"))
 }
 
+test "a team's batches fit its quota" {
+  expect is_allowed("ann", state => for i in 1..1_000 { put_batch(edit state, "ann", "b{i}") })
+  expect not is_allowed("ann", state => for i in 1..1_001 { put_batch(edit state, "ann", "b{i}") })
+
+  // The two files' names and labels take 16 bytes, and the first one's text takes 5.
+  room = 64_000_000 - 21
+  expect is_allowed("ann", state => put_batch(edit state, "ann", "b1", "x".repeat(room)))
+  expect not is_allowed("ann", state => put_batch(edit state, "ann", "b1", "x".repeat(room + 1)))
+}
+
 test "a removed team's rows are deleted, and nobody else's are" {
   var state = State {}, tx = saved_state.fake_tx("ann", Moment.epoch())
   for team in ["ann", "bo"] { put_batch(edit state, team, "b0") }
