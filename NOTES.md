@@ -23,3 +23,5 @@
   compared exactly, so `Bug` and `bug` are two.
 - An upload that repeats an `idempotency-key` within a day gets 409 `already_done`, and saves nothing.
 - Files' names and labels count toward a team's quota, along with their text.
+- A token is a run of Unicode letters and digits, with their accents, after case folding. Invisible
+  characters are dropped, and each Chinese character or hiragana is a token of its own.
