@@ -11,3 +11,4 @@ fn is_tidy(name: Str) -> Bool {
 }
 
 pub data LabeledText { label: Label, text: Text }
+pub LabeledText is Ordered

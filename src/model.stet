@@ -1,0 +1,122 @@
+// A naive Bayes model, and how it's trained. It holds only integers, so nothing in it depends on
+// rounding.
+import server/store
+import ./corpus { LabeledText }
+import ./tokens
+
+// What a model knows of one label: how many files had it, how many tokens those have in all, and
+// how often each token occurs in them.
+pub type Tally {
+  pub readonly files: Int = 0,
+  pub readonly total: Int = 0,
+  pub readonly counts: Map<Text, Int> = Map(),
+}
+  claim @total == @counts.values().sum()
+  claim every _, count in @counts { count >= 1 }
+
+pub Tally is store.Row
+
+pub fn Tally.count_of(self, token: Str) -> Int { @counts.get(token) else 0 }
+
+spec fn occurrences(token: Text, words: [List<u8>]) -> Int {
+  words.count(word => word == token.bytes)
+}
+
+fn Tally.add_file(edit self, spaced_tokens: Str) {
+  spec words = spaced_tokens.bytes.word_list()
+  claim @files == old @files + 1
+  claim @counts.size <= old @counts.size + words.size
+  claim @total == old @total + words.size
+  claim every token: Text {
+    @count_of(token) == (old self).count_of(token) + occurrences(token, words)
+  }
+
+  @files += 1
+  for word in spaced_tokens.words() {
+    invariant every token: Text {
+      @count_of(token) + occurrences(token, _rest.remaining())
+        == (old self).count_of(token) + occurrences(token, words)
+    }
+
+    @counts.get_or_insert(word, 0) += 1
+    @total += 1
+  }
+}
+
+// `vocabulary_size` is the number of different tokens among all of the labels.
+pub type Model { pub readonly labels: Map<Text, Tally>, pub readonly vocabulary_size: Size }
+pub Model is store.Row
+
+spec fn tokens_in(file: LabeledText) -> List<List<u8>> {
+  tokens.spaced(file.text).bytes.word_list()
+}
+
+spec fn token_total(files: [LabeledText], name: Text) -> Int {
+  files.sum(file => if file.label == name { tokens_in(file).size } else { 0 })
+}
+
+spec fn token_count(files: [LabeledText], name: Text, token: Text) -> Int {
+  files.sum(file => if file.label == name { occurrences(token, tokens_in(file)) } else { 0 })
+}
+
+// Says that `labels` has a tally for each label in `files` and no other, and that each is exact.
+spec fn are_tallies_of(labels: Map<Text, Tally>, files: [LabeledText]) -> Bool {
+  every name: Text {
+    file_count = files.count(file => file.label == name)
+    tally = labels.get(name) else Tally {}
+    labels.has(name) == (file_count > 0)
+      and tally.files == file_count
+      and tally.total == token_total(files, name)
+      and every token: Text { tally.count_of(token) == token_count(files, name, token) }
+  }
+}
+
+// Returns none if the model would have over `max_counts` counts, which is one for each label that
+// each token occurs in.
+pub fn train(take files: List<LabeledText>, max_counts: Int) -> Model? {
+  claim if result is some(model) { are_tallies_of(model.labels, old files) }
+  claim if (old files).sum(file => tokens_in(file).size) <= max_counts { result is not none }
+
+  // A Map remembers the order of its keys, so sorting is what makes even that repeatable.
+  files.sort()
+  labels = try tally_labels(files, max_counts)
+  Model { vocabulary_size: vocabulary_size(labels), labels }
+}
+
+fn tally_labels(files: [LabeledText], max_counts: Int) -> Map<Text, Tally>? {
+  claim if result is some(labels) { are_tallies_of(labels, files) }
+  claim if files.sum(file => tokens_in(file).size) <= max_counts { result is not none }
+
+  var labels = Map<Text, Tally>(), counts_held = 0
+  for at, file in files {
+    invariant are_tallies_of(labels, files[..at])
+    invariant counts_held <= files[..at].sum(file => tokens_in(file).size)
+
+    edit tally = labels.get_or_insert(file.label, Tally {})
+    held_before = tally.counts.size
+    tally.add_file(tokens.spaced(file.text))
+    counts_held += tally.counts.size - held_before
+    if counts_held > max_counts { return none }
+  }
+
+  labels
+}
+
+fn vocabulary_size(labels: Map<Text, Tally>) -> Size {
+  var vocabulary = Set<Str>()
+  for _, tally in labels {
+    for token, _ in tally.counts { vocabulary.add(token) }
+  }
+
+  vocabulary.size
+}
+
+pub proof fn order_makes_no_difference(
+  files: List<LabeledText>,
+  reordered: List<LabeledText>,
+  max_counts: Int,
+) {
+  require is_permutation(files, reordered)
+
+  claim identical(train(files, max_counts), train(reordered, max_counts))
+}
