@@ -25,3 +25,6 @@
 - Files' names and labels count toward a team's quota, along with their text.
 - A token is a run of Unicode letters and digits, with their accents, after case folding. Invisible
   characters are dropped, and each Chinese character or hiragana is a token of its own.
+- A label's score is ln(its share of the files), plus the smoothed log probability of each of the
+  message's tokens. A token that no file had is ignored.
+- Names sort by their Unicode code points, so `Spam` comes before `bug`.
