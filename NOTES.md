@@ -28,3 +28,5 @@
 - A label's score is ln(its share of the files), plus the smoothed log probability of each of the
   message's tokens. A token that no file had is ignored.
 - Names sort by their Unicode code points, so `Spam` comes before `bug`.
+- A model's batches are fixed when it's asked for. A batch that's named twice is used once.
+- Two models are trained at a time, and at most one for each team.

@@ -4,8 +4,8 @@
 import error
 import server/http
 import server/private_rows { Private, Reader }
-import server/saved_state { Tx }
-import ./state { Batch, Key, State }
+import server/saved_state { Operator, Tx }
+import ./state { Batch, Key, ModelEntry, State }
 
 // Who is asking. The field is private, so that handlers can't read a row themselves.
 pub check Viewer { reader: Reader }
@@ -21,6 +21,13 @@ pub fn writer_for(tx: Tx) -> Viewer {
   claim result.reader.owner == tx.user_id
 
   Viewer { reader: private_rows.read_as(tx.user_id) }
+}
+
+// Background work that's done for `team`. Routes are never given the Operator.
+pub fn worker_for(_operator: Operator, team: Str) -> Viewer {
+  claim result.reader.owner == team
+
+  Viewer { reader: private_rows.read_as(team) }
 }
 
 pub fn Viewer.team(self) -> Str { @reader.owner }
@@ -39,4 +46,10 @@ pub fn Viewer.open<T>(self, stored: Private<T>) -> read T? {
 // as if it didn't exist.
 pub fn Viewer.with_batch<R: Owned>(self, state: State, id: Str, use: fn(Batch) -> R) -> R {
   error.found(state.batches.read(@key(id), stored => use(error.found(@open(stored)))))
+}
+
+// Another team's model gets 404 too.
+pub fn Viewer.model(self, state: State, id: Str) -> ModelEntry {
+  stored = error.found(state.models.get(@key(id)))
+  error.found(@open(stored))
 }

@@ -13,15 +13,23 @@ import server/saved_state
 import ./access
 import ./accounts
 import ./batches
+import ./models
 import ./state { database }
+import ./training
 
 // A saved row can only be read for the team that owns it. That takes this claim and those in
 // access.stet. It trusts sign-in, and doesn't hide keys, counts or what's in an index.
-claim never uses private_rows.read_as except [access.viewer_for, access.writer_for]
+claim never uses private_rows.read_as except [
+  access.viewer_for,
+  access.writer_for,
+  access.worker_for,
+]
 
 fn add_routes(edit router: http.Router<Text>) {
   accounts.add_routes(edit router)
   batches.add_routes(edit router)
+  models.add_routes(edit router)
+  training.add_workers(edit router)
   router.health("/healthz", () => true)
 }
 

@@ -1,9 +1,12 @@
 // These tests run the real server on a simulated network, disk and clock.
+import json
 import multipart
 import tasks
 import server/access_test { Customer }
 import server/request_search
-import server/scenarios { Reply, TestClient, anonymous, as_user, day, stored_rows, wait }
+import server/scenarios {
+  Reply, TestClient, anonymous, as_user, becomes_true, day, set_disk_fault, stored_rows, wait,
+}
 import server/two_worlds
 
 fn with_server(scenario: fn()) { scenarios.run(main, scenario) }
@@ -115,11 +118,126 @@ test "whatever fails, an accepted upload is kept and a retry doesn't save it twi
   })
 }
 
+fn start_training(client: TestClient, body: Str = "\{}") -> Text {
+  reply = client.post("/models", body)
+  expect reply.status() == 202 and reply.text_at("status") == "pending"
+  reply.text_at("id")
+}
+
+fn when_finished(client: TestClient, id: Str) -> Reply {
+  expect becomes_true(15m, () => client.get("/models/{id}").text_at("status") != "pending")
+  client.get("/models/{id}")
+}
+
+fn train(client: TestClient, body: Str = "\{}") -> Reply {
+  when_finished(client, start_training(client, body))
+}
+
+fn naming(batches: [Text]) -> Text { json.object().put("batches", batches).finish() }
+
+const examples: [(Str, Str); 4] = [
+  ("bug", "The app crashes. Crashes!"),
+  ("billing", "Refund my invoice"),
+  ("spam", "Win a free app"),
+  ("bug", "Login crashes"),
+]
+
+test "the same files give the same model, in any order, batches or team" with scenarios {
+  with_server(() => {
+    (ann, bo) = (sign_up("ann"), sign_up("bo"))
+    _ = upload(ann, examples)
+    for example in examples.reversed() { _ = upload(bo, [example]) }
+    first = train(ann)
+    expect first.text_at("status") == "ready" and first.int_at("vocabulary_size") == 10
+    expect first.json_at("labels.1") == `{"label":"bug","files":2,"tokens":6}`
+    expect train(bo).text_at("fingerprint") == first.text_at("fingerprint")
+
+    _ = upload(ann, [("bug", "crashes")])
+    expect train(ann).text_at("fingerprint") != first.text_at("fingerprint")
+    batch = first.text_at("batches.0")
+    expect train(ann, naming([batch, batch])).text_at("fingerprint") == first.text_at("fingerprint")
+  })
+}
+
+test "training needs batches, which have to be the team's own" with scenarios {
+  with_server(() => {
+    (ann, bo) = (sign_up("ann"), sign_up("bo"))
+    batch = upload(ann, examples).text_at("id")
+    expect bo.post("/models", `{}`).status() == 422
+    expect ann.post("/models", naming([])).status() == 422
+    expect bo.post("/models", naming([batch])).status() == 404
+  })
+}
+
+test "a model that can't be trained says why" with scenarios {
+  with_server(() => {
+    ann = sign_up("ann")
+    names = List.filled_by(501, i => "label {i}")
+    for part in names.chunks(500) { _ = upload(ann, part.map(name => (name[..], "word"[..]))) }
+    shown = train(ann)
+    expect shown.text_at("status") == "failed" and shown.text_at("failure") == "too_many_labels"
+  })
+}
+
+test "a batch that's deleted as training starts is either used or gone" with scenarios {
+  with_server(() => {
+    ann = sign_up("ann")
+    batch = upload(ann, examples).text_at("id")
+    (started, deleted) = simulate(
+      only: [],
+      () => tasks.all(
+        () => ann.post("/models", naming([batch])),
+        () => ann.delete("/batches/{batch}"),
+      ),
+    )
+
+    expect (started.status(), deleted.status()) is (202, 409) | (404, 204)
+    if started.status() == 202 {
+      expect when_finished(ann, started.text_at("id")).text_at("status") == "ready"
+    }
+  })
+}
+
+test "whatever fails, an accepted training finishes once, with the same model" with scenarios {
+  with_server(() => {
+    ann = sign_up("ann")
+    _ = upload(ann, examples)
+    earlier = train(ann)
+    script = ann.with_header("idempotency-key", "nightly")
+    first_try = simulate(() => {
+      reply = script.post("/models", `{}`)
+      wait(1s)
+      reply
+    })
+
+    id = start_training(script)
+    if first_try.end is :status(202) { expect first_try.text_at("id") == id }
+    expect when_finished(ann, id).text_at("fingerprint") == earlier.text_at("fingerprint")
+    expect ann.get("/models/{earlier.text_at("id")}").body == earlier.body
+    expect stored_rows("models").size == 2
+  })
+}
+
+test "teams with backlogs don't hold up another's training" with scenarios {
+  with_server(() => {
+    teams = ["ann", "bo", "cy"].map(name => sign_up(name))
+    for team in teams { _ = upload(team, examples) }
+
+    // A slow disk makes each training take long enough for a backlog to form.
+    set_disk_fault(:slow(1s))
+    _ = tasks.map_index(40, i => start_training(teams[i % 2]))
+    _ = train(teams[2])
+    expect stored_rows("models").count(row => row.value.contains("pending")) >= 30
+  })
+}
+
 // The next two tests find each route by themselves. If one of them can't make a request work, send
 // that route one here.
 fn set_up_customer(name: Str) -> Customer {
   (owner, spare) = (sign_up(name), log_in(name))
   _ = upload(owner, [("{name} bug", "{name} crashed")])
+  _ = train(owner)
+  _ = upload(owner, [("{name} spam", "{name} won")])  // No model uses this, so it can be deleted.
   Customer { people: [owner], leavers: [(spare, spare.new_request("POST", "/logout", ""))] }
 }
 
@@ -132,12 +250,13 @@ test "no sequence of requests breaks a rule" (seed: request_search.Seed) with sc
   request_search.run(with_server, seed, set_up_customer)
 }
 
-test "nobody else can tell what Ann has uploaded" with scenarios {
+test "nobody else can tell what Ann has uploaded or trained" with scenarios {
   two_worlds.run(with_server, worlds => {
     (ann, bo) = (set_up_customer("ann").people[0], set_up_customer("bo").people[0])
-    _ = worlds.secretly(owner: ann, outsiders: [bo, anonymous()], () => upload(ann, [
-      ("billing", "refund"),
-    ]))
+    _ = worlds.secretly(owner: ann, outsiders: [bo, anonymous()], () => {
+      _ = upload(ann, [("billing", "refund")])
+      train(ann)
+    })
   })
 }
 

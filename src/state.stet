@@ -3,7 +3,9 @@
 import server/private_rows { Private }
 import server/saved_state { Tx }
 import server/store
+import ./access
 import ./corpus { Label }
+import ./model { Model }
 
 // A team's id, and the id of one of its rows. A team is one account.
 pub type Key = (Text, Text)
@@ -24,30 +26,69 @@ pub BatchIndexes is store.Indexes<Key, Private<Batch>> {
   }
 }
 
+// `fingerprint` and `export_bytes` describe the model's export.
+pub data Trained { model: Frozen<Model>, fingerprint: Text, export_bytes: Size }
+
+pub type Failure = too_many_labels | too_large | over_quota | stopped
+pub type Status = pending | ready(Trained) | failed(Failure)
+
+// A model that a team has asked for, and the ids of the batches that it's trained on.
+pub data ModelEntry {
+  requested_at: Moment,
+  batches: List<Text>,
+  status: Status = :pending,
+  finished_at: Moment? = none,
+}
+
+pub fn ModelEntry.trained(self) -> Trained? {
+  if @status is :ready(trained) { trained } else { none }
+}
+
+pub data ModelIndexes { batch: store.Index<Key>, bytes_of_team: store.Index<Text> }
+
+pub ModelIndexes is store.Indexes<Key, Private<ModelEntry>> {
+  fn add_keys(edit self, key: Key, stored: Private<ModelEntry>) {
+    entry = stored.read_for_index(@batch)
+    for id in entry.batches { @batch.add((key.0, id)) }
+    if entry.status is :ready(trained) { @bytes_of_team.add_amount(key.0, trained.export_bytes) }
+  }
+}
+
+const max_models = 1_000
+const max_model_bytes_of_team = 128_000_000
 const max_batches = 1_000
 const max_batch_bytes_of_team = 64_000_000
 
 pub type State {
   pub batches: store.Table<Key, Private<Batch>, store.InMemory, BatchIndexes> = store.Table(),
+  pub models: store.Table<Key, Private<ModelEntry>, store.InMemory, ModelIndexes> = store.Table(),
 }
 
 pub State is store.Tables
 
 pub const database = saved_state.Database<State>.new()
 
+pub fn State.is_batch_in_use(self, key: Key) -> Bool { @models.count_by(it => it.batch, key) > 0 }
+
+pub fn State.has_room_for(self, team: Str, trained: Trained) -> Bool {
+  @models.sum_by(it => it.bytes_of_team, team) + trained.export_bytes <= max_model_bytes_of_team
+}
+
 // Deletes a removed team's rows. The library calls it as that team.
 pub fn State.remove_member(edit self, edit tx: Tx, _member_id: Str) {
-  State { batches: _ } = self  // A new table won't compile until it's listed here.
+  State { batches: _, models: _ } = self  // A new table won't compile until it's listed here.
+  _ = @models.remove_range(:under(tx.user_id))
   _ = @batches.remove_range(:under(tx.user_id))
 }
 
 pub State is saved_state.Stored {
   keeps_members = true
+  keeps_jobs = true
 
   // This runs after every change, whichever route or job made it. If a rule is broken, nothing is
   // saved.
   fn rules(before: State, after: State, edit tx: Tx) {
-    State { batches } = after  // A new table won't compile until it's listed here.
+    State { batches, models } = after  // A new table won't compile until it's listed here.
 
     only_own_batches = batches.all_changes(before.batches, ((team, _), _, row) => {
       team == tx.user_id and (row?.owner else team) == team
@@ -69,6 +110,42 @@ pub State is saved_state.Stored {
       "a team's batches fit its quota",
       batches_fit,
       message: "A team can keep 1,000 batches, and 64 MB of files. Delete some first.",
+    )
+
+    batches_in_use_stay = batches.all_changes(before.batches, (key, _, new_row) => {
+      new_row is not none or not after.is_batch_in_use(key)
+    })
+
+    tx.guard_rule(
+      "a model's batches are kept",
+      batches_in_use_stay,
+      message: "A model uses this batch. Delete the model first.",
+    )
+
+    only_own_models = models.all_changes(before.models, ((team, _), _, row) => {
+      team == tx.user_id and (row?.owner else team) == team
+    })
+
+    tx.guard_rule("a team can change only its own models", only_own_models)
+
+    viewer = access.writer_for(tx)
+    models_are_fixed = models.all_changes(before.models, (_, old_row, new_row) => {
+      (some(was), some(now)) = (old_row, new_row) else return true
+      viewer.open(was) is some(earlier)
+        and earlier.status is :pending
+        and viewer.open(now) is some(later)
+        and later.batches == earlier.batches
+    })
+
+    tx.guard_rule(
+      "a model keeps its batches, and never changes once it's finished",
+      models_are_fixed,
+    )
+
+    tx.guard_rule(
+      "a team's models fit its quota",
+      models.count_under(tx.user_id) <= max_models,
+      message: "A team can keep 1,000 models. Delete some first.",
     )
   }
 }

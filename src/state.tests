@@ -2,14 +2,19 @@
 // would notice if a rule were weakened or removed.
 
 // Returns whether the rules let `team` make this edit, starting from a State in which Ann has
-// batch "b0".
-fn is_allowed(team: Str, make_edit: fn(edit State)) -> Bool {
+// batch "b0", and whatever `prepare` adds.
+fn is_allowed_after(prepare: fn(edit State), team: Str, make_edit: fn(edit State)) -> Bool {
   var before = State {}
   put_batch(edit before, "ann", "b0")
+  prepare(edit before)
   var after = copy before, tx = saved_state.fake_tx(team, Moment.epoch())
   make_edit(edit after)
   saved_state.run_rules(before, after, edit tx)
   tx.broken_rule is none
+}
+
+fn is_allowed(team: Str, make_edit: fn(edit State)) -> Bool {
+  is_allowed_after(_ => {}, team, make_edit)
 }
 
 fn batch_of(text: Str) -> Batch {
@@ -45,9 +50,60 @@ test "a team's batches fit its quota" {
   expect not is_allowed("ann", state => put_batch(edit state, "ann", "b1", "x".repeat(room + 1)))
 }
 
+const pending = ModelEntry { requested_at: Moment.epoch(), batches: ["b0"] }
+const finished = ModelEntry { ..pending, status: :failed(:stopped) }
+
+fn put_model(edit state: State, team: Str, entry: ModelEntry, id: Str = "m0") {
+  state.models.put((team, id), Private(team, entry))
+}
+
+fn may_replace(earlier: ModelEntry, later: ModelEntry) -> Bool {
+  is_allowed_after(
+    state => put_model(edit state, "ann", earlier),
+    "ann",
+    state => put_model(edit state, "ann", later),
+  )
+}
+
+test "a team can change only its own models" {
+  expect is_allowed("ann", state => put_model(edit state, "ann", pending))
+  expect not is_allowed("bo", state => put_model(edit state, "ann", pending))
+  expect not is_allowed("bo", state => state.models.put(("bo", "m0"), Private("ann", pending)))
+}
+
+test "a model keeps its batches, and never changes once it's finished" {
+  expect may_replace(pending, finished)
+  expect not may_replace(pending, ModelEntry { ..finished, batches: [] })
+  expect not may_replace(finished, pending)
+}
+
+test "a model's batches are kept" {
+  expect not is_allowed_after(
+    state => put_model(edit state, "ann", finished),
+    "ann",
+    state => state.batches.remove(("ann", "b0")),
+  )
+}
+
+test "a team's models fit its quota" {
+  expect is_allowed(
+    "ann",
+    state => for i in 0..1_000 { put_model(edit state, "ann", pending, "m{i}") },
+  )
+  expect not is_allowed(
+    "ann",
+    state => for i in 0..1_001 { put_model(edit state, "ann", pending, "m{i}") },
+  )
+}
+
 test "a removed team's rows are deleted, and nobody else's are" {
   var state = State {}, tx = saved_state.fake_tx("ann", Moment.epoch())
-  for team in ["ann", "bo"] { put_batch(edit state, team, "b0") }
+  for team in ["ann", "bo"] {
+    put_batch(edit state, team, "b0")
+    put_model(edit state, team, pending)
+  }
+
   state.remove_member(edit tx, "ann")
   expect state.batches.all().keys() == [("bo", "b0")]
+  expect state.models.all().keys() == [("bo", "m0")]
 }

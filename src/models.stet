@@ -1,0 +1,89 @@
+// The routes that start, show and delete a team's models.
+import error
+import format
+import json { Json }
+import server/http { Accepted, Request, Response, SignedIn }
+import server/private_rows { Private }
+import server/verbs { Verbs }
+import ./access
+import ./state { database, Failure, ModelEntry, State }
+import ./training
+
+pub fn add_routes(edit router: http.Router<Text>) {
+  router.write("POST /models", create)
+  router.read("GET /models/:id", show)
+}
+
+data ModelSummary is Json {
+  id: Text,
+  status: Text,
+  requested_at: Moment,
+  finished_at: Moment?,
+  fingerprint: Text?,
+  failure: Failure?,
+}
+
+fn summary(id: Str, entry: ModelEntry) -> ModelSummary {
+  ModelSummary {
+    id,
+    status: entry.status.name,
+    requested_at: entry.requested_at,
+    finished_at: entry.finished_at,
+    fingerprint: entry.trained()?.fingerprint,
+    failure: if entry.status is :failed(reason) { reason } else { none },
+  }
+}
+
+// Leaving `batches` out means all that the team has at this moment.
+data NewModel is Json { batches: List<Text>? }
+
+fn create(caller: SignedIn<Text>, request: Request, new: NewModel) -> Response {
+  database.write(request, caller, (state, tx) => {
+    viewer = access.writer_for(tx)
+    id = tx.new_id()
+    entry = ModelEntry { requested_at: tx.now, batches: chosen_batches(state, viewer, new) }
+    state.models.insert(viewer.key(id), Private(tx.user_id, entry))
+    training.enqueue(edit tx, id)
+    Accepted(summary(id, entry)).respond()
+  })
+}
+
+// A batch that's named twice is only used once.
+fn chosen_batches(state: State, viewer: access.Viewer, new: NewModel) -> List<Text> {
+  var ids = new.batches else state.batches.all().under(viewer.team()).keys().map(key => key.1)
+  if ids.is_empty() {
+    fail error.new(422, "There are no batches to train on.", code: "no_batches")
+  }
+
+  if not ids.all(id => state.batches.has(viewer.key(id))) {
+    fail error.new(404, "One of those batches doesn't exist.", code: "unknown_batch")
+  }
+
+  ids.sort()
+  ids.dedup()
+  ids
+}
+
+data LabelSummary { label: Text, files: Int, tokens: Int }
+
+data ModelDetail is Json {
+  summary: format.Flat<ModelSummary>,
+  batches: List<Text>,
+  vocabulary_size: Int?,
+  labels: List<LabelSummary>?,
+}
+
+fn show(caller: SignedIn<Text>, request: Request, id: Str) -> ModelDetail {
+  database.read(request, state => {
+    entry = access.viewer_for(caller).model(state, id)
+    model = entry.trained()?.model
+    ModelDetail {
+      summary: format.Flat(summary(id, entry)),
+      batches: entry.batches,
+      vocabulary_size: model?.vocabulary_size,
+      labels: model.map(it => it.labels.map((label, tally) => {
+        LabelSummary { label, files: tally.files, tokens: tally.total }
+      })),
+    }
+  })
+}
