@@ -5,7 +5,8 @@ import tasks
 import server/access_test { Customer }
 import server/request_search
 import server/scenarios {
-  Reply, TestClient, anonymous, as_user, becomes_true, day, set_disk_fault, stored_rows, wait,
+  Reply, TestClient, anonymous, as_user, becomes_true, checkpoint, day, set_disk_fault, stored_rows,
+  wait,
 }
 import server/two_worlds
 
@@ -214,7 +215,7 @@ test "whatever fails, an accepted training finishes once, with the same model" w
     if first_try.end is :status(202) { expect first_try.text_at("id") == id }
     expect when_finished(ann, id).text_at("fingerprint") == earlier.text_at("fingerprint")
     expect ann.get("/models/{earlier.text_at("id")}").body == earlier.body
-    expect stored_rows("models").size == 2
+    expect ann.get("/models").int_at("models.size") == 2
   })
 }
 
@@ -228,6 +229,53 @@ test "teams with backlogs don't hold up another's training" with scenarios {
     _ = tasks.map_index(40, i => start_training(teams[i % 2]))
     _ = train(teams[2])
     expect stored_rows("models").count(row => row.value.contains("pending")) >= 30
+  })
+}
+
+test "a batch can be deleted only once its models are" with scenarios {
+  with_server(() => {
+    ann = sign_up("ann")
+    batch = upload(ann, examples).text_at("id")
+    (older, newer) = (train(ann).text_at("id"), train(ann).text_at("id"))
+    expect ann.get("/models").text_at("models.0.id") == newer
+    for id in [older, newer] {
+      expect ann.delete("/batches/{batch}").status() == 409
+      expect ann.delete("/models/{id}").status() == 204
+      expect ann.delete("/models/{id}").status() == 404
+    }
+
+    expect ann.delete("/batches/{batch}").status() == 204
+  })
+}
+
+test "a model that's deleted while it's pending stays deleted, and holds up no other"
+    with scenarios {
+  with_server(() => {
+    ann = sign_up("ann")
+    _ = upload(ann, examples)
+    simulate(only: [], () => {
+      _ = tasks.map_index(3, _ => {
+        expect ann.delete("/models/{start_training(ann)}").status() == 204
+      })
+    })
+
+    expect train(ann).text_at("status") == "ready"
+    expect ann.get("/models").int_at("models.size") == 1
+  })
+}
+
+test "a team that leaves while it's training leaves nothing behind" with scenarios {
+  with_server(() => {
+    ann = sign_up("ann")
+    _ = upload(ann, examples)
+    set_disk_fault(:slow(1s))
+    _ = tasks.map_index(10, _ => start_training(ann))
+    expect ann.delete("/me").status() == 204
+    set_disk_fault(:ok)
+    since = checkpoint()
+    wait(1m)
+    expect stored_rows("models").is_empty() and stored_rows("batches").is_empty()
+    expect not since.was_logged("error")
   })
 }
 

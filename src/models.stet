@@ -1,4 +1,4 @@
-// The routes that start, show and delete a team's models.
+// The routes that start, list, show and delete a team's models.
 import error
 import format
 import json { Json }
@@ -6,12 +6,15 @@ import server/http { Accepted, Request, Response, SignedIn }
 import server/private_rows { Private }
 import server/verbs { Verbs }
 import ./access
+import ./paging
 import ./state { database, Failure, ModelEntry, State }
 import ./training
 
 pub fn add_routes(edit router: http.Router<Text>) {
   router.write("POST /models", create)
+  router.read("GET /models", list)
   router.read("GET /models/:id", show)
+  router.write("DELETE /models/:id", delete)
 }
 
 data ModelSummary is Json {
@@ -64,6 +67,21 @@ fn chosen_batches(state: State, viewer: access.Viewer, new: NewModel) -> List<Te
   ids
 }
 
+data ModelList { models: List<ModelSummary>, next: Text? }
+ModelList is Json { writes_null = true }
+
+fn list(caller: SignedIn<Text>, request: Request, wanted: paging.Page) -> ModelList {
+  database.read(request, state => {
+    viewer = access.viewer_for(caller)
+    rows = state.models.all().under(viewer.team()).reversed()
+    page = rows.page(wanted.from, wanted.limit, ((_, id), stored) => {
+      summary(id, try viewer.open(stored))
+    })
+
+    ModelList { models: page.items, next: page.next }
+  })
+}
+
 data LabelSummary { label: Text, files: Int, tokens: Int }
 
 data ModelDetail is Json {
@@ -85,5 +103,15 @@ fn show(caller: SignedIn<Text>, request: Request, id: Str) -> ModelDetail {
         LabelSummary { label, files: tally.files, tokens: tally.total }
       })),
     }
+  })
+}
+
+// A pending model's job stays in the queue, and finds that there's nothing to do.
+fn delete(caller: SignedIn<Text>, request: Request, id: Str) -> Response {
+  database.write(request, caller, (state, tx) => {
+    key = access.writer_for(tx).key(id)
+    if not state.models.has(key) { fail error.not_found() }
+    state.models.remove(key)
+    http.empty(204)
   })
 }
