@@ -1,4 +1,5 @@
 // Scores a message against a model, and picks its label.
+import json { Json }
 import ./logarithm { Denominator, Logarithm, LogProbability }
 import ./model { Model, Tally }
 import ./tokens
@@ -25,7 +26,7 @@ pub type Message = Text where it.size <= 250_000
 pub data Score { label: Text, score: LogProbability }
 
 // `known_tokens` is how many of the message's tokens the model has seen. The rest are ignored.
-pub data Verdict { label: Text, known_tokens: Int, scores: List<Score> }
+pub data Verdict is Json { label: Text, known_tokens: Int, scores: List<Score> }
 
 pub fn classify(model: Model, message: Message) -> Verdict {
   require model.labels.size >= 1

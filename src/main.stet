@@ -14,6 +14,7 @@ import ./access
 import ./accounts
 import ./batches
 import ./models
+import ./results
 import ./state { database }
 import ./training
 
@@ -29,6 +30,7 @@ fn add_routes(edit router: http.Router<Text>) {
   accounts.add_routes(edit router)
   batches.add_routes(edit router)
   models.add_routes(edit router)
+  results.add_routes(edit router)
   training.add_workers(edit router)
   router.health("/healthz", () => true)
 }

@@ -1,12 +1,14 @@
 // These tests run the real server on a simulated network, disk and clock.
+import codec
 import json
 import multipart
+import sha256
 import tasks
 import server/access_test { Customer }
 import server/request_search
 import server/scenarios {
-  Reply, TestClient, anonymous, as_user, becomes_true, checkpoint, day, set_disk_fault, stored_rows,
-  wait,
+  Reply, TestClient, anonymous, as_user, becomes_true, checkpoint, day, kill, power_loss,
+  set_disk_fault, start, stored_rows, wait,
 }
 import server/two_worlds
 
@@ -177,6 +179,8 @@ test "a model that can't be trained says why" with scenarios {
     for part in names.chunks(500) { _ = upload(ann, part.map(name => (name[..], "word"[..]))) }
     shown = train(ann)
     expect shown.text_at("status") == "failed" and shown.text_at("failure") == "too_many_labels"
+    refusal = classify(ann, shown.text_at("id"), "word")
+    expect refusal.status() == 409 and refusal.contains("training_failed")
   })
 }
 
@@ -276,6 +280,53 @@ test "a team that leaves while it's training leaves nothing behind" with scenari
     wait(1m)
     expect stored_rows("models").is_empty() and stored_rows("batches").is_empty()
     expect not since.was_logged("error")
+  })
+}
+
+fn classify(client: TestClient, id: Str, text: Str) -> Reply {
+  client.post("/models/{id}/classify", json.object().put("text", text).finish())
+}
+
+test "a message is classified the same way before and after a power failure" with scenarios {
+  with_server(() => {
+    ann = sign_up("ann")
+    _ = upload(ann, examples)
+    id = train(ann).text_at("id")
+    expect classify(ann, id, "Where's my REFUND for this invoice?").text_at("label") == "billing"
+    verdict = classify(ann, id, "It crashes")
+    expect verdict.text_at("label") == "bug" and verdict.int_at("known_tokens") == 1
+
+    // That's ln(2/4) + ln(4/16).
+    expect verdict.json_at("scores.0") == `{"label":"bug","score":-2.079441541680}`
+
+    power_loss()
+    start([])
+    expect classify(ann, id, "It crashes").body == verdict.body
+    expect classify(ann, id, "x".repeat(250_000)).status() == 200
+    expect classify(ann, id, "x".repeat(250_001)).status() == 400
+  })
+}
+
+test "a pending model can't classify" with scenarios {
+  with_server(() => {
+    ann = sign_up("ann")
+    _ = upload(ann, examples)
+    set_disk_fault(:slow(1s))
+    refusal = classify(ann, start_training(ann), "crashes")
+    expect refusal.status() == 409 and refusal.contains("pending")
+  })
+}
+
+test "a model's fingerprint is the SHA-256 of its export" with scenarios {
+  with_server(() => {
+    ann = sign_up("ann")
+    _ = upload(ann, examples)
+    shown = train(ann)
+    kill()
+    start([])
+    exported = ann.get("/models/{shown.text_at("id")}/export")
+    expect exported.int_at("labels.1.counts.crashes") == 3
+    expect codec.hex(sha256.sha256(exported.bytes())) == shown.text_at("fingerprint")
   })
 }
 
