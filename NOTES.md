@@ -30,3 +30,5 @@
 - Names sort by their Unicode code points, so `Spam` comes before `bug`.
 - A model's batches are fixed when it's asked for. A batch that's named twice is used once.
 - Two models are trained at a time, and at most one for each team.
+- In the CSV, tokens with the same count are in sorted order. A cell that a spreadsheet would run or
+  change, such as `007`, has a `'` before it.

@@ -330,6 +330,23 @@ test "a model's fingerprint is the SHA-256 of its export" with scenarios {
   })
 }
 
+test "the top tokens download as CSV, for every label or for one" with scenarios {
+  with_server(() => {
+    ann = sign_up("ann")
+    _ = upload(ann, examples)
+    path = "/models/{train(ann).text_at("id")}/top-tokens.csv"
+    whole = ann.get(path)
+    expect whole.header("content-type") == "text/csv; charset=utf-8"
+    expect whole.header("content-disposition").starts_with("attachment")
+    expect whole.body.trim().lines().size == 1 + 3 + 4 + 4
+    expect ann.get("{path}?label=bug&limit=1").body.replace(`"`, "")
+      == "\u{feff}label,rank,token,count,log_probability\r\nbug,1,crashes,3,-1.386294361120\r\n"
+
+    expect ann.get("{path}?label=praise").status() == 404
+    expect ann.get("{path}?limit=0").status() == 400
+  })
+}
+
 // The next two tests find each route by themselves. If one of them can't make a request work, send
 // that route one here.
 fn set_up_customer(name: Str) -> Customer {
