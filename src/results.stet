@@ -12,13 +12,16 @@ import ./state { database }
 import ./top_tokens
 
 pub fn add_routes(edit router: http.Router<Text>) {
-  // This has room for the longest message, even if JSON escapes each of its bytes.
-  router.with(http.Options { max_body: 2_000_000 }, group => {
-    group.read("POST /models/:id/classify", classify)
-  })
+  // On the largest models, each of these can take longer than the usual limit on CPU time.
+  router.with(http.Options { slow: :finish }, slow => {
+    slow.read("GET /models/:id/export", export)
+    slow.read("GET /models/:id/top-tokens.csv", download_top_tokens)
 
-  router.read("GET /models/:id/export", export)
-  router.read("GET /models/:id/top-tokens.csv", download_top_tokens)
+    // This has room for the longest message, even if JSON escapes each of its bytes.
+    slow.with(http.Options { max_body: 2_000_000 }, group => {
+      group.read("POST /models/:id/classify", classify)
+    })
+  })
 }
 
 fn trained_model(caller: SignedIn<Text>, request: Request, id: Str) -> Frozen<Model> {
