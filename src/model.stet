@@ -119,4 +119,7 @@ pub proof fn order_makes_no_difference(
   require is_permutation(files, reordered)
 
   claim identical(train(files, max_counts), train(reordered, max_counts))
+
+  // Training begins by sorting, and both lists have the same sorted order.
+  prove identical(files.sorted(), reordered.sorted())
 }
