@@ -70,6 +70,8 @@ test "a batch with any fault in it is refused whole" with scenarios {
       expect reply.status() == 400 and reply.contains(code)
     }
 
+    too_many = List.filled(501, ("bug"[..], "a"[..]))
+    expect upload(ann, too_many).status() == 413
     expect upload(anonymous(), [("bug", "a")]).status() == 401
     expect stored_rows("batches").is_empty()
   })
