@@ -32,3 +32,4 @@
 - Two models are trained at a time, and at most one for each team.
 - In the CSV, tokens with the same count are in sorted order. A cell that a spreadsheet would run or
   change, such as `007`, has a `'` before it.
+- A training that a restart interrupts is run again. One that has failed isn't, so ask for a new model.
