@@ -3,40 +3,94 @@
 // With floats, a sum would depend on the order of its terms, and ln 2 + ln 3 needn't equal ln 6. So
 // rounding would decide between two labels that are really tied. Here only the logarithms of primes
 // are rounded, and every other is a sum of those, so equal probabilities get equal scores.
+import ./binary_log { true_log2 }
 
 pub type Logarithm = Decimal(12)
 pub type LogProbability = Logarithm where it <= 0
 
 // A Count has under 30 prime factors, so its logarithm is off by under 2e-11. The true logarithms
 // of two Counts are at least 1e-9 apart, so rounding never changes which is larger.
-pub type Count = Int where 1 <= it <= 1_000_000_000
+pub const max_count = 1_000_000_000
+pub type Count = Int where 1 <= it <= max_count
 
-fn ln(count: Count) -> Logarithm {
+// This is ln 2 to 18 places. A base-2 logarithm times that has `unit` parts in each 1e-12.
+const ln_2 = 693_147_180_559_945_309
+const unit: i128 = i128(1_000_000) << binary_log.places
+
+// How far `logarithm` is from the true ln(n), in parts of a `unit`.
+spec fn error_in(logarithm: Logarithm, n: Int) -> Int {
+  logarithm.units * unit - true_log2(n) * ln_2
+}
+
+pub fn ln(count: Count) -> Logarithm {
+  claim never panics
+  claim terminates
+  claim -20 * unit < error_in(result, count) < 20 * unit
+  claim 0 <= result.units < 22_000_000_000_000
+
   var sum: Logarithm = 0, left: Int = count, divisor = 2
+  spec var factors = 0
   while divisor * divisor <= left {
+    invariant 2 <= divisor <= 40_000 and 0 <= factors < 30 and 1 <= left <= max_count >> factors
+    invariant 0 <= sum.units <= factors * 22_000_000_000_000
+    invariant 3 * (error_in(sum, count) + true_log2(left) * ln_2).abs() <= 2 * factors * unit
+    decreases left + 40_000 - divisor
+
     if left % divisor == 0 {
+      proof binary_log.true_log2_of_product(divisor, left / divisor)
+      prove divisor * (left / divisor) == left
+      prove 1 <= left / divisor <= left / 2
       sum += ln_of_prime(divisor)
       left /= divisor
+      spec factors += 1
     } else {
       divisor += 1
     }
   }
 
+  proof binary_log.true_log2_of_product(1, 1)
+  proof binary_log.true_log2_is_small(count)
   if left > 1 { sum + ln_of_prime(left) } else { sum }
 }
 
-fn ln_of_prime(prime: Int) -> Logarithm {
-  Logarithm.from_float(F64(prime).ln(), :half_even) else panic("an Int's logarithm is under 44")
+// Rounds to the nearest 1e-12.
+fn ln_of_prime(prime: Count) -> Logarithm {
+  claim 5 * error_in(result, prime).abs() <= 3 * unit
+  claim 0 <= result.units < 22_000_000_000_000
+
+  Logarithm.units(Int((i128(binary_log.log2(prime)) * ln_2 + unit / 2) / unit))
+}
+
+// Rounding never changes which of two logarithms is larger.
+pub proof fn ln_grows(low: Count, high: Count) {
+  require low < high
+
+  claim ln(low) < ln(high)
+
+  binary_log.true_log2_grows(low, high)
 }
 
 // The denominator of some probabilities, with its logarithm worked out once for all of them.
-pub type Denominator { size: Count, logarithm: Logarithm }
+pub type Denominator { pub readonly size: Count, logarithm: Logarithm }
+  claim @logarithm == ln(@size)
 
-pub fn Denominator.new(size: Count) -> Denominator { Denominator { size, logarithm: ln(size) } }
+pub fn Denominator.new(size: Count) -> Denominator {
+  claim result.size == size
+
+  Denominator { size, logarithm: ln(size) }
+}
 
 // Returns ln(numerator / denominator).
 pub fn Denominator.log_probability(self, numerator: Count) -> LogProbability {
   require numerator <= @size
 
+  // A LogProbability is finite and at most zero, and testing that never fails.
+  claim never panics
+  claim result.units == ln(numerator).units - ln(@size).units
+
+  // Only what's certain has a logarithm of zero.
+  claim (result == 0) == (numerator == @size)
+
+  prove if numerator < @size { ln(numerator) < ln(@size) } by { ln_grows(numerator, @size) }
   ln(numerator) - @logarithm
 }

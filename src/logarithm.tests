@@ -23,3 +23,9 @@ test "a probability that's just under one has a negative logarithm" {
     for size in low..=high { expect Denominator(size).log_probability(size - 1) < 0 }
   }
 }
+
+// The proofs take the constant for ln 2 on trust. These values are from Python's decimal module.
+test "the logarithms of some primes are right to 12 places" {
+  expect ln(3) == 1.098612288668 and ln(65_537) == 11.090370147632
+  expect ln(999_999_937) == 20.723265773946
+}
