@@ -71,16 +71,40 @@ spec fn are_tallies_of(labels: Map<Text, Tally>, files: [LabeledText]) -> Bool {
   }
 }
 
+spec fn occurs_in(files: [LabeledText], token: Text) -> Bool {
+  any name: Text { token_count(files, name, token) > 0 }
+}
+
+// Says that `size` is how many different tokens the files have.
+spec fn is_vocabulary_size(size: Int, files: [LabeledText]) -> Bool {
+  any vocabulary: List<Text> {
+    vocabulary.size == size
+      and vocabulary.all_distinct(token => token)
+      and every token: Text { vocabulary.has(token) == occurs_in(files, token) }
+  }
+}
+
+// Says that the model has exactly the counts of these files.
+pub spec fn is_model_of(model: Model, files: [LabeledText]) -> Bool {
+  are_tallies_of(model.labels, files) and is_vocabulary_size(model.vocabulary_size, files)
+}
+
 // Returns none if the model would have over `max_counts` counts, which is one for each label that
 // each token occurs in.
 pub fn train(take files: List<LabeledText>, max_counts: Int) -> Model? {
-  claim if result is some(model) { are_tallies_of(model.labels, old files) }
+  claim if result is some(model) { is_model_of(model, old files) }
   claim if (old files).sum(file => tokens_in(file).size) <= max_counts { result is not none }
 
   // A Map remembers the order of its keys, so sorting is what makes even that repeatable.
   files.sort()
   labels = try tally_labels(files, max_counts)
-  Model { vocabulary_size: vocabulary_size(labels), labels }
+  vocabulary = vocabulary_of(labels)
+  spec listed: List<Text> = vocabulary.keys()
+  prove every token: Text { listed.has(token) == occurs_in(old files, token) } by {
+    has_tokens_of_files(labels, old files, token)
+  }
+
+  Model { vocabulary_size: vocabulary.size, labels }
 }
 
 fn tally_labels(files: [LabeledText], max_counts: Int) -> Map<Text, Tally>? {
@@ -102,13 +126,39 @@ fn tally_labels(files: [LabeledText], max_counts: Int) -> Map<Text, Tally>? {
   labels
 }
 
-fn vocabulary_size(labels: Map<Text, Tally>) -> Size {
+// Says that some label has this token.
+pub spec fn has_token(labels: Map<Text, Tally>, token: Str) -> Bool {
+  any _, tally in labels { tally.counts.has(token) }
+}
+
+fn vocabulary_of(labels: Map<Text, Tally>) -> Set<Str> {
+  claim every token: Text { result.has(token) == has_token(labels, token) }
+
   var vocabulary = Set<Str>()
   for _, tally in labels {
     for token, _ in tally.counts { vocabulary.add(token) }
   }
 
-  vocabulary.size
+  vocabulary
+}
+
+proof fn has_tokens_of_files(labels: Map<Text, Tally>, files: [LabeledText], token: Text) {
+  require are_tallies_of(labels, files)
+
+  claim has_token(labels, token) == occurs_in(files, token)
+
+  prove every name, tally in labels {
+    if tally.counts.has(token) { token_count(files, name, token) > 0 }
+  } by {
+    prove tally.count_of(token) > 0
+  }
+
+  prove every name: Text {
+    if token_count(files, name, token) > 0 { has_token(labels, token) }
+  } by {
+    prove labels.has(name)
+    prove labels[name].count_of(token) > 0
+  }
 }
 
 pub proof fn order_makes_no_difference(
