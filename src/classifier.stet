@@ -6,16 +6,23 @@ import ./tokens
 
 // One label's probabilities for tokens, with add-one smoothing.
 pub type Smoothed { tally: read Tally, denominator: Denominator }
+  claim @tally.total < @denominator.size
 
 // The model has to have a token, or there's nothing to give a probability to.
-pub fn smoothed(model: Model, tally: Tally) -> Smoothed {
-  require model.vocabulary_size >= 1
+pub fn smoothed(model: Model, label: Str) -> Smoothed {
+  require model.vocabulary_size >= 1, model.labels.has(label)
 
+  claim never panics
+
+  tally = model.labels[label]
   Smoothed { tally, denominator: Denominator(tally.total + model.vocabulary_size) }
 }
 
 // Returns ln((the token's count + 1) / (the label's total + the vocabulary's size)).
 pub fn Smoothed.log_probability(self, token: Str) -> LogProbability {
+  // Any token at all has one, which its type says is finite and at most zero.
+  claim never panics
+
   @denominator.log_probability(@tally.count_of(token) + 1)
 }
 
@@ -46,7 +53,7 @@ pub fn classify(model: Model, message: Message) -> Verdict {
   all_files = Denominator(model.labels.map((_, tally) => tally.files).sum())
   var scores = model.labels.map((label, tally) => {
     prior = all_files.log_probability(tally.files)
-    Score { label, score: prior + log_likelihood(model, tally, known) }
+    Score { label, score: prior + log_likelihood(model, label, known) }
   })
 
   scores.sort_with((a, b) => a.score > b.score or (a.score == b.score and a.label < b.label))
@@ -61,9 +68,9 @@ fn known_tokens(model: Model, message: Str) -> Map<Text, Int> {
   counts
 }
 
-fn log_likelihood(model: Model, tally: Tally, known: Map<Text, Int>) -> LogProbability {
+fn log_likelihood(model: Model, label: Str, known: Map<Text, Int>) -> LogProbability {
   if known.is_empty() { return 0 }
-  probabilities = smoothed(model, tally)
+  probabilities = smoothed(model, label)
   var sum: Logarithm = 0
   for token, count in known { sum += probabilities.log_probability(token) * count }
   sum

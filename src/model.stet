@@ -2,6 +2,7 @@
 // rounding.
 import server/store
 import ./corpus { LabeledText }
+import ./logarithm { max_count }
 import ./tokens
 
 // What a model knows of one label: how many files had it, how many tokens those have in all, and
@@ -16,7 +17,11 @@ pub type Tally {
 
 pub Tally is store.Row
 
-pub fn Tally.count_of(self, token: Str) -> Int { @counts.get(token) else 0 }
+pub fn Tally.count_of(self, token: Str) -> Int {
+  claim 0 <= result <= @total
+
+  @counts.get(token) else 0
+}
 
 spec fn occurrences(token: Text, words: [List<u8>]) -> Int {
   words.count(word => word == token.bytes)
@@ -45,6 +50,12 @@ fn Tally.add_file(edit self, spaced_tokens: Str) {
 
 // `vocabulary_size` is the number of different tokens among all of the labels.
 pub type Model { pub readonly labels: Map<Text, Tally>, pub readonly vocabulary_size: Size }
+  // Each probability is one Count over another that's no smaller, so it has a logarithm.
+  claim every _, tally in @labels { tally.files >= 1 }
+  claim @labels.values().sum(tally => tally.files) <= max_count
+  claim every _, tally in @labels { tally.total + @vocabulary_size <= max_count }
+  claim every _, tally in @labels { tally.counts.is_empty() or @vocabulary_size >= 1 }
+
 pub Model is store.Row
 
 spec fn tokens_in(file: LabeledText) -> List<List<u8>> {
@@ -98,10 +109,36 @@ pub fn train(take files: List<LabeledText>, max_counts: Int) -> Model? {
   // A Map remembers the order of its keys, so sorting is what makes even that repeatable.
   files.sort()
   labels = try tally_labels(files, max_counts)
-  vocabulary = vocabulary_of(labels)
-  spec listed: List<Text> = vocabulary.keys()
-  prove every token: Text { listed.has(token) == occurs_in(old files, token) } by {
+  prove are_tallies_of(labels, old files)
+  prove every token: Text { has_token(labels, token) == occurs_in(old files, token) } by {
     has_tokens_of_files(labels, old files, token)
+  }
+
+  model_with(labels)
+}
+
+fn model_with(take labels: Map<Text, Tally>) -> Model {
+  proved require every _, tally in labels { tally.files >= 1 }
+
+  claim identical(result.labels, old labels)
+  claim any vocabulary: List<Text> {
+    vocabulary.size == result.vocabulary_size
+      and vocabulary.all_distinct(token => token)
+      and every token: Text { vocabulary.has(token) == has_token(old labels, token) }
+  }
+
+  vocabulary = vocabulary_of(labels)
+  if labels.map((_, tally) => tally.files).sum() > max_count
+      or labels.any((_, tally) => tally.total + vocabulary.size > max_count) {
+    panic("a team's quota has no room for a billion files or tokens")
+  }
+
+  spec listed: List<Text> = vocabulary.keys()
+  prove every token: Text { listed.has(token) == has_token(labels, token) }
+  prove every _, tally in labels {
+    if not tally.counts.is_empty() { vocabulary.size >= 1 }
+  } by {
+    prove vocabulary.has(tally.counts.entry_list()[0].key)
   }
 
   Model { vocabulary_size: vocabulary.size, labels }

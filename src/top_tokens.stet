@@ -21,7 +21,7 @@ pub fn sheet(model: Model, labels: [Text], limit: Size) -> csv.Writer {
   for label in labels {
     tally = model.labels[label]
     if tally.counts.is_empty() { continue }
-    probabilities = classifier.smoothed(model, tally)
+    probabilities = classifier.smoothed(model, label)
     for at, row in most_frequent(tally, limit) {
       log_probability = probabilities.log_probability(row.token)
       rows.write_row([label, "{at + 1}", row.token, "{row.count}", "{log_probability}"])
