@@ -58,6 +58,16 @@ pub type Model { pub readonly labels: Map<Text, Tally>, pub readonly vocabulary_
 
 pub Model is store.Row
 
+pub fn Model.file_count(self) -> Int {
+  claim never panics
+  claim result == @labels.values().sum(tally => tally.files) and result <= max_count
+  claim every _, tally in @labels { tally.files <= result }
+
+  var count = 0
+  for _, tally in @labels { count += tally.files }
+  count
+}
+
 spec fn tokens_in(file: LabeledText) -> List<List<u8>> {
   tokens.spaced(file.text).bytes.word_list()
 }
