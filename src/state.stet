@@ -68,6 +68,17 @@ pub State is store.Tables
 
 pub const database = saved_state.Database<State>.new()
 
+// These two are for claims, which may look inside any team's rows.
+pub spec fn State.batch_at(self, key: Key) -> Batch? {
+  stored = try @batches.row(key)
+  stored.read(private_rows.read_as(stored.owner))
+}
+
+pub spec fn State.model_at(self, key: Key) -> ModelEntry? {
+  stored = try @models.row(key)
+  stored.read(private_rows.read_as(stored.owner))
+}
+
 pub fn State.is_batch_in_use(self, key: Key) -> Bool { @models.count_by(it => it.batch, key) > 0 }
 
 pub fn State.has_room_for(self, team: Str, trained: Trained) -> Bool {

@@ -12,8 +12,8 @@ import server/saved_state { Operator, Tx }
 import ./access
 import ./audit
 import ./corpus { LabeledText }
-import ./model { train }
-import ./state { database, State, Status, Trained }
+import ./model { is_model_of, order_makes_no_difference, train }
+import ./state { Batch, database, State, Status, Trained }
 
 // One team can't have every worker, so there's room for another's training to start at once.
 const options = jobs.Options {
@@ -57,6 +57,16 @@ pub fn add_workers(edit router: http.Router<Text>) {
 
 // Returns none if the model was deleted while it waited.
 fn run(operator: Operator, job: Job) -> Status? {
+  claim before build(given, _) {
+    any files_of(_, viewer, id) returned some(files) {
+      viewer.team() == job.team and id == job.id and given == files
+    }
+  }
+
+  claim if succeeds and result is some(status) {
+    status is :failed(:stopped) or any build(_, _) returned built { identical(built, status) }
+  }
+
   files = try files_of(database.state(), access.worker_for(operator, job.team), job.id)
 
   // The same files would panic or run out of memory again, so that's recorded and not retried.
@@ -71,11 +81,31 @@ fn run(operator: Operator, job: Job) -> Status? {
   outcome else fail error.other("training was interrupted")
 }
 
+spec fn texts_in(batch: Batch?) -> [LabeledText] {
+  files = batch?.files else return []
+  files.map(file => LabeledText { label: file.label, text: file.text })
+}
+
+spec fn files_in(state: State, team: Text, batch_ids: [Text]) -> [LabeledText] {
+  batch_ids.flat_map(id => texts_in(state.batch_at((team, id))))
+}
+
+// Returns every file of each of the model's batches, and no others.
 fn files_of(state: State, viewer: access.Viewer, id: Str) -> List<LabeledText>? {
+  claim if succeeds {
+    match state.model_at(viewer.key(id)) {
+      some(entry) =>
+        result is some(files) and files == files_in(state, viewer.team(), entry.batches)
+      none => result is none
+    }
+  }
+
   stored = try state.models.get(viewer.key(id))
   entry = viewer.open(stored) else panic("a row under a team's key is that team's")
   var files = List<LabeledText>()
-  for batch_id in entry.batches {
+  for at, batch_id in entry.batches {
+    invariant files == files_in(state, viewer.team(), entry.batches[..at])
+
     files.append(viewer.with_batch(state, batch_id, batch => {
       batch.files.map(file => LabeledText { label: file.label, text: file.text })
     }))
@@ -84,7 +114,22 @@ fn files_of(state: State, viewer: access.Viewer, id: Str) -> List<LabeledText>? 
   files
 }
 
+// Says that the training has ended, and that a model from it has the counts of `files` and the
+// fingerprint of its own export.
+spec fn is_outcome_of(status: Status, files: [LabeledText]) -> Bool {
+  match status {
+    :pending => false
+    :failed(_) => true
+    :ready(trained) => is_model_of(trained.model, files) and any exported: Text {
+      audit.is_export_of(exported, trained.model)
+        and trained.fingerprint == audit.fingerprint(exported)
+    }
+  }
+}
+
 fn build(files: [LabeledText], limits: Limits) -> Status {
+  claim is_outcome_of(result, files)
+
   if Set.of(files.map(file => file.label[..])).size > limits.labels {
     return :failed(:too_many_labels)
   }
@@ -99,7 +144,27 @@ fn build(files: [LabeledText], limits: Limits) -> Status {
   })
 }
 
+pub proof fn order_leaves_the_fingerprint(files: List<LabeledText>, reordered: List<LabeledText>) {
+  require is_permutation(files, reordered)
+
+  claim if build(files, Limits {}) is :ready(one) and build(reordered, Limits {}) is :ready(other) {
+    one.fingerprint == other.fingerprint and identical(one.model, other.model)
+  }
+
+  order_makes_no_difference(files, reordered, Limits {}.counts)
+}
+
 fn save(edit state: State, edit tx: Tx, operator: Operator, job: Job, outcome: Status?) {
+  claim before finish(_, change, id, status) {
+    change.user_id == job.team and id == job.id and identical(outcome, some(status))
+  }
+
+  claim if succeeds
+      and outcome is not none
+      and (old state).model_at((job.team, job.id)) is not none {
+    finish returned _
+  }
+
   // The model may also have been deleted while it was being trained.
   if outcome is some(status) and state.models.has((job.team, job.id)) {
     tx.act_for(operator, job.team)
@@ -108,6 +173,13 @@ fn save(edit state: State, edit tx: Tx, operator: Operator, job: Job, outcome: S
 }
 
 fn finish(edit state: State, tx: Tx, id: Str, status: Status) {
+  spec key = (tx.user_id, id)
+  claim state.models.differs_only_at(old state.models, key)
+  claim if succeeds {
+    state.model_at(key) is some(saved)
+      and (identical(saved.status, status) or saved.status is :failed(:over_quota))
+  }
+
   viewer = access.writer_for(tx)
   var entry = viewer.model(state, id)
   is_over_quota = status is :ready(trained) and not state.has_room_for(viewer.team(), trained)
