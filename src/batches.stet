@@ -48,6 +48,13 @@ fn upload(caller: SignedIn<Text>, request: Request, form: multipart.Form) -> Res
 
 // Pairs the first `label` field with the first file, the second with the second, and so on.
 fn labeled_files(form: multipart.Form) -> List<File> {
+  claim if succeeds {
+    result.size == form.files.size and result.size >= 1 and every at, file in result {
+      file.text.bytes == form.files[at].content
+        and form.fields.get_all("label").get(at) == file.label
+    }
+  }
+
   labels = form.fields.get_all("label")
 
   // A part that has no file name arrives as a field, and ignoring it would lose a file.

@@ -53,6 +53,23 @@ fn create(caller: SignedIn<Text>, request: Request, new: NewModel) -> Response {
 
 // A batch that's named twice is only used once.
 fn chosen_batches(state: State, viewer: access.Viewer, new: NewModel) -> List<Text> {
+  claim if succeeds {
+    every id: Text {
+      result.has(id) == match new.batches {
+        some(named) => named.has(id)
+        none => state.batches.row(viewer.key(id)) is not none
+      }
+    }
+  }
+
+  claim if succeeds {
+    every at in 1..result.size { result[at - 1] < result[at] }
+  }
+
+  claim if succeeds {
+    result.size >= 1 and every id in result { state.batches.has(viewer.key(id)) }
+  }
+
   var ids = new.batches else state.batches.all().under(viewer.team()).keys().map(key => key.1)
   if ids.is_empty() {
     fail error.new(422, "There are no batches to train on.", code: "no_batches")

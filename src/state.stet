@@ -85,8 +85,24 @@ pub fn State.has_room_for(self, team: Str, trained: Trained) -> Bool {
   @models.sum_by(it => it.bytes_of_team, team) + trained.export_bytes <= max_model_bytes_of_team
 }
 
+fn State.may_start(self, team: Str, entry: ModelEntry) -> Bool {
+  ids = entry.batches
+  entry.status is :pending
+    and ids.size >= 1
+    and ids.all(id => @batches.has((team, id)))
+    and every at in 1..ids.size { ids[at - 1] < ids[at] }
+}
+
 // Deletes a removed team's rows. The library calls it as that team.
 pub fn State.remove_member(edit self, edit tx: Tx, _member_id: Str) {
+  claim every key: Key {
+    identical(@models.row(key), if key.0 == tx.user_id { none } else { (old @models).row(key) })
+      and identical(
+        @batches.row(key),
+        if key.0 == tx.user_id { none } else { (old @batches).row(key) },
+      )
+  }
+
   State { batches: _, models: _ } = self  // A new table won't compile until it's listed here.
   _ = @models.remove_range(:under(tx.user_id))
   _ = @batches.remove_range(:under(tx.user_id))
@@ -105,14 +121,17 @@ pub State is saved_state.Stored {
       team == tx.user_id and (row?.owner else team) == team
     })
 
-    tx.guard_rule("a team can change only its own batches", only_own_batches)
+    kept_only_own_batches =
+      tx.keeps_rule("a team can change only its own batches", only_own_batches)
+    proved require kept_only_own_batches
 
     batches_are_fixed = batches.all_changes(
       before.batches,
       (_, old_row, new_row) => old_row is none or new_row is none,
     )
 
-    tx.guard_rule("a batch is never edited", batches_are_fixed)
+    kept_batches_are_fixed = tx.keeps_rule("a batch is never edited", batches_are_fixed)
+    proved require kept_batches_are_fixed
 
     batches_fit = batches.count_under(tx.user_id) <= max_batches
       and batches.sum_by(it => it.bytes_of_team, tx.user_id) <= max_batch_bytes_of_team
@@ -137,7 +156,8 @@ pub State is saved_state.Stored {
       team == tx.user_id and (row?.owner else team) == team
     })
 
-    tx.guard_rule("a team can change only its own models", only_own_models)
+    kept_only_own_models = tx.keeps_rule("a team can change only its own models", only_own_models)
+    proved require kept_only_own_models
 
     viewer = access.writer_for(tx)
     models_are_fixed = models.all_changes(before.models, (_, old_row, new_row) => {
@@ -148,10 +168,22 @@ pub State is saved_state.Stored {
         and later.batches == earlier.batches
     })
 
-    tx.guard_rule(
+    kept_models_are_fixed = tx.keeps_rule(
       "a model keeps its batches, and never changes once it's finished",
       models_are_fixed,
     )
+    proved require kept_models_are_fixed
+
+    models_start_well = models.all_changes(before.models, (_, old_row, new_row) => {
+      (none, some(added)) = (old_row, new_row) else return true
+      viewer.open(added) is some(entry) and after.may_start(viewer.team(), entry)
+    })
+
+    kept_models_start_well = tx.keeps_rule(
+      "a new model is pending, and has some of its team's batches, each once",
+      models_start_well,
+    )
+    proved require kept_models_start_well
 
     tx.guard_rule(
       "a team's models fit its quota",

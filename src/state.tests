@@ -69,6 +69,29 @@ test "a team can change only its own models" {
   expect is_allowed("ann", state => put_model(edit state, "ann", pending))
   expect not is_allowed("bo", state => put_model(edit state, "ann", pending))
   expect not is_allowed("bo", state => state.models.put(("bo", "m0"), Private("ann", pending)))
+  expect not is_allowed_after(
+    state => put_model(edit state, "ann", pending),
+    "bo",
+    state => state.models.remove(("ann", "m0")),
+  )
+}
+
+fn may_add(entry: ModelEntry) -> Bool {
+  is_allowed_after(
+    state => {
+      put_batch(edit state, "ann", "b1")
+      put_batch(edit state, "bo", "b2")
+    },
+    "ann",
+    state => put_model(edit state, "ann", entry),
+  )
+}
+
+test "a new model is pending, and has some of its team's batches, each once" {
+  expect may_add(ModelEntry { ..pending, batches: ["b0", "b1"] })
+  expect not may_add(finished)
+  refused: List<List<Text>> = [[], ["b0", "b0"], ["b0", "b1", "b0"], ["b0", "b2"], ["b3"]]
+  for batches in refused { expect not may_add(ModelEntry { ..pending, batches }) }
 }
 
 test "a model keeps its batches, and never changes once it's finished" {

@@ -182,6 +182,7 @@ fn finish(edit state: State, tx: Tx, id: Str, status: Status) {
 
   viewer = access.writer_for(tx)
   var entry = viewer.model(state, id)
+  if entry.status is not :pending { panic("a model has one job, whose outcome is saved once") }
   is_over_quota = status is :ready(trained) and not state.has_room_for(viewer.team(), trained)
   entry.status = if is_over_quota { :failed(:over_quota) } else { status }
   entry.finished_at = tx.now
