@@ -7,6 +7,9 @@
   label. Ranking by how well a token tells the labels apart would be the other reading.
 - **Does a file that's uploaded twice count twice?** Here it does, since two customers can send the
   same message. A script that retries an upload should send an `idempotency-key` header.
+- **Should an invisible character between a letter and its accent be ignored?** Today it stops them
+  from joining, so `cafe`, U+200B, U+0301 is another token than `café`, and a spammer could use that
+  to disguise a word. Mending it would change the fingerprints of files that have such text.
 
 ## Rules that must always hold
 1. A label's token count is the number of tokens in that label's files, no more and no fewer.
