@@ -8,7 +8,7 @@ import server/access_test { Customer }
 import server/request_search
 import server/scenarios {
   Reply, TestClient, anonymous, as_user, becomes_true, checkpoint, day, kill, power_loss,
-  set_disk_fault, start, stored_rows, wait,
+  send_sigterm, set_disk_fault, start, stored_rows, wait,
 }
 import server/two_worlds
 
@@ -74,6 +74,23 @@ test "a batch with any fault in it is refused whole" with scenarios {
     expect upload(ann, too_many).status() == 413
     expect upload(anonymous(), [("bug", "a")]).status() == 401
     expect stored_rows("batches").is_empty()
+  })
+}
+
+// Uploads one file, padded so that the request's body has exactly this size.
+fn upload_of_size(client: TestClient, size: Int) -> Reply {
+  framing = multipart.encode([label("bug"), file("")]) catch _ { panic("it's well formed") }
+  upload(client, [("bug", "x".repeat(size - framing.body.size))])
+}
+
+test "an upload may be 10 MB, and no more" with scenarios {
+  set_time_limit(120s)
+  with_server(() => {
+    ann = sign_up("ann")
+    expect upload_of_size(ann, 10_000_001).status() == 413
+    expect stored_rows("batches").is_empty()
+    expect upload_of_size(ann, 10_000_000).status() == 201
+    expect upload(ann, List.filled(500, ("bug"[..], "a"[..]))).int_at("file_count") == 500
   })
 }
 
@@ -222,6 +239,24 @@ test "whatever fails, an accepted training finishes once, with the same model" w
     expect when_finished(ann, id).text_at("fingerprint") == earlier.text_at("fingerprint")
     expect ann.get("/models/{earlier.text_at("id")}").body == earlier.body
     expect ann.get("/models").int_at("models.size") == 2
+  })
+}
+
+test "whenever an orderly shutdown comes, an accepted training still finishes" with scenarios {
+  with_server(() => {
+    ann = sign_up("ann")
+    _ = upload(ann, examples)
+    expected = train(ann).text_at("fingerprint")
+    ids = simulate(only: [], () => {
+      started = tasks.map_index(3, _ => start_training(ann))
+      send_sigterm()
+      started
+    })
+
+    start([])
+    for id in ids {
+      expect when_finished(ann, id).text_at("fingerprint") == expected
+    }
   })
 }
 

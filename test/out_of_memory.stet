@@ -1,0 +1,32 @@
+// A training that doesn't fit in the server's memory ends as `stopped`, and harms nothing else.
+import exec
+import json { Json }
+import multipart
+import web
+import ./service { shut_down, start, start_training, when_finished, when_ready }
+
+data Batch is Json { id: Text }
+
+// This file adds no label or count to the large batch's, which are at the limits.
+fn train_on_one_file(api: web.Client) -> Text {
+  form =
+    multipart.encode([:field("label", "label 0"), :file("file", "a.txt", "text/plain", "1000000")])
+  batch = json.decode<Batch>(api.post("/batches", :bytes(form.content_type, form.body)).body)
+  start_training(api, json.object().put("batches", [batch.id]).finish())
+}
+
+fn main() {
+  var server = start([exec.EnvVar { name: "STET_MEMORY", value: "150M" }])
+  api = service.sign_up()
+  service.upload(api, 1)
+  id = start_training(api)
+  if when_finished(api, id).failure != "stopped" { panic("the training wasn't stopped") }
+  _ = when_ready(api, train_on_one_file(api))
+  shut_down(server)
+
+  // With enough memory, the same files can be trained, but the model that failed isn't run again.
+  server = start()
+  _ = when_ready(api, start_training(api))
+  if when_finished(api, id).failure != "stopped" { panic("a finished model has changed") }
+  shut_down(server)
+}

@@ -1,0 +1,91 @@
+// What the scripts share: starting the built server, and calling it.
+import exec
+import json { Json }
+import multipart
+import settings
+import tasks
+import web
+
+data Login is Json { name: Text, password: Text }
+data Joined is Json { token: Text }
+pub data LabelSummary { tokens: Int }
+
+pub data Model is Json {
+  id: Text,
+  status: Text,
+  fingerprint: Text = "",
+  failure: Text = "",
+  finished_at: Moment? = none,
+  labels: List<LabelSummary> = [],
+}
+
+pub const label_count = 500
+pub const words_per_label = 2_000
+
+// Starts the server, and waits until it says that it's ready.
+pub fn start(variables: List<exec.EnvVar> = []) -> exec.Child {
+  program = settings.program("PROGRAM") else panic("PROGRAM isn't set")
+  options = exec.Start {
+    output: :pipe,
+    error: :inherit,
+    settings: variables,
+    overrides: exec.any_environment(),
+  }
+
+  :started(server) = exec.start(program, options) else panic("the server didn't start")
+  if Exec.stream(server, :output)?.next() is none { panic("the server didn't start") }
+  server
+}
+
+pub fn shut_down(take server: exec.Child) {
+  if exec.stop(server, :term, 30s) is not :exited(0) { panic("the server didn't stop cleanly") }
+}
+
+pub fn sign_up() -> web.Client {
+  url = settings.url("URL") else panic("URL isn't set")
+  var api = web.Client { site: web.site(url) }
+  login = Login { name: "support", password: "a long password" }
+  token = api.post_json<Joined>("/join", json.encode(login)).token
+  api.auth = web.bearer_from_secret(copy token, url)
+  api
+}
+
+// No two labels share a word. Each word takes 8 bytes with its space.
+pub fn words_of(label: Int) -> Text {
+  List.filled_by(words_per_label, i => "{1_000_000 + label * words_per_label + i}").join(" ")
+}
+
+// Each batch has 9 MB of files, with 500 labels and a million counts.
+pub fn upload(api: web.Client, batch_count: Int) {
+  labels = List.filled_by(label_count, label => "label {label}")
+  texts = List.filled_by(label_count, label => words_of(label) + " ".repeat(2_000))
+  var parts = List<multipart.Part>()
+  for at, label in labels {
+    parts.extend([:field("label", label), :file("file", "a.txt", "text/plain", texts[at])])
+  }
+
+  form = multipart.encode(parts)
+  for _ in 0..batch_count {
+    _ = api.post("/batches", :bytes(form.content_type, form.body))
+  }
+}
+
+pub fn start_training(api: web.Client, body: Str = `{}`) -> Text {
+  api.post_json<Model>("/models", body).id
+}
+
+pub fn when_finished(api: web.Client, id: Str) -> Model {
+  for _ in 0..600 {
+    model = api.get_json<Model>("/models/{id}")
+    if model.status != "pending" { return model }
+    _ = tasks.sleep(100ms)
+  }
+
+  panic("training took over a minute")
+}
+
+pub fn when_ready(api: web.Client, id: Str) -> Model {
+  model = when_finished(api, id)
+  if model.status != "ready" { panic("training failed") }
+  model
+}
