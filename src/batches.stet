@@ -10,7 +10,7 @@ import server/verbs { Verbs }
 import ./access
 import ./corpus { Label }
 import ./paging
-import ./state { Batch, database, File, FileName }
+import ./state { Batch, database, File, FileName, State }
 
 const max_upload_bytes = 10_000_000
 
@@ -104,13 +104,17 @@ fn list(caller: SignedIn<Text>, request: Request, wanted: paging.Page) -> BatchL
 }
 
 // An auditor can match `sha256` against their own copy of the file.
-data FileSummary { name: Text, label: Text, bytes: Int, sha256: Text }
-data BatchDetail is Json { id: Text, uploaded_at: Moment, files: List<FileSummary> }
+pub data FileSummary { name: Text, label: Text, bytes: Int, sha256: Text }
+pub data BatchDetail is Json { id: Text, uploaded_at: Moment, files: List<FileSummary> }
 
 fn show(caller: SignedIn<Text>, request: Request, id: Str) -> BatchDetail {
-  database.read(request, state => access.viewer_for(caller).with_batch(state, id, batch => {
+  database.read(request, state => detail(state, access.viewer_for(caller), id))
+}
+
+pub fn detail(state: State, viewer: access.Viewer, id: Str) -> BatchDetail {
+  viewer.with_batch(state, id, batch => {
     BatchDetail { id, uploaded_at: batch.uploaded_at, files: batch.files.map(file_summary) }
-  }))
+  })
 }
 
 fn file_summary(file: File) -> FileSummary {

@@ -14,6 +14,7 @@ import ./access
 import ./accounts
 import ./batches
 import ./models
+import ./privacy
 import ./results
 import ./state { database }
 import ./training

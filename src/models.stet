@@ -17,7 +17,7 @@ pub fn add_routes(edit router: http.Router<Text>) {
   router.write("DELETE /models/:id", delete)
 }
 
-data ModelSummary is Json {
+pub data ModelSummary is Json {
   id: Text,
   status: Text,
   requested_at: Moment,
@@ -99,9 +99,9 @@ fn list(caller: SignedIn<Text>, request: Request, wanted: paging.Page) -> ModelL
   })
 }
 
-data LabelSummary { label: Text, files: Int, tokens: Int }
+pub data LabelSummary { label: Text, files: Int, tokens: Int }
 
-data ModelDetail is Json {
+pub data ModelDetail is Json {
   summary: format.Flat<ModelSummary>,
   batches: List<Text>,
   vocabulary_size: Int?,
@@ -109,18 +109,20 @@ data ModelDetail is Json {
 }
 
 fn show(caller: SignedIn<Text>, request: Request, id: Str) -> ModelDetail {
-  database.read(request, state => {
-    entry = access.viewer_for(caller).model(state, id)
-    model = entry.trained()?.model
-    ModelDetail {
-      summary: format.Flat(summary(id, entry)),
-      batches: entry.batches,
-      vocabulary_size: model?.vocabulary_size,
-      labels: model.map(it => it.labels.map((label, tally) => {
-        LabelSummary { label, files: tally.files, tokens: tally.total }
-      })),
-    }
-  })
+  database.read(request, state => detail(state, access.viewer_for(caller), id))
+}
+
+pub fn detail(state: State, viewer: access.Viewer, id: Str) -> ModelDetail {
+  entry = viewer.model(state, id)
+  model = entry.trained()?.model
+  ModelDetail {
+    summary: format.Flat(summary(id, entry)),
+    batches: entry.batches,
+    vocabulary_size: model?.vocabulary_size,
+    labels: model.map(it => it.labels.map((label, tally) => {
+      LabelSummary { label, files: tally.files, tokens: tally.total }
+    })),
+  }
 }
 
 // A pending model's job stays in the queue, and finds that there's nothing to do.

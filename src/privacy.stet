@@ -1,0 +1,51 @@
+// Proves that asking for a batch or a model by its id reveals nothing about other teams. Nothing
+// calls this code. The lists and the writes aren't covered, so main.tests compares those.
+import error
+import server/private_rows { Private }
+import ./access { Viewer }
+import ./batches { BatchDetail }
+import ./model { Model }
+import ./models { ModelDetail }
+import ./results
+import ./state { Batch, Key, ModelEntry, State }
+
+// `use_model` is all that classifying, the export and the top tokens read.
+pub type Read = show_batch | show_model | use_model
+
+type Outcome =
+  | batch(BatchDetail)
+  | model(ModelDetail)
+  | counts(Frozen<Model>)
+  | refused(error.Error)
+
+fn outcome_of(state: State, viewer: Viewer, asked: Read, id: Str) -> Outcome {
+  {
+    match asked {
+      :show_batch => Outcome.batch(batches.detail(state, viewer, id))
+      :show_model => Outcome.model(models.detail(state, viewer, id))
+      :use_model => Outcome.counts(results.ready_model(state, viewer, id))
+    }
+  } catch refusal {
+    :refused(refusal)
+  }
+}
+
+// Adding, changing or removing another team's batch and model changes no answer and no refusal.
+pub fn other_teams_change_no_reply(
+  edit state: State,
+  viewer: Viewer,
+  asked: Read,
+  id: Str,
+  other: Key,
+  batch: Private<Batch>?,
+  entry: Private<ModelEntry>?,
+) -> ProofOnly<Bool> fails nothing {
+  claim result
+
+  if other.0 == viewer.team() { return proof_only(true) }
+  before = outcome_of(state, viewer, asked, id)
+  if batch is some(row) { state.batches.put(other, row) } else { state.batches.remove(other) }
+  if entry is some(row) { state.models.put(other, row) } else { state.models.remove(other) }
+  after = outcome_of(state, viewer, asked, id)
+  proof_only(identical(before, after))
+}
