@@ -53,8 +53,22 @@ pub fn ln(count: Count) -> Logarithm {
   if left > 1 { sum + ln_of_prime(left) } else { sum }
 }
 
-// Rounds to the nearest 1e-12.
+// Most counts are small or have small factors, so the build works those logarithms out.
+const table_size = 1_024
+const small = Table { logarithms: List.filled_by(table_size, at => rounded_ln(at + 1)) }
+
+type Table { logarithms: List<Logarithm> }
+  claim @logarithms.size == table_size
+  claim every at, logarithm in @logarithms { logarithm == rounded_ln(at + 1) }
+
 fn ln_of_prime(prime: Count) -> Logarithm {
+  claim result == rounded_ln(prime)
+
+  if prime <= table_size { small.logarithms[prime - 1] } else { rounded_ln(prime) }
+}
+
+// Rounds to the nearest 1e-12.
+fn rounded_ln(prime: Count) -> Logarithm {
   claim 5 * error_in(result, prime).abs() <= 3 * unit
   claim 0 <= result.units < 22_000_000_000_000
 
