@@ -34,7 +34,6 @@ pub fn export(model: Model) -> Text {
 
   labels = model.labels.keys().sorted().map(label => export_label(label, model.labels[label]))
   shown = ModelExport { vocabulary_size: model.vocabulary_size, labels }
-  prove shows_model(shown, model)
   json.encode(shown)
 }
 

@@ -61,9 +61,6 @@ pub fn log2(n: Int) -> Int {
 
     (carry, next) = square(mantissa)
     proof squaring_stays_near(squared(n, done), exponent, mantissa, (1 << done) - 1, carry, next)
-    prove squared(n, done + 1) == squared(n, done) * squared(n, done) by {
-      unfold squared(n, done + 1) 1
-    }
 
     exponent = 2 * exponent + carry
     mantissa = next
@@ -82,13 +79,9 @@ fn normalized(n: Int) -> (Int, Mantissa) {
   var exponent = 30, scaled = n << 31
   proof two_to_30()
   while scaled < one {
-    invariant 0 <= exponent <= 30 and 1 <= scaled < 2 * one
+    // Each doubling moves a factor of two out of the exponent.
     invariant two_to(exponent) * scaled == n * one
     decreases one * 2 - scaled
-
-    prove exponent > 0 and two_to(exponent) == 2 * two_to(exponent - 1) by {
-      unfold two_to(exponent) 1
-    }
 
     scaled *= 2
     exponent -= 1

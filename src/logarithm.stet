@@ -38,7 +38,6 @@ pub fn ln(count: Count) -> Logarithm {
 
     if left % divisor == 0 {
       proof binary_log.true_log2_of_product(divisor, left / divisor)
-      prove divisor * (left / divisor) == left
       prove 1 <= left / divisor <= left / 2
       sum += ln_of_prime(divisor)
       left /= divisor

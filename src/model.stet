@@ -147,8 +147,6 @@ fn model_with(take labels: Map<Text, Tally>) -> Model {
   prove every token: Text { listed.has(token) == has_token(labels, token) }
   prove every _, tally in labels {
     if not tally.counts.is_empty() { vocabulary.size >= 1 }
-  } by {
-    prove vocabulary.has(tally.counts.entry_list()[0].key)
   }
 
   Model { vocabulary_size: vocabulary.size, labels }

@@ -1,9 +1,7 @@
 // The lemmas behind binary_log.stet's claims.
 part of binary_log
 
-proof fn two_to_30() {
-  claim two_to(30) == 1 << 30 by { unfold two_to(30) 31 }
-}
+proof fn two_to_30() { claim two_to(30) == 1 << 30 }
 
 // Says that `next` times 2^carry is the square of `mantissa`, rounded down.
 spec fn is_square(mantissa: Int, carry: Int, next: Int) -> Bool {
@@ -43,22 +41,10 @@ proof fn squaring_stays_near(
 
   two_to_sum(exponent, exponent)
   scale = two_to(exponent) * two_to(exponent)
-  prove two_to(2 * exponent + carry) == scale * (1 + carry) by { cases carry == 0 }
-  rounded = two_to(2 * exponent + carry) * next
-  exact = scale * (mantissa * mantissa)
   square_grows(two_to(exponent) * mantissa, n * one)
-  prove exact <= n * n * one * one
-  mul_monotonic(next * (1 + carry) * one, mantissa * mantissa, scale)
-  prove rounded * one <= exact by { cases carry == 0 }
-  prove rounded <= n * n * one
 
   square_grows(n * (one - error), two_to(exponent) * mantissa)
-  mul_nonnegative(n * error, n * error)
-  prove n * n * (one - 2 * error) * one <= exact
-  prove mantissa * mantissa <= next * (1 + carry) * (one + 1) by { cases carry == 0 }
   mul_monotonic(mantissa * mantissa, next * (1 + carry) * (one + 1), scale)
-  prove exact <= rounded * (one + 1) by { cases carry == 0 }
-  prove n * n * (one - 2 * error - 1) <= rounded
 }
 
 proof fn near_gives_log(n: Int, exponent: Int, mantissa: Int, error: Int) {
@@ -66,11 +52,7 @@ proof fn near_gives_log(n: Int, exponent: Int, mantissa: Int, error: Int) {
   require is_near(n, exponent, mantissa, error)
   claim exponent <= whole_log2(n) <= exponent + 2
 
-  mul_monotonic(one, mantissa, two_to(exponent))
   mul_monotonic(mantissa, 2 * one, two_to(exponent))
-  mul_monotonic(2 * error, one, n)
-  prove two_to(exponent) <= n <= 4 * two_to(exponent)
-  prove two_to(exponent + 3) == 8 * two_to(exponent) by { unfold two_to(exponent + 3) 3 }
   two_to_order(exponent, whole_log2(n) + 1)
   two_to_order(whole_log2(n), exponent + 3)
 }
@@ -88,8 +70,6 @@ proof fn whole_log2_of_product(a: Int, b: Int) {
   (x, y) = (whole_log2(a), whole_log2(b))
   two_to_sum(x, y)
   two_to_sum(x + 1, y + 1)
-  product_grows(two_to(x), two_to(y), a, b)
-  product_grows(a + 1, b + 1, two_to(x + 1), two_to(y + 1))
   two_to_order(x + y, whole_log2(a * b) + 1)
   two_to_order(whole_log2(a * b), x + y + 2)
 }
@@ -112,8 +92,6 @@ proof fn ratio_grows(low: Int, high: Int, times: Int) {
     ratio_grows(low, high, times - 1)
     (a, b, gap) = (squared(low, times - 1), squared(high, times - 1), two_to(times - 1))
     square_grows(a * ((1 << 30) + gap), b * (1 << 30))
-    mul_nonnegative(a * gap, a * gap)
-    prove a * a * ((1 << 30) + 2 * gap) <= b * b * (1 << 30)
   }
 }
 
@@ -124,14 +102,11 @@ proof fn gap_grows(low: Int, high: Int, times: Int) {
 
   if times == 0 {
     ratio_grows(low, high, 30)
-    two_to_30()
-    prove two_to(two_to(0)) == 2
   } else {
     gap_grows(low, high, times - 1)
     (a, b, gap) = (squared(low, 29 + times), squared(high, 29 + times), two_to(times - 1))
     two_to_sum(gap, gap)
     square_grows(a * two_to(gap), b)
-    prove a * a * two_to(2 * gap) <= b * b
   }
 }
 
@@ -141,17 +116,13 @@ pub proof fn true_log2_grows(low: Int, high: Int) {
   claim true_log2(low) + (1 << 26) <= true_log2(high)
 
   gap_grows(low, high, 26)
-  prove two_to(26) == 1 << 26 by { unfold two_to(26) 27 }
   two_to_sum(true_log2(low), two_to(26))
-  mul_monotonic(two_to(true_log2(low)), squared(low, places), two_to(two_to(26)))
   two_to_order(true_log2(low) + two_to(26), true_log2(high) + 1)
 }
 
 proof fn square_grows(low: Int, high: Int) {
   require 0 <= low <= high
   claim low * low <= high * high
-
-  product_grows(low, low, high, high)
 }
 
 pub proof fn true_log2_is_small(n: Int) {

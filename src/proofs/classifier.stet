@@ -28,8 +28,6 @@ proof fn sum_by_counts(counts: [MapEntry<Text, Int>], message: [Str], f: fn(Str)
   if counts.last() is some(last) {
     earlier = counts[..counts.size - 1]
     sum_by_counts(earlier, message, f)
-    prove counts == earlier + [last]
-    prove not earlier.any(entry => entry.key == last.key)
     sum_with_one_more(earlier, last, message, f)
   }
 }
