@@ -19,6 +19,8 @@
 5. An upload or a training that was accepted isn't lost, even if the server crashes.
 6. A trained model never changes, and its files are kept for as long as it is.
 7. No team can see or change another team's files or models.
+8. A model is trained on every file of its batches, each once, and its export has exactly its counts.
+9. A text has the same tokens in every release, since auditors' fingerprints depend on them.
 
 ## Other rules
 - A batch with a bad file or label in it is refused whole.

@@ -63,21 +63,47 @@ All data is held in memory. At these limits a training takes about a second and 
 
 ## What's proved, and what isn't
 
-**Proved**, of the functions that train and classify:
-- A label's token count is the total number of tokens in its files. Its count of each token, and of
-  its files, is exact too. Splitting a text into tokens is only tested.
-- The same files in any order give an identical model. Gathering the files from their batches, and
-  writing the export and its fingerprint, are only tested.
-- Every label is scored. The one that's chosen has the highest score, and of those that tie, the
-  first name. The scores themselves, and the size of the vocabulary, are only tested.
+**Proved, of training:**
+- A label's token count is the total number of tokens in its files. Its count of each token, its
+  count of files and the vocabulary's size are exact too. Splitting a text into tokens is only tested.
+- The same files in any order give an identical model, with the same fingerprint.
+- An upload is read as all of its files, each with its own label. A request for a model chooses just
+  the batches that it names, or all of the team's. That the routes save these is only tested.
+- A training reads every file of the model's batches once, and no others. If it gives a model, that
+  has those files' counts and the fingerprint of its own export. It's saved as it was built, or else
+  as `over_quota`. That the job queue passes a training's outcome on to be saved is only tested.
+- An export is JSON that has exactly the model's counts, with its labels and tokens in sorted order.
+
+**Proved, of classifying:**
+- Every smoothed log probability is finite and at most zero, and working one out can't fail.
+- Each logarithm is within about 2e-11 of the true one, and rounding never changes which of two is
+  larger. That takes the constant for ln 2 on trust, and tests check it.
+- Each label is scored once. Its score is ln(its share of the files), plus the smoothed log
+  probability of each of the message's tokens that the model has seen.
+- The label that's chosen has the highest score, and of those that tie, the first name.
+- Scoring can't overflow or panic, if the model has a label and the message has at most 400,000 tokens.
+
+**Proved, of the stored data,** taking the store's own code on trust:
+- No route or job changes another team's rows, edits a batch or a finished model, or changes which
+  batches a model uses. A new model is pending, and lists each of its batches once. These are also
+  checked at every change.
+- What a team is told when it reads a batch or a model by its id, even in a refusal, doesn't depend
+  on another team's rows. That trusts sign-in, and each handler to pass the real caller. It says
+  nothing of timing, and the lists and the replies to writes are only tested.
 
 **Checked as it runs:**
-- A log probability is a decimal, so it can't be infinite or NaN, and each one is checked to be at
-  most zero.
-- Every change to the data is refused if it touches another team's rows, edits a batch or a finished
-  model, or deletes a batch that a model uses.
+- A change is refused if it deletes a batch that a model uses, or takes a team past a quota.
+- A model has at most a billion files, and no smoothed probability has a denominator over a billion.
+  That's checked when it's trained or loaded, and the quotas keep it far below.
+- A model that classifies has a label, and the message has at most 400,000 tokens. A request can't
+  break either, since a batch has a file and a text has no more tokens than bytes, which is tested.
 
 **Only tested:**
-- Labels and scores match a plain version that uses exact fractions, including its ties.
-- Accepted uploads and trainings survive crashes, power failures and a full disk.
+- Tokens match a plain version, for every character and for mixes of the tricky ones. A digest of
+  every character's tokens shows if a release would change them.
+- Probabilities that are equal get equal scores, so labels match a version that uses exact fractions.
+- Valid requests are accepted, and a training that's within the limits gives a model. The proofs
+  would allow a refusal. Replies and the CSV show what the proved functions return.
+- Accepted uploads and trainings survive crashes, power failures, a full disk and an orderly shutdown.
+- A training that runs out of memory ends as `stopped`, and the server carries on.
 - Teams take turns at training, and no route shows one team's data to another.
