@@ -73,6 +73,7 @@ All data is held in memory. At these limits a training takes about a second and 
   has those files' counts and the fingerprint of its own export. It's saved as it was built, or else
   as `over_quota`. That the job queue passes a training's outcome on to be saved is only tested.
 - An export is JSON that has exactly the model's counts, with its labels and tokens in sorted order.
+  That its fingerprint is the SHA-256 of those bytes is only tested.
 
 **Proved, of classifying:**
 - Every smoothed log probability is finite and at most zero, and working one out can't fail.
