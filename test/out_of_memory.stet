@@ -1,9 +1,8 @@
 // A training that doesn't fit in the server's memory ends as `stopped`, and harms nothing else.
-import exec
 import json { Json }
 import multipart
 import web
-import ./service { shut_down, start, start_training, when_finished, when_ready }
+import ./service { shut_down, start, start_training, start_with_memory, when_finished, when_ready }
 
 data Batch is Json { id: Text }
 
@@ -16,12 +15,17 @@ fn train_on_one_file(api: web.Client) -> Text {
 }
 
 fn main() {
-  var server = start([exec.EnvVar { name: "STET_MEMORY", value: "150M" }])
+  var server = start_with_memory("150M")
   api = service.sign_up()
   service.upload(api, 1)
   id = start_training(api)
   if when_finished(api, id).failure != "stopped" { panic("the training wasn't stopped") }
   _ = when_ready(api, train_on_one_file(api))
+  shut_down(server)
+
+  // Here there's room to build the model, but not to save it. It still has to end.
+  server = start_with_memory("340M")
+  _ = when_finished(api, start_training(api))
   shut_down(server)
 
   // With enough memory, the same files can be trained, but the model that failed isn't run again.

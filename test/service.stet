@@ -37,6 +37,10 @@ pub fn start(variables: List<exec.EnvVar> = []) -> exec.Child {
   server
 }
 
+pub fn start_with_memory(limit: Setting) -> exec.Child {
+  start([exec.EnvVar { name: "STET_MEMORY", value: limit }])
+}
+
 pub fn shut_down(take server: exec.Child) {
   if exec.stop(server, :term, 30s) is not :exited(0) { panic("the server didn't stop cleanly") }
 }
