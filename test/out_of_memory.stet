@@ -1,17 +1,7 @@
 // A training that doesn't fit in the server's memory ends as `stopped`, and harms nothing else.
-import json { Json }
-import multipart
-import web
-import ./service { shut_down, start, start_training, start_with_memory, when_finished, when_ready }
-
-data Batch is Json { id: Text }
-
-// This file adds no label or count to the large batch's, which are at the limits.
-fn train_on_one_file(api: web.Client) -> Text {
-  form =
-    multipart.encode([:field("label", "label 0"), :file("file", "a.txt", "text/plain", "1000000")])
-  batch = json.decode<Batch>(api.post("/batches", :bytes(form.content_type, form.body)).body)
-  start_training(api, json.object().put("batches", [batch.id]).finish())
+import ./service {
+  naming, shut_down, start, start_training, start_with_memory, upload_labels, when_finished,
+  when_ready,
 }
 
 fn main() {
@@ -20,7 +10,7 @@ fn main() {
   service.upload(api, 1)
   id = start_training(api)
   if when_finished(api, id).failure != "stopped" { panic("the training wasn't stopped") }
-  _ = when_ready(api, train_on_one_file(api))
+  _ = when_ready(api, start_training(api, naming([upload_labels(api, 0, 1)])))
   shut_down(server)
 
   // Here there's room to build the model, but not to save it. It still has to end.

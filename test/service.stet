@@ -8,6 +8,7 @@ import web
 
 data Login is Json { name: Text, password: Text }
 data Joined is Json { token: Text }
+data Batch is Json { id: Text }
 pub data LabelSummary { tokens: Int }
 
 pub data Model is Json {
@@ -59,20 +60,25 @@ pub fn words_of(label: Int) -> Text {
   List.filled_by(words_per_label, i => "{1_000_000 + label * words_per_label + i}").join(" ")
 }
 
-// Each batch has 9 MB of files, with 500 labels and a million counts.
-pub fn upload(api: web.Client, batch_count: Int) {
-  labels = List.filled_by(label_count, label => "label {label}")
-  texts = List.filled_by(label_count, label => words_of(label) + " ".repeat(2_000))
+// Uploads a batch with a file for each of the labels from `first` up to `end`, and returns its id.
+pub fn upload_labels(api: web.Client, first: Int, end: Int) -> Text {
+  labels = List.filled_by(end - first, at => "label {first + at}")
+  texts = List.filled_by(end - first, at => words_of(first + at) + " ".repeat(2_000))
   var parts = List<multipart.Part>()
   for at, label in labels {
     parts.extend([:field("label", label), :file("file", "a.txt", "text/plain", texts[at])])
   }
 
   form = multipart.encode(parts)
-  for _ in 0..batch_count {
-    _ = api.post("/batches", :bytes(form.content_type, form.body))
-  }
+  json.decode<Batch>(api.post("/batches", :bytes(form.content_type, form.body)).body).id
 }
+
+// Each batch has 9 MB of files, with 500 labels and a million counts.
+pub fn upload(api: web.Client, batch_count: Int) {
+  for _ in 0..batch_count { _ = upload_labels(api, 0, label_count) }
+}
+
+pub fn naming(batches: [Text]) -> Text { json.object().put("batches", batches).finish() }
 
 pub fn start_training(api: web.Client, body: Str = `{}`) -> Text {
   api.post_json<Model>("/models", body).id

@@ -1,0 +1,27 @@
+// Every training ends, wherever it runs out of memory: in building its model, or in saving it.
+import web
+import ./service {
+  naming, shut_down, start_training, start_with_memory, upload_labels, when_finished,
+}
+
+fn main() {
+  server = start_with_memory("120M")
+  api = service.sign_up()
+
+  // Each model has 30,000 more counts than the one before.
+  batches = List.filled_by(16, at => upload_labels(api, 15 * at, 15 * (at + 1)))
+  ids = List.filled_by(batches.size, at => start_training(api, naming(batches[..at + 1])))
+  var endings = List<Text>()
+  for id in ids {
+    model = when_finished(api, id)
+    endings.push(if model.status == "ready" { model.status } else { model.failure })
+    _ = api.request("/models/{id}", web.Request { method: "DELETE" })
+  }
+
+  if endings[0] != "ready" or endings[ids.size - 1] != "stopped" {
+    panic("the sizes don't reach from one that fits to one that doesn't")
+  }
+
+  if not endings.all(ending => ending is "ready" | "stopped") { panic("one failed another way") }
+  shut_down(server)
+}
