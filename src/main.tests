@@ -260,6 +260,21 @@ test "whenever an orderly shutdown comes, an accepted training still finishes" w
   })
 }
 
+test "however long the disk is out of use, an accepted training still gives a model"
+    with scenarios {
+  with_server(() => {
+    ann = sign_up("ann")
+    _ = upload(ann, examples)
+    set_disk_fault(:slow(1s))
+    ids = tasks.map_index(3, _ => start_training(ann))
+    set_disk_fault(each(:full, :error))
+    wait(3h)
+    expect stored_rows("models").any(row => row.value.contains("pending"))
+    set_disk_fault(:ok)
+    for id in ids { expect when_finished(ann, id).text_at("status") == "ready" }
+  })
+}
+
 test "teams with backlogs don't hold up another's training" with scenarios {
   with_server(() => {
     teams = ["ann", "bo", "cy"].map(name => sign_up(name))

@@ -1,7 +1,6 @@
 // Trains models in the background. Each is a saved job, so it survives a restart, and teams take
 // turns.
 import cores
-import error
 import json { Json }
 import logging
 import tasks
@@ -21,8 +20,10 @@ const options = jobs.Options {
   max_concurrent_per_owner: 1,
   try_timeout: 10m,
   limits: tasks.Limits { cpu: :total(5m) },
-  give_up: :not_ever,
+  give_up: :not_ever,  // The model would stay pending, so `run` ends it after `max_tries`.
 }
+
+const max_tries = 4
 
 data Limits { labels: Int = 500, counts: Int = 1_000_000, export_bytes: Int = 32_000_000 }
 
@@ -48,15 +49,16 @@ pub fn add_workers(edit router: http.Router<Text>) {
     operator => Trainings {}.run(
       database,
       :exact,
-      job => run(operator, job.value),
+      job => run(operator, job.value, job.earlier_tries),
       (state, tx, job, outcome) => save(edit state, edit tx, operator, job, outcome),
       options,
     ),
   )
 }
 
-// Returns none if the model was deleted while it waited.
-fn run(operator: Operator, job: Job) -> Status? {
+// Returns none if the model was deleted while it waited. `earlier_tries` is how many have failed,
+// whether here or while their outcome was being saved.
+fn run(operator: Operator, job: Job, earlier_tries: Int) -> Status? {
   claim before build(given, _) {
     any files_of(_, viewer, id) returned some(files) {
       viewer.team() == job.team and id == job.id and given == files
@@ -67,18 +69,24 @@ fn run(operator: Operator, job: Job) -> Status? {
     status is :failed(:stopped) or any build(_, _) returned built { identical(built, status) }
   }
 
+  if earlier_tries >= max_tries {
+    logging.error("training stopped", [("model", "{job.id}"), ("reason", "every try failed")])
+    return Status.failed(:stopped)
+  }
+
   files = try files_of(database.state(), access.worker_for(operator, job.team), job.id)
 
   // The same files would panic or run out of memory again, so that's recorded and not retried.
   outcome = tasks.isolated(
     () => cores.compute(() => build(files, Limits {}))
   ) catch tasks.StopReport(report) {
-    if tasks.is_canceled() { fail error.other("training was interrupted") }
+    if tasks.is_canceled() { fail jobs.again_in(1s) }
     logging.error("training stopped", [("model", "{job.id}"), ("reason", "{report}")])
     return Status.failed(:stopped)
   }
 
-  outcome else fail error.other("training was interrupted")
+  // Being interrupted, or finding the server busy, doesn't use up a try.
+  outcome else fail jobs.again_in(1s)
 }
 
 spec fn texts_in(batch: Batch?) -> [LabeledText] {

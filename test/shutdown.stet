@@ -1,4 +1,5 @@
 // A training that an orderly shutdown interrupts is run again, and isn't recorded as failed.
+import tasks
 import ./service { shut_down, start, start_training, when_ready }
 
 fn main() {
@@ -12,6 +13,13 @@ fn main() {
   first = when_ready(api, ids[0])
   shut_down(server)
   stopped_at = Clock.now()
+
+  // An interruption isn't a failed try, however often it comes.
+  for _ in 0..6 {
+    server = start()
+    _ = tasks.sleep(100ms)
+    shut_down(server)
+  }
 
   server = start()
   models = ids.map(id => when_ready(api, id))
