@@ -34,7 +34,8 @@
   message's tokens. A token that no file had is ignored.
 - Names sort by their Unicode code points, so `Spam` comes before `bug`.
 - A model's batches are fixed when it's asked for. A batch that's named twice is used once.
-- Two models are trained at a time, and at most one for each team.
+- One model is trained at a time, so that it needn't share memory with another, and teams take turns.
 - In the CSV, tokens with the same count are in sorted order. A cell that a spreadsheet would run or
   change, such as `007`, has a `'` before it.
-- A training that a restart interrupts is run again. One that has failed isn't, so ask for a new model.
+- A training that a restart interrupts is run again. One that runs out of memory gets four tries,
+  and is `stopped` after about 15 seconds. One that has failed isn't run again, so ask for a new model.

@@ -14,15 +14,15 @@ import ./corpus { LabeledText }
 import ./model { is_model_of, order_makes_no_difference, train }
 import ./state { Batch, database, State, Status, Trained }
 
-// One team can't have every worker, so there's room for another's training to start at once.
+// Two trainings at once would share the server's memory, so one team's could make another's fail.
 const options = jobs.Options {
-  max_concurrent: 2,
-  max_concurrent_per_owner: 1,
+  max_concurrent: 1,
   try_timeout: 10m,
   limits: tasks.Limits { cpu: :total(5m) },
   give_up: :not_ever,  // The model would stay pending, so `run` ends it after `max_tries`.
 }
 
+// A try may run out of memory only because requests were using it just then.
 const max_tries = 4
 
 data Limits { labels: Int = 500, counts: Int = 1_000_000, export_bytes: Int = 32_000_000 }
@@ -65,8 +65,15 @@ fn run(operator: Operator, job: Job, earlier_tries: Int) -> Status? {
     }
   }
 
-  claim if succeeds and result is some(status) {
-    status is :failed(:stopped) or any build(_, _) returned built { identical(built, status) }
+  claim if succeeds {
+    match result {
+      none => files_of returned none
+      some(status) => if earlier_tries >= max_tries {
+        status is :failed(:stopped)
+      } else {
+        any build(_, _) returned built { identical(built, status) }
+      }
+    }
   }
 
   if earlier_tries >= max_tries {
@@ -76,17 +83,8 @@ fn run(operator: Operator, job: Job, earlier_tries: Int) -> Status? {
 
   files = try files_of(database.state(), access.worker_for(operator, job.team), job.id)
 
-  // The same files would panic or run out of memory again, so that's recorded and not retried.
-  outcome = tasks.isolated(
-    () => cores.compute(() => build(files, Limits {}))
-  ) catch tasks.StopReport(report) {
-    if tasks.is_canceled() { fail jobs.again_in(1s) }
-    logging.error("training stopped", [("model", "{job.id}"), ("reason", "{report}")])
-    return Status.failed(:stopped)
-  }
-
   // Being interrupted, or finding the server busy, doesn't use up a try.
-  outcome else fail jobs.again_in(1s)
+  cores.compute(() => build(files, Limits {})) else fail jobs.again_in(1s)
 }
 
 spec fn texts_in(batch: Batch?) -> [LabeledText] {
