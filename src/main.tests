@@ -335,6 +335,21 @@ test "a team that leaves while it's training leaves nothing behind" with scenari
   })
 }
 
+// The store logs a change that's large enough to keep other writers waiting.
+test "a large team that leaves holds up no other" with scenarios {
+  set_time_limit(120s)
+  with_server(() => {
+    ann = sign_up("ann")
+    for _ in 0..150 { _ = upload(ann, [("bug", "crash")]) }
+    for _ in 0..100 { _ = start_training(ann) }
+    since = checkpoint()
+    expect ann.delete("/me").status() == 204
+    wait(1m)
+    expect stored_rows("models").is_empty() and stored_rows("batches").is_empty()
+    expect not since.was_logged("other changes wait")
+  })
+}
+
 fn classify(client: TestClient, id: Str, text: Str) -> Reply {
   client.post("/models/{id}/classify", json.object().put("text", text).finish())
 }
