@@ -59,6 +59,9 @@ const max_model_bytes_of_team = 128_000_000
 const max_batches = 1_000
 const max_batch_bytes_of_team = 64_000_000
 
+// Other writers wait for a change, and a model has an index entry for each of its batches.
+const max_removed_at_once = 5
+
 pub type State {
   pub batches: store.Table<Key, Private<Batch>, store.InMemory, BatchIndexes> = store.Table(),
   pub models: store.Table<Key, Private<ModelEntry>, store.InMemory, ModelIndexes> = store.Table(),
@@ -84,6 +87,8 @@ pub fn State.is_batch_in_use(self, key: Key) -> Bool { @models.count_by(it => it
 pub fn State.has_room_for(self, team: Str, trained: Trained) -> Bool {
   @models.sum_by(it => it.bytes_of_team, team) + trained.export_bytes <= max_model_bytes_of_team
 }
+
+fn State.rows_of(self, team: Str) -> Int { @batches.count_under(team) + @models.count_under(team) }
 
 fn State.may_start(self, team: Str, entry: ModelEntry) -> Bool {
   ids = entry.batches
@@ -189,6 +194,11 @@ pub State is saved_state.Stored {
       "a team's models fit its quota",
       models.count_under(tx.user_id) <= max_models,
       message: "A team can keep 1,000 models. Delete some first.",
+    )
+
+    tx.guard_rule(
+      "a change removes only a few rows",
+      before.rows_of(tx.user_id) - after.rows_of(tx.user_id) <= max_removed_at_once,
     )
   }
 }

@@ -119,6 +119,25 @@ test "a team's models fit its quota" {
   )
 }
 
+fn may_remove(batch_count: Int, model_count: Int) -> Bool {
+  is_allowed_after(
+    state => for i in 1..10 {
+      put_batch(edit state, "ann", "b{i}")
+      put_model(edit state, "ann", pending, "m{i}")
+    },
+    "ann",
+    state => {
+      for i in 1..=batch_count { state.batches.remove(("ann", "b{i}")) }
+      for i in 1..=model_count { state.models.remove(("ann", "m{i}")) }
+    },
+  )
+}
+
+test "a change removes only a few rows" {
+  expect may_remove(5, 0) and may_remove(0, 5)
+  expect not may_remove(6, 0) and not may_remove(0, 6) and not may_remove(3, 3)
+}
+
 test "a removed team's rows are deleted, and nobody else's are" {
   var state = State {}, tx = saved_state.fake_tx("ann", Moment.epoch())
   for team in ["ann", "bo"] {
