@@ -98,19 +98,25 @@ fn State.may_start(self, team: Str, entry: ModelEntry) -> Bool {
     and every at in 1..ids.size { ids[at - 1] < ids[at] }
 }
 
-// Deletes a removed team's rows. The library calls it as that team.
-pub fn State.remove_member(edit self, edit tx: Tx, _member_id: Str) {
+// Deletes a few of a removed team's rows, and returns false once they're all gone. The library
+// calls it as that team.
+pub fn State.remove_some_rows(edit self, edit tx: Tx, _member_id: Str) -> Bool {
   claim every key: Key {
-    identical(@models.row(key), if key.0 == tx.user_id { none } else { (old @models).row(key) })
-      and identical(
-        @batches.row(key),
-        if key.0 == tx.user_id { none } else { (old @batches).row(key) },
-      )
+    if key.0 == tx.user_id {
+      (@models.row(key) is none or (result and identical(@models.row(key), (old @models).row(key))))
+        and (@batches.row(key) is none
+          or (result and identical(@batches.row(key), (old @batches).row(key))))
+    } else {
+      identical(@models.row(key), (old @models).row(key))
+        and identical(@batches.row(key), (old @batches).row(key))
+    }
   }
 
   State { batches: _, models: _ } = self  // A new table won't compile until it's listed here.
-  _ = @models.remove_range(:under(tx.user_id))
-  _ = @batches.remove_range(:under(tx.user_id))
+
+  // The models go first, since a batch is kept for as long as a model uses it.
+  room = max_removed_at_once - @models.remove_range(:under(tx.user_id), max_removed_at_once).size
+  room <= 0 or @batches.remove_range(:under(tx.user_id), room).size >= room
 }
 
 pub State is saved_state.Stored {

@@ -145,7 +145,16 @@ test "a removed team's rows are deleted, and nobody else's are" {
     put_model(edit state, team, pending)
   }
 
-  state.remove_member(edit tx, "ann")
+  for i in 1..each(1..12) { put_batch(edit state, "ann", "b{i}") }
+  for i in 1..each(1..12) { put_model(edit state, "ann", pending, "m{i}") }
+  var has_more = true
+  while has_more {
+    before = copy state
+    has_more = state.remove_some_rows(edit tx, "ann")
+    saved_state.run_rules(before, state, edit tx)
+    expect tx.broken_rule is none
+  }
+
   expect state.batches.all().keys() == [("bo", "b0")]
   expect state.models.all().keys() == [("bo", "m0")]
 }
