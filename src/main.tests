@@ -320,6 +320,33 @@ test "a model that's deleted while it's pending stays deleted, and holds up no o
   })
 }
 
+test "deleting pending models doesn't let a team fill the queue" with scenarios {
+  set_time_limit(5m)
+  with_server(() => {
+    ann = sign_up("ann")
+    _ = upload(ann, examples)
+    rows_before = stored_rows().size
+    set_disk_fault(:slow(1s))
+    _ = tasks.map_index(
+      50,
+      _ => for _ in 0..45 {
+        reply = ann.post("/models", `{}`)
+        if reply.status() == 202 {
+          expect ann.delete("/models/{reply.text_at("id")}").status() == 204
+        } else {
+          expect reply.status() == 429 and reply.contains("queue_full")
+        }
+      },
+    )
+
+    // That leaves room for a team to delete 1,000 pending models, and ask for them all again.
+    expect 1_990 <= stored_rows().size - rows_before <= 2_010
+    set_disk_fault(:ok)
+    wait(1m)
+    expect train(ann).text_at("status") == "ready"
+  })
+}
+
 test "a team that leaves while it's training leaves nothing behind" with scenarios {
   with_server(() => {
     ann = sign_up("ann")
