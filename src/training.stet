@@ -37,8 +37,17 @@ Trainings is jobs.Queue {
   Value = Job
 }
 
+// A deleted model's job stays in the queue until its turn. This is twice a team's quota of models,
+// so that it can delete them all and ask for them again.
+const max_queued = 2_000
+
 // Call this in the change that adds the model.
 pub fn enqueue(edit tx: Tx, id: Str) {
+  // Jobs are stored too, so none is added unless its team has room for it.
+  claim before jobs.Queue.add(_, _, owner, _) {
+    last jobs.Queue.count_for(_, _, owner) returned queued and queued < max_queued
+  }
+
   team = copy tx.user_id
   Trainings {}.add(edit tx, team, Job { team, id })
 }
