@@ -54,6 +54,7 @@ Scores and log probabilities are natural logarithms, to 12 places.
 | An upload is at most 500 files and 10 MB | 413 |
 | A message is at most 250,000 bytes | 400 |
 | A team keeps at most 1,000 batches, 64 MB of files and 1,000 models | 409 |
+| A team has at most 2,000 trainings queued, counting those of models that it has deleted | 429 |
 | A model has at most 500 labels | Its `failure` is `too_many_labels` |
 | A model has at most a million counts (one for each token of each label), and a 32 MB export | `too_large` |
 | A team's models' exports come to at most 128 MB | `over_quota` |

@@ -1,6 +1,7 @@
 // Trains models in the background. Each is a saved job, so it survives a restart, and teams take
 // turns.
 import cores
+import error
 import json { Json }
 import logging
 import tasks
@@ -49,6 +50,10 @@ pub fn enqueue(edit tx: Tx, id: Str) {
   }
 
   team = copy tx.user_id
+  if Trainings {}.count_for(tx, team) >= max_queued {
+    fail error.new(429, "Too many trainings are queued. Try again later.", code: "queue_full")
+  }
+
   Trainings {}.add(edit tx, team, Job { team, id })
 }
 
