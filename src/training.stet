@@ -134,26 +134,32 @@ fn files_of(state: State, viewer: access.Viewer, id: Str) -> List<LabeledText>? 
   files
 }
 
-// Says that the training has ended, and that a model from it has the counts of `files` and the
-// fingerprint of its own export.
+// Says that the training has ended, and that a model from it has the counts of `files`, and the
+// fingerprint and size of its own export.
 spec fn is_outcome_of(status: Status, files: [LabeledText]) -> Bool {
   match status {
     :pending => false
-    :failed(_) => true
+    :failed(reason) => reason is :too_many_labels | :too_large
     :ready(trained) => is_model_of(trained.model, files) and any exported: Text {
       audit.is_export_of(exported, trained.model)
         and trained.fingerprint == audit.fingerprint(exported)
+        and trained.export_bytes == exported.size
     }
   }
+}
+
+fn labels_in(files: [LabeledText]) -> Set<Text> {
+  claim every name: Text { result.has(name) == files.any(file => file.label == name) }
+
+  var labels = Set<Text>()
+  for file in files { labels.add(file.label) }
+  labels
 }
 
 fn build(files: [LabeledText], limits: Limits) -> Status {
   claim is_outcome_of(result, files)
 
-  if Set.of(files.map(file => file.label[..])).size > limits.labels {
-    return :failed(:too_many_labels)
-  }
-
+  if labels_in(files).size > limits.labels { return :failed(:too_many_labels) }
   model = train(files, limits.counts) else return :failed(:too_large)
   exported = audit.export(model)
   if exported.size > limits.export_bytes { return :failed(:too_large) }
@@ -167,9 +173,16 @@ fn build(files: [LabeledText], limits: Limits) -> Status {
 pub proof fn order_leaves_the_fingerprint(files: List<LabeledText>, reordered: List<LabeledText>) {
   require is_permutation(files, reordered)
 
-  claim if build(files, Limits {}) is :ready(one) and build(reordered, Limits {}) is :ready(other) {
-    one.fingerprint == other.fingerprint and identical(one.model, other.model)
+  // Both give the same model, or both fail for the same reason.
+  claim if build(files, Limits {}) returns one and build(reordered, Limits {}) returns other {
+    match (one, other) {
+      (:ready(a), :ready(b)) => a.fingerprint == b.fingerprint and identical(a.model, b.model)
+      else => one == other
+    }
   }
+
+  prove labels_in(files) == labels_in(reordered)
+  prove labels_in(files).size == labels_in(reordered).size
 
   order_makes_no_difference(files, reordered, Limits {}.counts)
 }
@@ -197,7 +210,11 @@ fn finish(edit state: State, tx: Tx, id: Str, status: Status) {
   claim state.models.differs_only_at(old state.models, key)
   claim if succeeds {
     state.model_at(key) is some(saved)
-      and (identical(saved.status, status) or saved.status is :failed(:over_quota))
+      and if status is :ready(trained) and not (old state).has_room_for(tx.user_id, trained) {
+        saved.status is :failed(:over_quota)
+      } else {
+        identical(saved.status, status)
+      }
   }
 
   viewer = access.writer_for(tx)
