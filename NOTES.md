@@ -9,7 +9,16 @@
   same message. A script that retries an upload should send an `idempotency-key` header.
 - **Should an invisible character between a letter and its accent be ignored?** Today it stops them
   from joining, so `cafe`, U+200B, U+0301 is another token than `café`, and a spammer could use that
-  to disguise a word. Mending it would change the fingerprints of files that have such text.
+  to disguise a word. So do Cyrillic look-alikes and full-width letters, which mending it wouldn't
+  help. It's left, since any such change would alter the fingerprints of files that have such text.
+- **Who may sign up?** Here anyone who can reach the server may, and a team at its quotas takes about
+  1 GB of memory. So a few strangers could fill it. The alternative is to have an operator add teams.
+- **Should labels that look alike be one?** Here `bug` with a byte-order mark or another invisible
+  character is accepted as a second label, and so is each encoding of `café`. They could be refused.
+- **Should the CSV protect cells that look like dates?** A spreadsheet may show the token `mar12` or
+  the label `Jan 5` as a date. Preventing that puts a `'` before every cell with a digit, such as `P1`.
+- **Should a file with NUL bytes be refused?** English in UTF-16 with no byte-order mark is also
+  valid UTF-8, so it's accepted, and each of its letters is a token.
 
 ## Rules that must always hold
 1. A label's token count is the number of tokens in that label's files, no more and no fewer.
@@ -33,9 +42,12 @@
 - A label's score is ln(its share of the files), plus the smoothed log probability of each of the
   message's tokens. A token that no file had is ignored.
 - Names sort by their Unicode code points, so `Spam` comes before `bug`.
+- Scores are compared as they're shown, to 12 places. So rounding can decide between two labels whose
+  probabilities differ by less than about one part in 10^10 for each token of the message.
 - A model's batches are fixed when it's asked for. A batch that's named twice is used once.
 - One model is trained at a time, so that it needn't share memory with another, and teams take turns.
-- In the CSV, tokens with the same count are in sorted order. A cell that a spreadsheet would run or
-  change, such as `007`, has a `'` before it.
+- In the CSV, tokens with the same count are in sorted order. A cell that a spreadsheet would run, or
+  change as a number, such as `007`, has a `'` before it.
+- A team that's deleted loses access at once, and its files and models are removed in the background.
 - A training that a restart interrupts is run again. One that runs out of memory gets four tries,
   and is `stopped` after about 15 seconds. One that has failed isn't run again, so ask for a new model.

@@ -60,19 +60,23 @@ Scores and log probabilities are natural logarithms, to 12 places.
 | A team's models' exports come to at most 128 MB | `over_quota` |
 | A training has to fit in the server's memory | `stopped` |
 
-All data is held in memory. At these limits a training takes about a second and a few hundred MB.
+All data is held in memory, and a team at its quotas takes about 1 GB. At these limits a training
+takes a few hundred MB more, and from one second for ASCII text to six for the costliest Unicode.
 
 ## What's proved, and what isn't
 
 **Proved, of training:**
 - A label's token count is the total number of tokens in its files. Its count of each token, its
   count of files and the vocabulary's size are exact too. Splitting a text into tokens is only tested.
-- The same files in any order give an identical model, with the same fingerprint.
+- The same files in any order give an identical model, with the same fingerprint, or else break the
+  same limit. That takes it that the server's memory doesn't run out.
 - An upload is read as all of its files, each with its own label. A request for a model chooses just
   the batches that it names, or all of the team's. That the routes save these is only tested.
 - A training reads every file of the model's batches once, and no others. If it gives a model, that
-  has those files' counts and the fingerprint of its own export. It's saved as it was built, or else
-  as `over_quota`. That the job queue passes a training's outcome on to be saved is only tested.
+  has those files' counts and the fingerprint of its own export. It's saved as it was built, unless
+  the team has no room for it. It's `stopped` only after four failed tries. That the job queue counts
+  the tries, and passes a training's outcome on to be saved, is only tested.
+- A training is queued only if its team has fewer than 2,000 in the queue.
 - An export is JSON that has exactly the model's counts, with its labels and tokens in sorted order.
   That its fingerprint is the SHA-256 of those bytes is only tested.
 
@@ -82,7 +86,8 @@ All data is held in memory. At these limits a training takes about a second and 
   larger. That takes the constant for ln 2 on trust, and tests check it.
 - Each label is scored once. Its score is ln(its share of the files), plus the smoothed log
   probability of each of the message's tokens that the model has seen.
-- The label that's chosen has the highest score, and of those that tie, the first name.
+- The label that's chosen has the highest score, and of those that tie, the first name. A score is
+  a sum of rounded logarithms, so if two labels are very nearly tied, the less likely may win.
 - Scoring can't overflow or panic, if the model has a label and the message has at most 400,000 tokens.
 
 **Proved, of the stored data,** taking the store's own code on trust:
@@ -94,7 +99,8 @@ All data is held in memory. At these limits a training takes about a second and 
   nothing of timing, and the lists and the replies to writes are only tested.
 
 **Checked as it runs:**
-- A change is refused if it deletes a batch that a model uses, or takes a team past a quota.
+- A change is refused if it deletes a batch that a model uses, or takes a team past a quota, or
+  leaves it over five rows fewer, which could keep other teams waiting.
 - A model has at most a billion files, and no smoothed probability has a denominator over a billion.
   That's checked when it's trained or loaded, and the quotas keep it far below.
 - A model that classifies has a label, and the message has at most 400,000 tokens. A request can't
@@ -107,5 +113,7 @@ All data is held in memory. At these limits a training takes about a second and 
 - Valid requests are accepted, and a training that's within the limits gives a model. The proofs
   would allow a refusal. Replies and the CSV show what the proved functions return.
 - Accepted uploads and trainings survive crashes, power failures, a full disk and an orderly shutdown.
-- A training that runs out of memory ends as `stopped`, and the server carries on.
+- A training that runs out of memory, as it's built or saved, ends as `stopped`, and the server
+  carries on. One that fits gives a model, despite another team's trainings or a burst of its
+  downloads. Requests that keep the memory full through all four tries would still stop it.
 - Teams take turns at training, and no route shows one team's data to another.

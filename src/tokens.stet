@@ -8,7 +8,7 @@ type Role =
   | word_part  // joins the characters around it
   | accent     // joins the token before it, if there is one
   | own_token  // belongs to a script that has no spaces between its words
-  | invisible  // is left out, so that it can't be used to disguise a word
+  | invisible  // is left out, so that it doesn't split a word
   | separator
 
 fn role_of(c: Char) -> Role {
