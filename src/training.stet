@@ -182,7 +182,6 @@ pub proof fn order_leaves_the_fingerprint(files: List<LabeledText>, reordered: L
   }
 
   prove labels_in(files) == labels_in(reordered)
-  prove labels_in(files).size == labels_in(reordered).size
 
   order_makes_no_difference(files, reordered, Limits {}.counts)
 }

@@ -52,7 +52,6 @@ proof fn near_gives_log(n: Int, exponent: Int, mantissa: Int, error: Int) {
   require is_near(n, exponent, mantissa, error)
   claim exponent <= whole_log2(n) <= exponent + 2
 
-  mul_monotonic(mantissa, 2 * one, two_to(exponent))
   two_to_order(exponent, whole_log2(n) + 1)
   two_to_order(whole_log2(n), exponent + 3)
 }
