@@ -46,11 +46,14 @@ pub fn shut_down(take server: exec.Child) {
   if exec.stop(server, :term, 30s) is not :exited(0) { panic("the server didn't stop cleanly") }
 }
 
-pub fn sign_up(name: Str = "support") -> web.Client {
+pub fn sign_up(name: Str = "support") -> web.Client { client_from("/join", name) }
+pub fn log_in(name: Str = "support") -> web.Client { client_from("/login", name) }
+
+fn client_from(path: Url, name: Str) -> web.Client {
   url = settings.url("URL") else panic("URL isn't set")
   var api = web.Client { site: web.site(url) }
   login = Login { name, password: "a long password" }
-  token = api.post_json<Joined>("/join", json.encode(login)).token
+  token = api.post_json<Joined>(path, json.encode(login)).token
   api.auth = web.bearer_from_secret(copy token, url)
   api
 }

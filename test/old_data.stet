@@ -1,0 +1,44 @@
+// Data from before uploads were checked for twin labels and NUL bytes still opens, and gives the
+// same answers. old_store/ is what that program saved: one batch, with `app crash` under U+FEFF
+// `bug` and `a` NUL `b` under `cafe` U+0301, and a model of it. Today's program can't write it
+// again.
+import io
+import json { Json }
+import web
+import ./service { Model, shut_down, start, start_training, when_ready }
+
+const old_store = embed "old_store/"
+const batch_id = "06647a962a8a70e0121c198e235fc82a"
+const model_id = "06647a962ac1204e586ba9fd72d71446"
+const fingerprint = "c2c745312eb791b052d5c2aa92e47dc39d1b5a209c344d648d6ef5ce6fcd7825"
+
+data Labeled is Json { label: Text }
+data Batch is Json { files: List<Labeled> }
+
+fn check_model(api: web.Client, id: Str) {
+  if when_ready(api, id).fingerprint != fingerprint { panic("the fingerprint has changed") }
+
+  verdict = api.post_json<Labeled>("/models/{id}/classify", `{"text": "crash"}`)
+  if verdict.label != "\u{feff}bug" { panic("a message has another label") }
+
+  table = api.get("/models/{id}/top-tokens.csv?label=cafe%CC%81").text()
+  if not table.contains("\"cafe\u{301}\",\"2\",\"b\",\"1\",\"-1.098612288668\"") {
+    panic("the top tokens have changed")
+  }
+}
+
+fn main() {
+  io.make_folders("data")
+  for (name, bytes) in old_store { io.save("data/{name}", bytes) }
+  server = start()
+  api = service.log_in()
+
+  labels = api.get_json<Batch>("/batches/{batch_id}").files.map(file => file.label)
+  if labels != ["\u{feff}bug", "cafe\u{301}"] { panic("the labels have changed") }
+  check_model(api, model_id)
+  check_model(api, start_training(api))
+
+  // The old batch doesn't get in the way of the team's next upload.
+  _ = service.upload_labels(api, 0, 1)
+  shut_down(server)
+}

@@ -1,0 +1,2 @@
+
+560918635 6529 10 2 4323
