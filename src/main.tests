@@ -8,7 +8,7 @@ import server/access_test { Customer }
 import server/request_search
 import server/scenarios {
   Reply, TestClient, anonymous, as_user, becomes_true, checkpoint, day, kill, power_loss,
-  send_sigterm, set_disk_fault, start, stored_rows, wait,
+  send_sigterm, set_disk_fault, start, start_command, stored_rows, wait,
 }
 import server/two_worlds
 
@@ -476,5 +476,59 @@ test "an old session needs the password to delete the account" with scenarios {
     wait(day)
     expect ann.delete("/me").status() == 403
     expect ann.call("DELETE", "/me", `{"password":"ann password"}`).status() == 204
+  })
+}
+
+const join_code = "correct-horse-battery"
+
+fn with_join_code(scenario: fn()) {
+  scenarios.run(main, settings: ["JOIN_CODE={join_code}"], scenario)
+}
+
+fn join(name: Str, code: Str?) -> Reply {
+  var body = json.object().put("name", name).put("password", "{name} password")
+  if code is some(sent) { body = body.put("code", sent) }
+  anonymous().post("/join", body.finish())
+}
+
+fn is_refusal(reply: Reply, status: Int, code: Str) -> Bool {
+  reply.status() == status and reply.text_at("error") == code
+}
+
+test "while a join code is set, a team needs it to sign up" with scenarios {
+  with_join_code(() => {
+    wrong: List<Str?> = [none, "correct-horse-batter", "Correct-horse-battery"]
+    for code in wrong { expect is_refusal(join("ann", code), 403, "bad_code") }
+    expect anonymous().post("/login", "name=ann&password=ann+password", :form).status() == 401
+
+    joined = join("ann", join_code)
+    expect joined.status() == 200 and not joined.text_at("token").is_empty()
+    expect is_refusal(join("ann", "Correct-horse-battery"), 403, "bad_code")
+    expect is_refusal(join("ann", join_code), 409, "taken")
+  })
+}
+
+test "teams log in as before when the join code is set or changed" with scenarios {
+  with_server(() => {
+    expect join("bob", none).status() == 200
+    expect join("cy", "a code that nobody asked for").status() == 200
+
+    start(["JOIN_CODE={join_code}"])
+    batch = upload(as_user("ann").with_login(join("ann", join_code)), examples).text_at("id")
+
+    start(["JOIN_CODE=éééééééé"])  // That's 16 bytes.
+    expect log_in("ann").get("/batches").text_at("batches.0.id") == batch
+    expect log_in("bob").get("/batches").status() == 200
+    expect is_refusal(join("di", join_code), 403, "bad_code")
+    expect join("di", "éééééééé").status() == 200
+  })
+}
+
+test "the server doesn't start with a join code of under 16 bytes" with scenarios {
+  code = each("", "fifteen-bytes-x")
+  scenarios.run(main, autostart: false, settings: ["JOIN_CODE={code}"], () => {
+    server = start_command("")
+    expect server.wait_for_exit(10s) == 2
+    expect server.stderr().contains("JOIN_CODE") and not server.stderr().contains("fifteen")
   })
 }
