@@ -4,6 +4,7 @@
 import cores
 import settings
 import system
+import server/account
 import server/auth
 import server/config
 import server/http
@@ -13,6 +14,7 @@ import server/saved_state
 import ./access
 import ./accounts
 import ./batches
+import ./join_code
 import ./models
 import ./privacy
 import ./results
@@ -27,6 +29,16 @@ claim never uses private_rows.read_as except [
   access.worker_for,
 ]
 
+// While a join code is set, no team is created unless that request has the code. The limits in
+// package.stet rule out the library's other ways to add one.
+claim before members.sign_up_by_name(request, _) {
+  any join_code.required() returned code {
+    code is none or any account.text_in(asked, field) returned sent {
+      identical(asked, request) and field == "code" and code == some(sent.bytes)
+    }
+  }
+}
+
 fn add_routes(edit router: http.Router<Text>) {
   accounts.add_routes(edit router)
   batches.add_routes(edit router)
@@ -40,7 +52,8 @@ fn sign_in(request: http.SignInRequest) -> auth.SignIn<Text> {
   members.identify_caller(request, database.members())
 }
 
-// HOSTS lists the names that the server answers to, and DATA is the folder for its data.
+// HOSTS lists the names that the server answers to, DATA is the folder for its data, and JOIN_CODE
+// is what a new team has to send.
 fn main() {
   system.private_file_modes()  // so that this machine's other users can't read what it saves
   host = settings.host("HOST") else "127.0.0.1"
@@ -53,7 +66,8 @@ fn main() {
 
   // Check the settings first, since opening the data may upgrade it, and that can't be undone.
   http_config.validate(host)
-  with saved_state.Store = database.open() {
+  code = join_code.from_settings()
+  with settings.Given = settings.give(code), saved_state.Store = database.open() {
     cores.each(config.core_count(port), _ => {
       http.serve(
         host,

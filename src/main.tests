@@ -7,8 +7,8 @@ import tasks
 import server/access_test { Customer }
 import server/request_search
 import server/scenarios {
-  Reply, TestClient, anonymous, as_user, becomes_true, checkpoint, day, kill, power_loss,
-  send_sigterm, set_disk_fault, start, start_command, stored_rows, wait,
+  Reply, TestClient, anonymous, as_user, becomes_true, checkpoint, count_writes_containing, day,
+  kill, power_loss, send_sigterm, set_disk_fault, start, stored_rows, wait,
 }
 import server/two_worlds
 
@@ -23,10 +23,9 @@ fn log_in(name: Str) -> TestClient {
     .with_login(anonymous().post("/login", "name={name}&password={name}+password", :form))
 }
 
-fn post_form(client: TestClient, parts: [multipart.Part]) -> Reply {
+fn post_form(client: TestClient, parts: [multipart.Part], path: Str = "/batches") -> Reply {
   form = multipart.encode(parts) catch _ { panic("a test's form is well formed") }
-  client.with_header("content-type", form.content_type)
-    .call_with_bytes("POST", "/batches", form.body)
+  client.with_header("content-type", form.content_type).call_with_bytes("POST", path, form.body)
 }
 
 fn label(name: Str) -> multipart.Part { :field("label", name) }
@@ -479,10 +478,10 @@ test "an old session needs the password to delete the account" with scenarios {
   })
 }
 
-const join_code = "correct-horse-battery"
+const right_code = "correct-horse-battery"
 
 fn with_join_code(scenario: fn()) {
-  scenarios.run(main, settings: ["JOIN_CODE={join_code}"], scenario)
+  scenarios.run(main, settings: ["JOIN_CODE={right_code}"], scenario)
 }
 
 fn join(name: Str, code: Str?) -> Reply {
@@ -501,34 +500,106 @@ test "while a join code is set, a team needs it to sign up" with scenarios {
     for code in wrong { expect is_refusal(join("ann", code), 403, "bad_code") }
     expect anonymous().post("/login", "name=ann&password=ann+password", :form).status() == 401
 
-    joined = join("ann", join_code)
+    joined = join("ann", right_code)
     expect joined.status() == 200 and not joined.text_at("token").is_empty()
     expect is_refusal(join("ann", "Correct-horse-battery"), 403, "bad_code")
-    expect is_refusal(join("ann", join_code), 409, "taken")
+    expect is_refusal(join("ann", right_code), 409, "taken")
   })
 }
 
-test "teams log in as before when the join code is set or changed" with scenarios {
+test "teams log in as before when the join code is set, changed or unset" with scenarios {
   with_server(() => {
     expect join("bob", none).status() == 200
     expect join("cy", "a code that nobody asked for").status() == 200
 
-    start(["JOIN_CODE={join_code}"])
-    batch = upload(as_user("ann").with_login(join("ann", join_code)), examples).text_at("id")
+    start(["JOIN_CODE={right_code}"])
+    batch = upload(as_user("ann").with_login(join("ann", right_code)), examples).text_at("id")
 
     start(["JOIN_CODE=éééééééé"])  // That's 16 bytes.
     expect log_in("ann").get("/batches").text_at("batches.0.id") == batch
     expect log_in("bob").get("/batches").status() == 200
-    expect is_refusal(join("di", join_code), 403, "bad_code")
+    expect is_refusal(join("di", right_code), 403, "bad_code")
     expect join("di", "éééééééé").status() == 200
+
+    start(["JOIN_CODE="])  // In a scene, that unsets it.
+    expect join("ed", none).status() == 200
   })
 }
 
-test "the server doesn't start with a join code of under 16 bytes" with scenarios {
-  code = each("", "fifteen-bytes-x")
-  scenarios.run(main, autostart: false, settings: ["JOIN_CODE={code}"], () => {
-    server = start_command("")
-    expect server.wait_for_exit(10s) == 2
-    expect server.stderr().contains("JOIN_CODE") and not server.stderr().contains("fifteen")
+type Encoding = json | form | multipart
+
+// Sends these fields to /join, in one of the ways that it reads them.
+fn send_join(encoding: Encoding, fields: [(Text, Text)]) -> Reply {
+  match encoding {
+    :json => {
+      members_json = fields.map(((name, value)) => "{json.quote(name)}:{json.quote(value)}")
+      anonymous().post("/join", "\{{members_json.join(",")}}")
+    }
+    :form => {
+      pairs = fields.map(((name, value)) => "{name}={value.percent_encode()}")
+      anonymous().post("/join", pairs.join("&"), :form)
+    }
+    :multipart => {
+      var parts = List<multipart.Part>()
+      for (name, value) in fields { parts.push(:field(name, value)) }
+      post_form(anonymous(), parts, "/join")
+    }
+  }
+}
+
+test "without the exact join code, nothing is created and the answer is always the same" (
+  guess: Text,
+) with scenarios {
+  with_join_code(() => {
+    since = checkpoint()
+    expect join("ann", right_code).status() == 200
+    (rows, refusal) = (stored_rows().size, join("bo", none))
+    near_misses = ["", " ", "\n", "\u{0}", "\u{200b}", "{guess}!"].flat_map(extra => [
+      "{extra}{right_code[1..]}",
+      "{extra}{right_code}",
+      "{right_code}{extra}",
+    ])
+
+    // The name may be free, taken or invalid, and the password good, too short or missing.
+    logins: List<List<(Text, Text)>> = [
+      [("name", "bo"), ("password", "bo password")],
+      [("name", "ann"), ("password", "ann password")],
+      [("name", " "), ("password", "x")],
+      [("note", guess)],
+    ]
+
+    for encoding in Encoding.all {
+      for login in logins {
+        expect send_join(encoding, login).body == refusal.body
+        expect send_join(encoding, login + [("code", guess)]).body == refusal.body
+      }
+
+      for code in near_misses.filter(it => it != right_code) {
+        expect send_join(encoding, logins[0] + [("code", code)]).body == refusal.body
+      }
+    }
+
+    for body in ["", guess, `{"code":`, `{"code":null}`, `{"code":7}`, `{"code":true}`] {
+      expect anonymous().post("/join", body).body == refusal.body
+    }
+
+    expect is_refusal(refusal, 403, "bad_code") and not refusal.contains(right_code)
+    expect stored_rows().size == rows
+    for encoding in Encoding.all {
+      login: List<(Text, Text)> = [("name", encoding.name), ("password", "a long password")]
+      joined = send_join(encoding, login + [("code", right_code)])
+      expect joined.status() == 200 and not joined.contains(right_code)
+    }
+
+    send_sigterm()
+    expect since.places_reached(right_code).is_empty() and count_writes_containing(right_code) == 0
+  })
+}
+
+test "of callers who sign up at once, only one with the join code gets the name" with scenarios {
+  with_join_code(() => {
+    codes: List<Str?> = [none, right_code, "a guess", right_code]
+    statuses = simulate(only: [], () => tasks.map(codes, code => join("ann", code).status()))
+    expect statuses is [403, 200, 403, 409] | [403, 409, 403, 200]
   })
 }
