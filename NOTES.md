@@ -11,8 +11,6 @@
   from joining, so `cafe`, U+200B, U+0301 is another token than `café`, and a spammer could use that
   to disguise a word. So do Cyrillic look-alikes and full-width letters, which mending it wouldn't
   help. It's left, since any such change would alter the fingerprints of files that have such text.
-- **Who may sign up?** Here anyone who can reach the server may, and a team at its quotas takes about
-  1 GB of memory. So a few strangers could fill it. The alternative is to have an operator add teams.
 - **Should labels that look alike be one?** Here `bug` with a byte-order mark or another invisible
   character is accepted as a second label, and so is each encoding of `café`. They could be refused.
 - **Should the CSV protect cells that look like dates?** A spreadsheet may show the token `mar12` or
@@ -30,8 +28,11 @@
 7. No team can see or change another team's files or models.
 8. A model is trained on every file of its batches, each once, and its export has exactly its counts.
 9. A text has the same tokens in every release, since auditors' fingerprints depend on them.
+10. While a join code is set, no team is created without it. The code is in no reply and no log.
 
 ## Other rules
+- The join code is checked before the name and password, so a refusal doesn't show which names are
+  taken. A body that can't be read counts as having no code. If none is set, a `code` is ignored.
 - A batch with a bad file or label in it is refused whole.
 - A label is 1 to 100 bytes, with no control characters and no spaces at its ends. Labels are
   compared exactly, so `Bug` and `bug` are two.

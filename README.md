@@ -10,7 +10,12 @@ add-one smoothing. The same files always give the same model, so auditors can co
     tmp/main
 
 It listens on 127.0.0.1:8080 and keeps its data in data/. Set `HOST`, `PORT` and `DATA` to change
-those. Anyone who can reach it can sign up a team.
+those.
+
+**Set `JOIN_CODE` whenever others can reach the server.** Without it anyone may sign up, and each
+team may take about 1 GB of memory. With it, `POST /join` needs a `code` field that equals it, or gets
+403 `bad_code`. Teams that have already joined log in as before. The server won't start with a code
+of under 16 bytes. Wrong guesses aren't limited, so use a random one, as from `openssl rand -hex 16`.
 
     URL=http://127.0.0.1:8080
     field() { python3 -c "import json, sys; print(json.load(sys.stdin)['$1'])"; }
@@ -31,7 +36,7 @@ those. Anyone who can reach it can sign up a team.
 
 | Route | What it does |
 |-|-|
-| `POST /join`, `POST /login` | Take a team's `name` and `password`, and return a `token` |
+| `POST /join`, `POST /login` | Take a team's `name` and `password`, and return a `token`. Joining also takes the `code`, if one is set |
 | `POST /logout`, `DELETE /me` | End the session, or delete the team and all that it has |
 | `POST /batches` | Saves a multipart form of UTF-8 files. The nth `label` field goes with the nth file |
 | `GET /batches/:id` | Lists a batch's files, with their labels and SHA-256 hashes |
@@ -98,6 +103,10 @@ takes a few hundred MB more, and from one second for ASCII text to six for the c
   on another team's rows. That trusts sign-in, and each handler to pass the real caller. It says
   nothing of timing, and the lists and the replies to writes are only tested.
 
+**Proved, of signing up:**
+- While the server has a join code, a team is created only by a request whose `code` equals it. That
+  takes the library's reading of the field on trust. That `JOIN_CODE` becomes that code is only tested.
+
 **Checked as it runs:**
 - A change is refused if it deletes a batch that a model uses, or takes a team past a quota, or
   leaves it over five rows fewer, which could keep other teams waiting.
@@ -116,4 +125,6 @@ takes a few hundred MB more, and from one second for ASCII text to six for the c
 - A training that runs out of memory, as it's built or saved, ends as `stopped`, and the server
   carries on. One that fits gives a model, despite another team's trainings or a burst of its
   downloads. Requests that keep the memory full through all four tries would still stop it.
+- A missing or wrong join code gets the same answer whatever the name and password are, and the code
+  appears in no reply, log or saved file.
 - Teams take turns at training, and no route shows one team's data to another.

@@ -1,5 +1,9 @@
 // The operator's JOIN_CODE, which keeps strangers from signing up.
+import error
 import settings
+import sha256
+import server/account
+import server/http { Request }
 
 // If there's no code, anyone may sign up.
 pub type JoinCode { secret: settings.Secret? }
@@ -18,4 +22,17 @@ pub fn from_settings() -> JoinCode {
 
 fn required() -> List<u8>? {
   settings.Given<JoinCode>.get().secret?.expose().exact_bytes()
+}
+
+// Fails unless the request has the code, or none is set.
+pub fn check(request: Request) {
+  code = required() else return
+
+  // A body that can't be read has no code either, and gets the same answer.
+  sent = account.text_in(request, "code") catch _ { fail bad_code() }
+  if not sha256.constant_time_eq(sent, code) { fail bad_code() }
+}
+
+fn bad_code() -> error.Error {
+  error.forbidden("Send this server's join code.", code: "bad_code")
 }
