@@ -76,6 +76,61 @@ test "a batch with any fault in it is refused whole" with scenarios {
   })
 }
 
+fn upload_with_first_label(client: TestClient, first: Str) -> Reply {
+  upload(client, [
+    (first, "app crash"),
+    ("bug", "app crash"),
+    ("billing", "app refund"),
+    ("billing", "crash refund"),
+  ])
+}
+
+test "a byte-order mark can't split a label in two" with scenarios {
+  with_server(() => {
+    ann = sign_up("ann")
+    refusal = upload_with_first_label(ann, "\u{feff}bug")
+    expect is_refusal(refusal, 400, "bad_label") and refusal.contains("Label 1 ")
+    expect ann.get("/batches").int_at("batches.size") == 0
+
+    expect upload_with_first_label(ann, "bug").status() == 201
+    verdict = classify(ann, train(ann).text_at("id"), "crash")
+    expect verdict.text_at("label") == "bug"
+    expect verdict.json_at("scores.0") == `{"label":"bug","score":-1.540445040947}`
+    expect verdict.json_at("scores.1") == `{"label":"billing","score":-1.945910149055}`
+  })
+}
+
+test "a label that could have a twin is refused, with its number and its fault" with scenarios {
+  with_server(() => {
+    ann = sign_up("ann")
+    cases: List<(Str, Str)> = [
+      ("\u{200b}", "Label 2 begins with an invisible character"),
+      ("bug\u{200b}", "Label 2 has an invisible character"),
+      ("bil\u{ad}ling", "Label 2 has an invisible character"),
+      ("\u{200d}bug", "Label 2 begins with an invisible character"),
+      ("cafe\u{301}", "Label 2 isn't in Unicode's composed form"),
+    ]
+
+    for (name, message) in cases {
+      refusal = upload(ann, [("bug", "a"), (name, "b")])
+      expect is_refusal(refusal, 400, "bad_label") and refusal.contains(message)
+    }
+
+    expect stored_rows("batches").is_empty()
+  })
+}
+
+test "a label with an accent, an emoji or a Persian joiner is kept as it was sent" with scenarios {
+  with_server(() => {
+    ann = sign_up("ann")
+    persian = "\u{646}\u{627}\u{645}\u{647}\u{200c}\u{647}\u{627}"
+    for name in ["caf\u{e9}", "love\u{2764}\u{fe0f}", persian] {
+      batch = upload(ann, [(name, "a")]).text_at("id")
+      expect ann.get("/batches/{batch}").text_at("files.0.label") == name
+    }
+  })
+}
+
 // Uploads one file, padded so that the request's body has exactly this size.
 fn upload_of_size(client: TestClient, size: Int) -> Reply {
   framing = multipart.encode([label("bug"), file("")]) catch _ { panic("it's well formed") }
