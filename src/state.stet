@@ -4,7 +4,7 @@ import server/private_rows { Private }
 import server/saved_state { Tx }
 import server/store
 import ./access
-import ./corpus { Label }
+import ./corpus { Label, label_fault }
 import ./model { Model }
 
 // A team's id, and the id of one of its rows. A team is one account.
@@ -127,6 +127,7 @@ pub State is saved_state.Stored {
   // saved.
   fn rules(before: State, after: State, edit tx: Tx) {
     State { batches, models } = after  // A new table won't compile until it's listed here.
+    viewer = access.writer_for(tx)
 
     only_own_batches = batches.all_changes(before.batches, ((team, _), _, row) => {
       team == tx.user_id and (row?.owner else team) == team
@@ -143,6 +144,16 @@ pub State is saved_state.Stored {
 
     kept_batches_are_fixed = tx.keeps_rule("a batch is never edited", batches_are_fixed)
     proved require kept_batches_are_fixed
+
+    // This looks only at a batch that's being added, so older ones are still kept and used.
+    new_labels_are_clear = batches.all_changes(before.batches, (_, _, new_row) => {
+      added = new_row else return true
+      viewer.open(added) is some(batch) and batch.files.all(file => label_fault(file.label) is none)
+    })
+
+    kept_new_labels_are_clear =
+      tx.keeps_rule("a new batch has no twin labels", new_labels_are_clear)
+    proved require kept_new_labels_are_clear
 
     batches_fit = batches.count_under(tx.user_id) <= max_batches
       and batches.sum_by(it => it.bytes_of_team, tx.user_id) <= max_batch_bytes_of_team
@@ -170,7 +181,6 @@ pub State is saved_state.Stored {
     kept_only_own_models = tx.keeps_rule("a team can change only its own models", only_own_models)
     proved require kept_only_own_models
 
-    viewer = access.writer_for(tx)
     models_are_fixed = models.all_changes(before.models, (_, old_row, new_row) => {
       (some(was), some(now)) = (old_row, new_row) else return true
       viewer.open(was) is some(earlier)

@@ -22,6 +22,8 @@ fn role_of(c: Char) -> Role {
   if unicode.script(c) is :han | :hiragana { :own_token } else { :word_part }
 }
 
+pub fn is_invisible(c: Char) -> Bool { role_of(c) is :invisible }
+
 // Returns the tokens of `text`, with a space before each, to be read with `words()`. A list of them
 // would take many times the memory.
 pub fn spaced(text: Str) -> Text {
