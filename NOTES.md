@@ -11,8 +11,6 @@
   from joining, so `cafe`, U+200B, U+0301 is another token than `café`, and a spammer could use that
   to disguise a word. So do Cyrillic look-alikes and full-width letters, which mending it wouldn't
   help. It's left, since any such change would alter the fingerprints of files that have such text.
-- **Should labels that look alike be one?** Here `bug` with a byte-order mark or another invisible
-  character is accepted as a second label, and so is each encoding of `café`. They could be refused.
 - **Should the CSV protect cells that look like dates?** A spreadsheet may show the token `mar12` or
   the label `Jan 5` as a date. Preventing that puts a `'` before every cell with a digit, such as `P1`.
 - **Should a file with NUL bytes be refused?** English in UTF-16 with no byte-order mark is also
@@ -29,13 +27,17 @@
 8. A model is trained on every file of its batches, each once, and its export has exactly its counts.
 9. A text has the same tokens in every release, since auditors' fingerprints depend on them.
 10. While a join code is set, no team is created without it. The code is in no reply and no log.
+11. No new upload saves a label that the rules below refuse.
+12. Everything that was saved under earlier rules still opens, and retrains to the same fingerprint.
 
 ## Other rules
 - The join code is checked before the name and password, so a refusal doesn't show which names are
   taken. A body that can't be read counts as having no code. If none is set, a `code` is ignored.
 - A batch with a bad file or label in it is refused whole.
 - A label is 1 to 100 bytes, with no control characters and no spaces at its ends. Labels are
-  compared exactly, so `Bug` and `bug` are two.
+  compared exactly, so `Bug` and `bug` are two. A label is never rewritten.
+- A new upload's labels also have to be in NFC, and have none of the invisible characters that tokens
+  drop. U+200C, U+200D and U+FE00 to U+FE0F are allowed anywhere but first, for Persian and emoji.
 - An upload that repeats an `idempotency-key` within a day gets 409 `already_done`, and saves nothing.
 - Files' names and labels count toward a team's quota, along with their text.
 - A token is a run of Unicode letters and digits, with their accents, after case folding. Invisible

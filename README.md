@@ -57,6 +57,7 @@ Scores and log probabilities are natural logarithms, to 12 places.
 | Limit | Past it |
 |-|-|
 | An upload is at most 500 files and 10 MB | 413 |
+| A label is 1 to 100 bytes in Unicode's composed form (NFC), with no control or invisible characters and no spaces at its ends. U+200C, U+200D and U+FE00 to U+FE0F are allowed anywhere but first | 400 `bad_label` |
 | A message is at most 250,000 bytes | 400 |
 | A team keeps at most 1,000 batches, 64 MB of files and 1,000 models | 409 |
 | A team has at most 2,000 trainings queued, counting those of models that it has deleted | 429 |
@@ -67,6 +68,9 @@ Scores and log probabilities are natural logarithms, to 12 places.
 
 All data is held in memory, and a team at its quotas takes about 1 GB. At these limits a training
 takes a few hundred MB more, and from one second for ASCII text to six for the costliest Unicode.
+
+Labels are compared exactly, so other look-alikes are separate labels. `spam` with a Cyrillic `а` isn't
+`spam`, and nor is `spam` followed by U+200D.
 
 ## What's proved, and what isn't
 
@@ -99,6 +103,8 @@ takes a few hundred MB more, and from one second for ASCII text to six for the c
 - No route or job changes another team's rows, edits a batch or a finished model, or changes which
   batches a model uses. A new model is pending, and lists each of its batches once. These are also
   checked at every change.
+- No route or job saves a new batch unless each of its labels passes the check for invisible
+  characters and NFC. That's also checked at every change. What that check refuses is only tested.
 - What a team is told when it reads a batch or a model by its id, even in a refusal, doesn't depend
   on another team's rows. That trusts sign-in, and each handler to pass the real caller. It says
   nothing of timing, and the lists and the replies to writes are only tested.
@@ -121,6 +127,7 @@ takes a few hundred MB more, and from one second for ASCII text to six for the c
 - Probabilities that are equal get equal scores, so labels match a version that uses exact fractions.
 - Valid requests are accepted, and a training that's within the limits gives a model. The proofs
   would allow a refusal. Replies and the CSV show what the proved functions return.
+- A batch that was saved before labels were checked for those still opens, and trains as it did.
 - Accepted uploads and trainings survive crashes, power failures, a full disk and an orderly shutdown.
 - A training that runs out of memory, as it's built or saved, ends as `stopped`, and the server
   carries on. One that fits gives a model, despite another team's trainings or a burst of its

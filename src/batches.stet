@@ -8,7 +8,7 @@ import server/http { Created, Request, Response, SignedIn }
 import server/private_rows { Private }
 import server/verbs { Verbs }
 import ./access
-import ./corpus { Label }
+import ./corpus { Label, label_fault }
 import ./paging
 import ./state { Batch, database, File, FileName, State }
 
@@ -46,8 +46,11 @@ fn upload(caller: SignedIn<Text>, request: Request, form: multipart.Form) -> Res
   })
 }
 
+// What `State.rules` asks of a new batch. It's a type so that the proof of those rules can use it.
+type NewFiles = List<File> where it.all(file => label_fault(file.label) is none)
+
 // Pairs the first `label` field with the first file, the second with the second, and so on.
-fn labeled_files(form: multipart.Form) -> List<File> {
+fn labeled_files(form: multipart.Form) -> NewFiles {
   claim if succeeds {
     result.size == form.files.size and result.size >= 1 and every at, file in result {
       file.text.bytes == form.files[at].content
@@ -79,13 +82,23 @@ fn labeled_file(number: Int, label: Str, file: multipart.UploadedFile) -> File {
   File {
     name: FileName.of(file.header.client_file_name)
       else fail error.bad_request("File {number}'s name is over 1,000 bytes.", code: "bad_name"),
-    label: Label.of(label) else fail error.bad_request(
-      "Label {number} must be 1 to 100 bytes, with no control characters or spaces at its ends.",
-      code: "bad_label",
-    ),
+    label: new_label(number, label),
     text: file.content.utf8()
       else fail error.bad_request("File {number} isn't UTF-8 text.", code: "not_text"),
   }
+}
+
+fn new_label(number: Int, sent: Str) -> Label {
+  label = Label.of(sent) else fail error.bad_request(
+    "Label {number} must be 1 to 100 bytes, with no control characters or spaces at its ends.",
+    code: "bad_label",
+  )
+
+  if label_fault(label) is some(fault) {
+    fail error.bad_request("Label {number} {fault.problem}.", code: "bad_label")
+  }
+
+  label
 }
 
 data BatchList { batches: List<BatchSummary>, next: Text? }
