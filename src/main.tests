@@ -131,6 +131,26 @@ test "a label with an accent, an emoji or a Persian joiner is kept as it was sen
   })
 }
 
+test "a file in UTF-16 is refused, even with no byte-order mark" with scenarios {
+  with_server(() => {
+    ann = sign_up("ann")
+    utf16 = "a\u{0}p\u{0}p\u{0} \u{0}c\u{0}r\u{0}a\u{0}s\u{0}h\u{0}"
+    refusal = upload(ann, [("billing", "refund"), ("bug", utf16)])
+    expect is_refusal(refusal, 400, "not_text") and refusal.contains("File 2 ")
+    expect stored_rows("batches").is_empty()
+    expect upload(ann, [("bug", "\u{feff}app crash")]).status() == 201
+  })
+}
+
+test "a message to classify may have a NUL byte" with scenarios {
+  with_server(() => {
+    ann = sign_up("ann")
+    _ = upload_with_first_label(ann, "bug")
+    verdict = classify(ann, train(ann).text_at("id"), "crash\u{0}app")
+    expect verdict.text_at("label") == "bug" and verdict.int_at("known_tokens") == 2
+  })
+}
+
 // Uploads one file, padded so that the request's body has exactly this size.
 fn upload_of_size(client: TestClient, size: Int) -> Reply {
   framing = multipart.encode([label("bug"), file("")]) catch _ { panic("it's well formed") }
