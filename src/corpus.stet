@@ -33,5 +33,9 @@ pub fn label_fault(label: Str) -> LabelFault? {
 // Persian and emoji need these joiners and variation selectors.
 fn shapes_its_neighbor(c: Char) -> Bool { c is '\u{200c}' | '\u{200d}' | '\u{fe00}'..='\u{fe0f}' }
 
+// Text in UTF-16 or UTF-32 can also be valid UTF-8, with NULs between its letters. A new upload may
+// not have one, though a batch from before this rule may.
+pub fn has_nul(text: Str) -> Bool { text.has(0) }
+
 pub data LabeledText { label: Label, text: Text }
 pub LabeledText is Ordered

@@ -4,7 +4,7 @@ import server/private_rows { Private }
 import server/saved_state { Tx }
 import server/store
 import ./access
-import ./corpus { Label, label_fault }
+import ./corpus { has_nul, Label, label_fault }
 import ./model { Model }
 
 // A team's id, and the id of one of its rows. A team is one account.
@@ -12,6 +12,9 @@ pub type Key = (Text, Text)
 
 pub type FileName = Text where it.size <= 1_000
 pub data File { name: FileName, label: Label, text: Text }
+
+// Files that were saved under earlier rules may fail this.
+pub fn File.is_fit_to_upload(self) -> Bool { label_fault(@label) is none and not has_nul(@text) }
 
 // The files of one upload.
 pub data Batch { uploaded_at: Moment, files: List<File> }
@@ -146,14 +149,14 @@ pub State is saved_state.Stored {
     proved require kept_batches_are_fixed
 
     // This looks only at a batch that's being added, so older ones are still kept and used.
-    new_labels_are_clear = batches.all_changes(before.batches, (_, _, new_row) => {
+    new_files_are_fit = batches.all_changes(before.batches, (_, _, new_row) => {
       added = new_row else return true
-      viewer.open(added) is some(batch) and batch.files.all(file => label_fault(file.label) is none)
+      viewer.open(added) is some(batch) and batch.files.all(file => file.is_fit_to_upload())
     })
 
-    kept_new_labels_are_clear =
-      tx.keeps_rule("a new batch has no twin labels", new_labels_are_clear)
-    proved require kept_new_labels_are_clear
+    kept_new_files_are_fit =
+      tx.keeps_rule("a new batch has no twin labels or NUL bytes", new_files_are_fit)
+    proved require kept_new_files_are_fit
 
     batches_fit = batches.count_under(tx.user_id) <= max_batches
       and batches.sum_by(it => it.bytes_of_team, tx.user_id) <= max_batch_bytes_of_team

@@ -68,6 +68,13 @@ test "a new batch has no twin labels" {
   }
 }
 
+test "a new batch has no NUL bytes" (before: Text, after: Text) {
+  expect_only_in_old_batches(File { name: "b.txt", label: "bug", text: "{before}\u{0}{after}" })
+
+  text = "{before}{after}".replace("\u{0}", "")
+  expect is_allowed("ann", state => put_batch(edit state, "ann", "b1", text))
+}
+
 test "a team's batches fit its quota" {
   expect is_allowed("ann", state => for i in 1..1_000 { put_batch(edit state, "ann", "b{i}") })
   expect not is_allowed("ann", state => for i in 1..1_001 { put_batch(edit state, "ann", "b{i}") })
