@@ -13,8 +13,6 @@
   help. It's left, since any such change would alter the fingerprints of files that have such text.
 - **Should the CSV protect cells that look like dates?** A spreadsheet may show the token `mar12` or
   the label `Jan 5` as a date. Preventing that puts a `'` before every cell with a digit, such as `P1`.
-- **Should a file with NUL bytes be refused?** English in UTF-16 with no byte-order mark is also
-  valid UTF-8, so it's accepted, and each of its letters is a token.
 
 ## Rules that must always hold
 1. A label's token count is the number of tokens in that label's files, no more and no fewer.
@@ -27,7 +25,7 @@
 8. A model is trained on every file of its batches, each once, and its export has exactly its counts.
 9. A text has the same tokens in every release, since auditors' fingerprints depend on them.
 10. While a join code is set, no team is created without it. The code is in no reply and no log.
-11. No new upload saves a label that the rules below refuse.
+11. No new upload saves a label or a file that the rules below refuse.
 12. Everything that was saved under earlier rules still opens, and retrains to the same fingerprint.
 
 ## Other rules
@@ -38,6 +36,8 @@
   compared exactly, so `Bug` and `bug` are two. A label is never rewritten.
 - A new upload's labels also have to be in NFC, and have none of the invisible characters that tokens
   drop. U+200C, U+200D and U+FE00 to U+FE0F are allowed anywhere but first, for Persian and emoji.
+- A new upload's files have to be UTF-8 with no NUL byte. A byte-order mark is allowed, and a message
+  to classify may have a NUL.
 - An upload that repeats an `idempotency-key` within a day gets 409 `already_done`, and saves nothing.
 - Files' names and labels count toward a team's quota, along with their text.
 - A token is a run of Unicode letters and digits, with their accents, after case folding. Invisible

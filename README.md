@@ -58,6 +58,7 @@ Scores and log probabilities are natural logarithms, to 12 places.
 |-|-|
 | An upload is at most 500 files and 10 MB | 413 |
 | A label is 1 to 100 bytes in Unicode's composed form (NFC), with no control or invisible characters and no spaces at its ends. U+200C, U+200D and U+FE00 to U+FE0F are allowed anywhere but first | 400 `bad_label` |
+| A file is UTF-8, with no NUL byte | 400 `not_text` |
 | A message is at most 250,000 bytes | 400 |
 | A team keeps at most 1,000 batches, 64 MB of files and 1,000 models | 409 |
 | A team has at most 2,000 trainings queued, counting those of models that it has deleted | 429 |
@@ -71,6 +72,9 @@ takes a few hundred MB more, and from one second for ASCII text to six for the c
 
 Labels are compared exactly, so other look-alikes are separate labels. `spam` with a Cyrillic `а` isn't
 `spam`, and nor is `spam` followed by U+200D.
+
+UTF-16 with no byte-order mark is recognized by its NUL bytes. A file with none, such as one Russian
+word with no space or line ending, can still be misread as UTF-8.
 
 ## What's proved, and what isn't
 
@@ -103,8 +107,8 @@ Labels are compared exactly, so other look-alikes are separate labels. `spam` wi
 - No route or job changes another team's rows, edits a batch or a finished model, or changes which
   batches a model uses. A new model is pending, and lists each of its batches once. These are also
   checked at every change.
-- No route or job saves a new batch unless each of its labels passes the check for invisible
-  characters and NFC. That's also checked at every change. What that check refuses is only tested.
+- No route or job saves a new batch unless its files and labels pass the checks for NUL bytes,
+  invisible characters and NFC. That's also checked at every change. What they refuse is only tested.
 - What a team is told when it reads a batch or a model by its id, even in a refusal, doesn't depend
   on another team's rows. That trusts sign-in, and each handler to pass the real caller. It says
   nothing of timing, and the lists and the replies to writes are only tested.
@@ -127,7 +131,7 @@ Labels are compared exactly, so other look-alikes are separate labels. `spam` wi
 - Probabilities that are equal get equal scores, so labels match a version that uses exact fractions.
 - Valid requests are accepted, and a training that's within the limits gives a model. The proofs
   would allow a refusal. Replies and the CSV show what the proved functions return.
-- A batch that was saved before labels were checked for those still opens, and trains as it did.
+- A batch that was saved with a label or a file that's now refused still opens, and trains as it did.
 - Accepted uploads and trainings survive crashes, power failures, a full disk and an orderly shutdown.
 - A training that runs out of memory, as it's built or saved, ends as `stopped`, and the server
   carries on. One that fits gives a model, despite another team's trainings or a burst of its

@@ -8,7 +8,7 @@ import server/http { Created, Request, Response, SignedIn }
 import server/private_rows { Private }
 import server/verbs { Verbs }
 import ./access
-import ./corpus { Label, label_fault }
+import ./corpus { has_nul, Label, label_fault }
 import ./paging
 import ./state { Batch, database, File, FileName, State }
 
@@ -47,7 +47,7 @@ fn upload(caller: SignedIn<Text>, request: Request, form: multipart.Form) -> Res
 }
 
 // What `State.rules` asks of a new batch. It's a type so that the proof of those rules can use it.
-type NewFiles = List<File> where it.all(file => label_fault(file.label) is none)
+type NewFiles = List<File> where it.all(file => file.is_fit_to_upload())
 
 // Pairs the first `label` field with the first file, the second with the second, and so on.
 fn labeled_files(form: multipart.Form) -> NewFiles {
@@ -83,8 +83,7 @@ fn labeled_file(number: Int, label: Str, file: multipart.UploadedFile) -> File {
     name: FileName.of(file.header.client_file_name)
       else fail error.bad_request("File {number}'s name is over 1,000 bytes.", code: "bad_name"),
     label: new_label(number, label),
-    text: file.content.utf8()
-      else fail error.bad_request("File {number} isn't UTF-8 text.", code: "not_text"),
+    text: new_text(number, file.content),
   }
 }
 
@@ -99,6 +98,17 @@ fn new_label(number: Int, sent: Str) -> Label {
   }
 
   label
+}
+
+fn new_text(number: Int, content: [u8]) -> Str {
+  text =
+    content.utf8() else fail error.bad_request("File {number} isn't UTF-8 text.", code: "not_text")
+
+  if has_nul(text) {
+    fail error.bad_request("File {number} has a NUL byte, so it may be UTF-16.", code: "not_text")
+  }
+
+  text
 }
 
 data BatchList { batches: List<BatchSummary>, next: Text? }
