@@ -1,19 +1,5 @@
 # Notes
 
-## Open questions
-- **Who is in a team?** SPEC.md doesn't say. Here a team is one account, which its people and
-  scripts all log in to. There are no roles, so an auditor needs the team's login too.
-- **Which tokens are a label's "top" ones?** Here they're its most frequent, so "the" may lead every
-  label. Ranking by how well a token tells the labels apart would be the other reading.
-- **Does a file that's uploaded twice count twice?** Here it does, since two customers can send the
-  same message. A script that retries an upload should send an `idempotency-key` header.
-- **Should an invisible character between a letter and its accent be ignored?** Today it stops them
-  from joining, so `cafe`, U+200B, U+0301 is another token than `café`, and a spammer could use that
-  to disguise a word. So do Cyrillic look-alikes and full-width letters, which mending it wouldn't
-  help. It's left, since any such change would alter the fingerprints of files that have such text.
-- **Should the CSV protect cells that look like dates?** A spreadsheet may show the token `mar12` or
-  the label `Jan 5` as a date. Preventing that puts a `'` before every cell with a digit, such as `P1`.
-
 ## Rules that must always hold
 1. A label's token count is the number of tokens in that label's files, no more and no fewer.
 2. The same files give the same model, bit for bit, in whatever order they come.
@@ -29,6 +15,8 @@
 12. Everything that was saved under earlier rules still opens, and retrains to the same fingerprint.
 
 ## Other rules
+- A team is one account, which its people and scripts all log in to. There are no roles, so an auditor
+  needs the team's login too.
 - The join code is checked before the name and password, so a refusal doesn't show which names are
   taken. A body that can't be read counts as having no code. If none is set, a `code` is ignored.
 - A batch with a bad file or label in it is refused whole.
@@ -38,6 +26,7 @@
   drop. U+200C, U+200D and U+FE00 to U+FE0F are allowed anywhere but first, for Persian and emoji.
 - A new upload's files have to be UTF-8 with no NUL byte. A byte-order mark is allowed, and a message
   to classify may have a NUL.
+- A file that's uploaded twice counts twice, since two customers can send the same message.
 - An upload that repeats an `idempotency-key` within a day gets 409 `already_done`, and saves nothing.
 - Files' names and labels count toward a team's quota, along with their text.
 - A token is a run of Unicode letters and digits, with their accents, after case folding. Invisible
@@ -49,8 +38,9 @@
   probabilities differ by less than about one part in 10^10 for each token of the message.
 - A model's batches are fixed when it's asked for. A batch that's named twice is used once.
 - One model is trained at a time, so that it needn't share memory with another, and teams take turns.
-- In the CSV, tokens with the same count are in sorted order. A cell that a spreadsheet would run, or
-  change as a number, such as `007`, has a `'` before it.
+- A label's top tokens are its most frequent, and those with the same count are in sorted order.
+- In the CSV, a cell that a spreadsheet would run, or change as a number, such as `007`, has a `'`
+  before it. One that looks like a date doesn't.
 - A team that's deleted loses access at once, and its files and models are removed in the background.
 - A training that a restart interrupts is run again. One that runs out of memory gets four tries,
   and is `stopped` after about 15 seconds. One that has failed isn't run again, so ask for a new model.

@@ -76,6 +76,11 @@ Labels are compared exactly, so other look-alikes are separate labels. `spam` wi
 UTF-16 with no byte-order mark is recognized by its NUL bytes. A file with none, such as one Russian
 word with no space or line ending, can still be misread as UTF-8.
 
+A word can be disguised by look-alike letters, or by an invisible character before its accent, which
+make it another token. Tokens stay as they are, so that auditors' fingerprints don't change.
+
+The CSV doesn't protect cells that look like dates, so a spreadsheet may show `mar12` as one.
+
 ## What's proved, and what isn't
 
 **Proved, of training:**

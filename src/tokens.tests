@@ -29,7 +29,7 @@ test "a text has the same tokens whether or not it's all ASCII" (text: Text) {
 }
 
 // An invisible character is dropped after accents have joined their letters, so it keeps them
-// apart. NOTES.md asks about this. Mending it would change the fingerprints of such files.
+// apart. README.md gives this limit. Mending it would change the fingerprints of such files.
 expect listed("cafe\u{200b}\u{301}") == "cafe\u{301}"
 
 // The plain version follows NOTES.md a token at a time. It shares only the Unicode tables with
