@@ -17,6 +17,8 @@ team may take about 1 GB of memory. With it, `POST /join` needs a `code` field t
 403 `bad_code`. Teams that have already joined log in as before. The server won't start with a code
 of under 16 bytes. Wrong guesses aren't limited, so use a random one, as from `openssl rand -hex 16`.
 
+This signs up on a server that has no code, and then trains and uses a model:
+
     URL=http://127.0.0.1:8080
     field() { python3 -c "import json, sys; print(json.load(sys.stdin)['$1'])"; }
     TOKEN=$(curl -s $URL/join --json '{"name": "support", "password": "a long password"}' | field token)
