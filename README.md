@@ -72,6 +72,10 @@ Scores and log probabilities are natural logarithms, to 12 places.
 All data is held in memory, and a team at its quotas takes about 1 GB. At these limits a training
 takes a few hundred MB more, and from one second for ASCII text to six for the costliest Unicode.
 
+Leave room for that. While a training or a burst of downloads has filled the memory, any team's
+request may be refused, or stopped with 500. A write that's stopped may have been saved, so give each
+write an `idempotency-key` header, and repeat it with the same key.
+
 Labels are compared exactly, so other look-alikes are separate labels. `spam` with a Cyrillic `а` isn't
 `spam`, and nor is `spam` followed by U+200D.
 
@@ -143,6 +147,7 @@ The CSV doesn't protect cells that look like dates, so a spreadsheet may show `m
 - A training that runs out of memory, as it's built or saved, ends as `stopped`, and the server
   carries on. One that fits gives a model, despite another team's trainings or a burst of its
   downloads. Requests that keep the memory full through all four tries would still stop it.
+- A write that's stopped for want of memory, and repeated with its key, is done exactly once.
 - A missing or wrong join code gets the same answer whatever the name and password are, and the code
   appears in no reply, log or saved file.
 - Teams take turns at training, and no route shows one team's data to another.

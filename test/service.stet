@@ -4,6 +4,7 @@ import json { Json }
 import multipart
 import settings
 import tasks
+import uuid
 import web
 
 data Login is Json { name: Text, password: Text }
@@ -63,8 +64,8 @@ pub fn words_of(label: Int) -> Text {
   List.filled_by(words_per_label, i => "{1_000_000 + label * words_per_label + i}").join(" ")
 }
 
-// Uploads a batch with a file for each of the labels from `first` up to `end`, and returns its id.
-pub fn upload_labels(api: web.Client, first: Int, end: Int) -> Text {
+// Returns a batch with a file for each of the labels from `first` up to `end`.
+pub fn form_of_labels(first: Int, end: Int) -> multipart.EncodedForm {
   labels = List.filled_by(end - first, at => "label {first + at}")
   texts = List.filled_by(end - first, at => words_of(first + at) + " ".repeat(2_000))
   var parts = List<multipart.Part>()
@@ -72,7 +73,12 @@ pub fn upload_labels(api: web.Client, first: Int, end: Int) -> Text {
     parts.extend([:field("label", label), :file("file", "a.txt", "text/plain", texts[at])])
   }
 
-  form = multipart.encode(parts)
+  multipart.encode(parts)
+}
+
+// Uploads that batch, and returns its id.
+pub fn upload_labels(api: web.Client, first: Int, end: Int) -> Text {
+  form = form_of_labels(first, end)
   json.decode<Batch>(api.post("/batches", :bytes(form.content_type, form.body)).body).id
 }
 
@@ -85,6 +91,19 @@ pub fn naming(batches: [Text]) -> Text { json.object().put("batches", batches).f
 
 pub fn start_training(api: web.Client, body: Str = `{}`) -> Text {
   api.post_json<Model>("/models", body).id
+}
+
+// A write may be stopped with a 500 while the server's memory is full. This then repeats it with
+// the same key, as README.md says to.
+pub fn write_with_key(api: web.Client, path: Url, call: web.Request) -> web.Response {
+  patient = web.Client { ..api, retry: web.Retry { max_attempts: 8, statuses: [500] } }
+  key = "{uuid.v4(Random.bytes(16))}"
+  sent = patient.send(path, web.Request { ..call, headers: [("idempotency-key", key)] })
+  if sent is :response(response) and response.already_done and response.maybe_duplicate {
+    return copy response
+  }
+
+  sent.require_success(call)
 }
 
 pub fn when_finished(api: web.Client, id: Str) -> Model {

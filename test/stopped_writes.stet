@@ -1,0 +1,39 @@
+// While one team's trainings fill the memory, another's writes may be stopped. Each is done exactly
+// once if it's repeated with its key.
+import json { Json }
+import web
+import ./service {
+  form_of_labels, shut_down, start_training, start_with_memory, upload_labels, when_ready,
+  write_with_key,
+}
+
+data Batch is Json { id: Text }
+data BatchList is Json { batches: List<Batch> }
+
+fn batches_of(api: web.Client) -> List<Batch> { api.get_json<BatchList>("/batches").batches }
+
+fn main() {
+  server = start_with_memory("120M")
+  (ann, bo) = (service.sign_up("ann"), service.sign_up("bo"))
+
+  // Now and then a write has to copy this model to a new journal, which takes about 20 MB.
+  _ = upload_labels(bo, 0, 90)
+  _ = when_ready(bo, start_training(bo))
+
+  // None of these fits.
+  _ = upload_labels(bo, 0, 300)
+  for _ in 0..30 {
+    _ = write_with_key(bo, "/models", web.Request { method: "POST", body: :json(`{}`) })
+  }
+
+  form = form_of_labels(0, 10)
+  upload = web.Request { method: "POST", body: :bytes(form.content_type, form.body) }
+  for _ in 0..400 {
+    _ = write_with_key(ann, "/batches", upload)
+    [batch] = batches_of(ann) else panic("an upload wasn't saved exactly once")
+    _ = write_with_key(ann, "/batches/{batch.id}", web.Request { method: "DELETE" })
+    if not batches_of(ann).is_empty() { panic("a batch wasn't deleted") }
+  }
+
+  shut_down(server)
+}
