@@ -1,13 +1,16 @@
 // A training that fits in memory gives a model, even while another team is filling that memory.
 import tasks
 import web
-import ./service { naming, shut_down, start_training, start_with_memory, upload_labels, when_ready }
+import ./service {
+  delete_model_with_key, model_count, naming, shut_down, start_training, start_training_with_key,
+  start_with_memory, upload_labels, when_ready,
+}
 
 // Trains a model of each size, and deletes it.
 fn train_each(api: web.Client, batches: [Text]) {
   for batch in batches {
-    model = when_ready(api, start_training(api, naming([batch])))
-    _ = api.request("/models/{model.id}", web.Request { method: "DELETE" })
+    model = when_ready(api, start_training_with_key(api, naming([batch])))
+    delete_model_with_key(api, model.id)
   }
 }
 
@@ -30,7 +33,8 @@ fn main() {
 
   // None of these fits.
   _ = upload_labels(bo, 0, 300)
-  for _ in 0..30 { _ = start_training(bo) }
+  for _ in 0..30 { _ = start_training_with_key(bo) }
   train_each(ann, batches)
+  if model_count(ann) != 0 or model_count(bo) != 31 { panic("a write wasn't done exactly once") }
   shut_down(server)
 }

@@ -1,7 +1,7 @@
 // Every training ends, wherever it runs out of memory: in building its model, or in saving it.
-import web
 import ./service {
-  naming, shut_down, start_training, start_with_memory, upload_labels, when_finished,
+  delete_model_with_key, model_count, naming, shut_down, start_training_with_key, start_with_memory,
+  upload_labels, when_finished,
 }
 
 fn main() {
@@ -10,12 +10,12 @@ fn main() {
 
   // Each model has 30,000 more counts than the one before.
   batches = List.filled_by(16, at => upload_labels(api, 15 * at, 15 * (at + 1)))
-  ids = List.filled_by(batches.size, at => start_training(api, naming(batches[..at + 1])))
+  ids = List.filled_by(batches.size, at => start_training_with_key(api, naming(batches[..at + 1])))
   var endings = List<Text>()
   for id in ids {
     model = when_finished(api, id)
     endings.push(if model.status == "ready" { model.status } else { model.failure })
-    _ = api.request("/models/{id}", web.Request { method: "DELETE" })
+    delete_model_with_key(api, id)
   }
 
   if endings[0] != "ready" or endings[ids.size - 1] != "stopped" {
@@ -23,5 +23,6 @@ fn main() {
   }
 
   if not endings.all(ending => ending is "ready" | "stopped") { panic("one failed another way") }
+  if model_count(api) != 0 { panic("a write wasn't done exactly once") }
   shut_down(server)
 }

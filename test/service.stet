@@ -21,6 +21,8 @@ pub data Model is Json {
   labels: List<LabelSummary> = [],
 }
 
+data ModelList is Json { models: List<Model> }
+
 pub const label_count = 500
 pub const words_per_label = 2_000
 
@@ -105,6 +107,17 @@ pub fn write_with_key(api: web.Client, path: Url, call: web.Request) -> web.Resp
 
   sent.require_success(call)
 }
+
+pub fn start_training_with_key(api: web.Client, body: Str = `{}`) -> Text {
+  call = web.Request { method: "POST", body: :json(body) }
+  write_with_key(api, "/models", call).parse_json<Model>().id
+}
+
+pub fn delete_model_with_key(api: web.Client, id: Str) {
+  _ = write_with_key(api, "/models/{id}", web.Request { method: "DELETE" })
+}
+
+pub fn model_count(api: web.Client) -> Int { api.get_json<ModelList>("/models").models.size }
 
 pub fn when_finished(api: web.Client, id: Str) -> Model {
   for _ in 0..600 {

@@ -3,8 +3,8 @@
 import json { Json }
 import web
 import ./service {
-  form_of_labels, shut_down, start_training, start_with_memory, upload_labels, when_ready,
-  write_with_key,
+  form_of_labels, shut_down, start_training, start_training_with_key, start_with_memory,
+  upload_labels, when_ready, write_with_key,
 }
 
 data Batch is Json { id: Text }
@@ -22,9 +22,7 @@ fn main() {
 
   // None of these fits.
   _ = upload_labels(bo, 0, 300)
-  for _ in 0..30 {
-    _ = write_with_key(bo, "/models", web.Request { method: "POST", body: :json(`{}`) })
-  }
+  for _ in 0..30 { _ = start_training_with_key(bo) }
 
   form = form_of_labels(0, 10)
   upload = web.Request { method: "POST", body: :bytes(form.content_type, form.body) }
