@@ -1,4 +1,4 @@
-// A training that doesn't fit in the server's memory ends as `stopped`, and harms nothing else.
+// A training that doesn't fit in memory ends as `stopped`, and the server carries on.
 import ./service {
   naming, shut_down, start, start_training, start_with_memory, upload_labels, when_finished,
   when_ready,
