@@ -5,14 +5,19 @@
 2. The same files give the same model, bit for bit, in whatever order they come.
 3. Every smoothed log probability is finite and at most zero.
 4. A message gets the label with the highest score, and a tie goes to the name that sorts first.
-5. An upload or a training that was accepted isn't lost, even if the server crashes.
+5. An upload, a training or a report that was accepted isn't lost, even if the server crashes.
 6. A trained model never changes, and its files are kept for as long as it is.
-7. No team can see or change another team's files or models.
+7. No team can see or change another team's files, models or reports.
 8. A model is trained on every file of its batches, each once, and its export has exactly its counts.
 9. A text has the same tokens in every release, since auditors' fingerprints depend on them.
 10. While a join code is set, no team is created without it. The code is in no reply and no log.
 11. No new upload saves a label or a file that the rules below refuse.
 12. Everything that was saved under earlier rules still opens, and retrains to the same fingerprint.
+13. In a report, a file's chosen label and lead are exactly what training without its text, and then
+    classifying it, would give.
+14. A report counts each file once, and its JSON is the same for the same files, in any order or batches.
+15. A report never changes its model, or that model's fingerprint or answers.
+16. A ready report never changes, and is deleted with its model or its team.
 
 ## Other rules
 - A team is one account, which its people and scripts all log in to. There are no roles, so an auditor
@@ -37,10 +42,16 @@
 - Scores are compared as they're shown, to 12 places. So rounding can decide between two labels whose
   probabilities differ by less than about one part in 10^10 for each token of the message.
 - A model's batches are fixed when it's asked for. A batch that's named twice is used once.
-- One model is trained at a time, so that it needn't share memory with another, and teams take turns.
+- Trainings and reports share one queue. One job runs at a time, so that it needn't share memory with
+  another, and teams take turns.
 - A label's top tokens are its most frequent, and those with the same count are in sorted order.
-- In the CSV, a cell that a spreadsheet would run, or change as a number, such as `007`, has a `'`
+- In either CSV, a cell that a spreadsheet would run, or change as a number, such as `007`, has a `'`
   before it. One that looks like a date doesn't.
-- A team that's deleted loses access at once, and its files and models are removed in the background.
-- A training that a restart interrupts is run again. One that runs out of memory gets four tries,
-  and is `stopped` after about 15 seconds. One that has failed isn't run again, so ask for a new model.
+- A team that's deleted loses access at once, and all that it has is removed in the background.
+- A training or a report that a restart interrupts is run again. One that runs out of memory gets four
+  tries, and is `stopped` after about 15 seconds.
+- A training that has failed isn't run again, so ask for a new model. A report that has failed starts
+  again if it's asked for again.
+- Asking for a report that's pending or ready gets 200 even while the team's queue is full, since
+  nothing is queued. A model that's too large for one gets 422, whether or not the queue is full.
+- A report doesn't count toward a team's quotas.
