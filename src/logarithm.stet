@@ -83,6 +83,19 @@ pub proof fn ln_grows(low: Count, high: Count) {
   binary_log.true_log2_grows(low, high)
 }
 
+// Remembers each logarithm that it's asked for, since a large count takes long to factor.
+pub type Logarithms { known: Map<Int, Logarithm> }
+
+pub fn Logarithms.new() -> Logarithms { Logarithms { known: Map() } }
+
+pub fn Logarithms.of(edit self, count: Count) -> Logarithm {
+  if count == 1 { return 0 }
+  if @known.get(count) is some(logarithm) { return logarithm }
+  logarithm = ln(count)
+  @known[count] = logarithm
+  logarithm
+}
+
 // The denominator of some probabilities, with its logarithm worked out once for all of them.
 pub type Denominator { pub readonly size: Count, logarithm: Logarithm }
   claim @logarithm == ln(@size)

@@ -48,6 +48,13 @@ fn Tally.add_file(edit self, spaced_tokens: Str) {
   }
 }
 
+// What one file with this text adds to its label's tally.
+pub fn tally_of(text: Str) -> Tally {
+  var tally = Tally {}
+  tally.add_file(tokens.spaced(text))
+  tally
+}
+
 // `vocabulary_size` is the number of different tokens among all of the labels.
 pub type Model { pub readonly labels: Map<Text, Tally>, pub readonly vocabulary_size: Size }
   // Each probability is one Count over another that's no smaller, so it has a logarithm.
