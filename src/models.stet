@@ -125,12 +125,13 @@ pub fn detail(state: State, viewer: access.Viewer, id: Str) -> ModelDetail {
   }
 }
 
-// A pending model's job stays in the queue, and finds that there's nothing to do.
+// The job of a pending model or report stays in the queue, and finds that there's nothing to do.
 fn delete(caller: SignedIn<Text>, request: Request, id: Str) -> Response {
   database.write(request, caller, (state, tx) => {
     key = access.writer_for(tx).key(id)
     if not state.models.has(key) { fail error.not_found() }
     state.models.remove(key)
+    state.reports.remove(key)
     http.empty(204)
   })
 }

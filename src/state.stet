@@ -6,6 +6,7 @@ import server/store
 import ./access
 import ./corpus { has_nul, Label, label_fault }
 import ./model { Model }
+import ./report { Report }
 
 // A team's id, and the id of one of its rows. A team is one account.
 pub type Key = (Text, Text)
@@ -57,6 +58,9 @@ pub ModelIndexes is store.Indexes<Key, Private<ModelEntry>> {
   }
 }
 
+pub type ReportFailure = too_few_texts | stopped
+pub type ReportStatus = pending | ready(Frozen<Report>) | failed(ReportFailure)
+
 const max_models = 1_000
 const max_model_bytes_of_team = 128_000_000
 const max_batches = 1_000
@@ -68,13 +72,16 @@ const max_removed_at_once = 5
 pub type State {
   pub batches: store.Table<Key, Private<Batch>, store.InMemory, BatchIndexes> = store.Table(),
   pub models: store.Table<Key, Private<ModelEntry>, store.InMemory, ModelIndexes> = store.Table(),
+
+  // A report has its model's key. It's a row of its own, so that saving it leaves the model alone.
+  pub reports: store.Table<Key, Private<ReportStatus>> = store.Table(),
 }
 
 pub State is store.Tables
 
 pub const database = saved_state.Database<State>.new()
 
-// These two are for claims, which may look inside any team's rows.
+// These are for claims, which may look inside any team's rows.
 pub spec fn State.batch_at(self, key: Key) -> Batch? {
   stored = try @batches.row(key)
   stored.read(private_rows.read_as(stored.owner))
@@ -85,13 +92,20 @@ pub spec fn State.model_at(self, key: Key) -> ModelEntry? {
   stored.read(private_rows.read_as(stored.owner))
 }
 
+pub spec fn State.report_at(self, key: Key) -> ReportStatus? {
+  stored = try @reports.row(key)
+  stored.read(private_rows.read_as(stored.owner))
+}
+
 pub fn State.is_batch_in_use(self, key: Key) -> Bool { @models.count_by(it => it.batch, key) > 0 }
 
 pub fn State.has_room_for(self, team: Str, trained: Trained) -> Bool {
   @models.sum_by(it => it.bytes_of_team, team) + trained.export_bytes <= max_model_bytes_of_team
 }
 
-fn State.rows_of(self, team: Str) -> Int { @batches.count_under(team) + @models.count_under(team) }
+fn State.rows_of(self, team: Str) -> Int {
+  @batches.count_under(team) + @models.count_under(team) + @reports.count_under(team)
+}
 
 fn State.may_start(self, team: Str, entry: ModelEntry) -> Bool {
   ids = entry.batches
@@ -109,16 +123,23 @@ pub fn State.remove_some_rows(edit self, edit tx: Tx, _member_id: Str) -> Bool {
       (@models.row(key) is none or (result and identical(@models.row(key), (old @models).row(key))))
         and (@batches.row(key) is none
           or (result and identical(@batches.row(key), (old @batches).row(key))))
+        and (@reports.row(key) is none
+          or (result and identical(@reports.row(key), (old @reports).row(key))))
     } else {
       identical(@models.row(key), (old @models).row(key))
         and identical(@batches.row(key), (old @batches).row(key))
+        and identical(@reports.row(key), (old @reports).row(key))
     }
   }
 
-  State { batches: _, models: _ } = self  // A new table won't compile until it's listed here.
+  // A new table won't compile until it's listed here.
+  State { batches: _, models: _, reports: _ } = self
 
-  // The models go first, since a batch is kept for as long as a model uses it.
-  room = max_removed_at_once - @models.remove_range(:under(tx.user_id), max_removed_at_once).size
+  // The order matters, since a report needs its model, and a model needs its batches.
+  var room = max_removed_at_once
+  room -= @reports.remove_range(:under(tx.user_id), room).size
+  if room <= 0 { return true }
+  room -= @models.remove_range(:under(tx.user_id), room).size
   room <= 0 or @batches.remove_range(:under(tx.user_id), room).size >= room
 }
 
@@ -129,7 +150,7 @@ pub State is saved_state.Stored {
   // This runs after every change, whichever route or job made it. If a rule is broken, nothing is
   // saved.
   fn rules(before: State, after: State, edit tx: Tx) {
-    State { batches, models } = after  // A new table won't compile until it's listed here.
+    State { batches, models, reports } = after  // A new table won't compile until it's listed here.
     viewer = access.writer_for(tx)
 
     only_own_batches = batches.all_changes(before.batches, ((team, _), _, row) => {
@@ -214,6 +235,33 @@ pub State is saved_state.Stored {
       models.count_under(tx.user_id) <= max_models,
       message: "A team can keep 1,000 models. Delete some first.",
     )
+
+    only_own_reports = reports.all_changes(before.reports, ((team, _), _, row) => {
+      team == tx.user_id and (row?.owner else team) == team
+    })
+
+    kept_only_own_reports =
+      tx.keeps_rule("a team can change only its own reports", only_own_reports)
+    proved require kept_only_own_reports
+
+    reports_are_fixed = reports.all_changes(before.reports, (_, old_row, new_row) => {
+      (some(was), some(_)) = (old_row, new_row) else return true
+      viewer.open(was) is some(:pending | :failed(_))
+    })
+
+    kept_reports_are_fixed = tx.keeps_rule("a ready report never changes", reports_are_fixed)
+    proved require kept_reports_are_fixed
+
+    reports_have_models = reports.all_changes(
+      before.reports,
+      (key, _, new_row) => new_row is none or models.has(key),
+    )
+      and models.all_changes(before.models, (key, _, new_row) => {
+        new_row is not none or not reports.has(key)
+      })
+
+    kept_reports_have_models = tx.keeps_rule("no report outlasts its model", reports_have_models)
+    proved require kept_reports_have_models
 
     tx.guard_rule(
       "a change removes only a few rows",

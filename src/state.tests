@@ -1,5 +1,6 @@
 // These tests break each rule in `State.rules` on purpose. The routes never do, so nothing else
 // would notice if a rule were weakened or removed.
+import ./report { Summary }
 
 // Returns whether the rules let `team` make this edit, starting from a State in which Ann has
 // batch "b0", and whatever `prepare` adds.
@@ -154,16 +155,74 @@ test "a team's models fit its quota" {
   )
 }
 
-fn may_remove(batch_count: Int, model_count: Int) -> Bool {
+fn put_report(edit state: State, team: Str, status: ReportStatus = :pending, id: Str = "m0") {
+  state.reports.put((team, id), Private(team, status))
+}
+
+fn put_model_and_report(edit state: State, status: ReportStatus = :pending) {
+  put_model(edit state, "ann", finished)
+  put_report(edit state, "ann", status)
+}
+
+test "a team can change only its own reports" {
+  (team, owner) = each(("ann", "ann"), ("ann", "bo"), ("bo", "ann"), ("bo", "bo"))
+  is_added = is_allowed_after(
+    state => put_model(edit state, "ann", finished),
+    team,
+    state => state.reports.put(("ann", "m0"), Private(owner, ReportStatus.pending)),
+  )
+
+  expect is_added == (team == "ann" and owner == "ann")
+  is_removed = is_allowed_after(
+    state => put_model_and_report(edit state),
+    team,
+    state => state.reports.remove(("ann", "m0")),
+  )
+
+  expect is_removed == (team == "ann")
+}
+
+fn may_replace_report(earlier: ReportStatus, later: ReportStatus) -> Bool {
+  is_allowed_after(
+    state => put_model_and_report(edit state, earlier),
+    "ann",
+    state => put_report(edit state, "ann", later),
+  )
+}
+
+fn ready_with(files: Int) -> ReportStatus {
+  summary = Summary { files, right: 0, labels: [], confusions: [], leads: [] }
+  :ready(Frozen.of(Report { summary, mistakes: [] }))
+}
+
+test "a ready report never changes" {
+  expect may_replace_report(:pending, ready_with(2))
+  expect may_replace_report(:failed(:stopped), :pending)
+  expect not may_replace_report(ready_with(2), ready_with(3))
+  expect not may_replace_report(ready_with(2), :pending)
+}
+
+test "no report outlasts its model" {
+  expect not is_allowed("ann", state => put_report(edit state, "ann"))
+  expect not is_allowed_after(
+    state => put_model_and_report(edit state),
+    "ann",
+    state => state.models.remove(("ann", "m0")),
+  )
+}
+
+fn may_remove(batch_count: Int, model_count: Int, report_count: Int = 0) -> Bool {
   is_allowed_after(
     state => for i in 1..10 {
       put_batch(edit state, "ann", "b{i}")
       put_model(edit state, "ann", pending, "m{i}")
+      if i <= report_count { put_report(edit state, "ann", id: "m{i}") }
     },
     "ann",
     state => {
       for i in 1..=batch_count { state.batches.remove(("ann", "b{i}")) }
       for i in 1..=model_count { state.models.remove(("ann", "m{i}")) }
+      for i in 1..=report_count { state.reports.remove(("ann", "m{i}")) }
     },
   )
 }
@@ -171,6 +230,7 @@ fn may_remove(batch_count: Int, model_count: Int) -> Bool {
 test "a change removes only a few rows" {
   expect may_remove(5, 0) and may_remove(0, 5)
   expect not may_remove(6, 0) and not may_remove(0, 6) and not may_remove(3, 3)
+  expect may_remove(0, 2, 3) and not may_remove(0, 3, 3)
 }
 
 test "a removed team's rows are deleted, and nobody else's are" {
@@ -178,10 +238,13 @@ test "a removed team's rows are deleted, and nobody else's are" {
   for team in ["ann", "bo"] {
     put_batch(edit state, team, "b0")
     put_model(edit state, team, pending)
+    put_report(edit state, team)
   }
 
   for i in 1..each(1..12) { put_batch(edit state, "ann", "b{i}") }
-  for i in 1..each(1..12) { put_model(edit state, "ann", pending, "m{i}") }
+  model_count = each(1..12)
+  for i in 1..model_count { put_model(edit state, "ann", pending, "m{i}") }
+  for i in 1..each(1..=model_count) { put_report(edit state, "ann", id: "m{i}") }
   var has_more = true
   while has_more {
     before = copy state
@@ -192,4 +255,5 @@ test "a removed team's rows are deleted, and nobody else's are" {
 
   expect state.batches.all().keys() == [("bo", "b0")]
   expect state.models.all().keys() == [("bo", "m0")]
+  expect state.reports.all().keys() == [("bo", "m0")]
 }
