@@ -5,7 +5,7 @@ import error
 import server/http
 import server/private_rows { Private, Reader }
 import server/saved_state { Operator, Tx }
-import ./state { Batch, Key, ModelEntry, State }
+import ./state { Batch, Key, ModelEntry, ReportStatus, State }
 
 // Who is asking. The field is private, so that handlers can't read a row themselves.
 pub check Viewer { reader: Reader }
@@ -52,4 +52,10 @@ pub fn Viewer.with_batch<R: Owned>(self, state: State, id: Str, use: fn(Batch) -
 pub fn Viewer.model(self, state: State, id: Str) -> ModelEntry {
   stored = error.found(state.models.get(@key(id)))
   error.found(@open(stored))
+}
+
+// Returns none if the team has no model with this id, or hasn't asked for its report.
+pub fn Viewer.report(self, state: State, id: Str) -> ReportStatus? {
+  stored = try state.reports.get(@key(id))
+  copy (try @open(stored))
 }

@@ -17,6 +17,7 @@ import ./batches
 import ./join_code
 import ./models
 import ./privacy
+import ./reports
 import ./results
 import ./state { database }
 import ./training
@@ -44,6 +45,7 @@ fn add_routes(edit router: http.Router<Text>) {
   batches.add_routes(edit router)
   models.add_routes(edit router)
   results.add_routes(edit router)
+  reports.add_routes(edit router)
   training.add_workers(edit router)
   router.health("/healthz", () => true)
 }

@@ -515,12 +515,125 @@ test "the top tokens download as CSV, for every label or for one" with scenarios
   })
 }
 
+fn start_report(client: TestClient, id: Str) {
+  reply = client.post("/models/{id}/report", "")
+  expect reply.status() == 202 and reply.body == `{"status":"pending"}`
+}
+
+fn when_reported(client: TestClient, id: Str) -> Reply {
+  path = "/models/{id}/report"
+  expect becomes_true(15m, () => client.get(path).text_at("status") != "pending")
+  client.get(path)
+}
+
+fn report_on(client: TestClient, id: Str) -> Reply {
+  start_report(client, id)
+  when_reported(client, id)
+}
+
+// Uploads one batch, and returns the id of a model of just that.
+fn model_of(client: TestClient, files: [(Str, Str)]) -> Text {
+  train(client, naming([upload(client, files).text_at("id")])).text_at("id")
+}
+
+// Each is a name, a label and a text.
+const seven_files: [(Str, Str, Str); 7] = [
+  ("1.txt", "bug", "app crash"),
+  ("2.txt", "bug", "app crash on login"),
+  ("3.txt", "bug", "login crash"),
+  ("4.txt", "billing", "refund my invoice"),
+  ("5.txt", "billing", "invoice refund refund"),
+  ("=6.txt", "billing", "app login"),
+  ("7.txt", "spam", "win cash"),
+]
+
+const report_of_seven = `{"status":"ready","files":7,"right":5,`
+  + `"labels":[{"label":"billing","files":3,"right":2,"chosen":3},`
+  + `{"label":"bug","files":3,"right":3,"chosen":4},`
+  + `{"label":"spam","files":1,"right":0,"chosen":0}],`
+  + `"confusions":[{"label":"billing","chosen":"bug","files":1},`
+  + `{"label":"spam","chosen":"billing","files":1}],`
+  + `"leads":[{"at_least":1,"files":4,"right":3},{"at_least":2,"files":2,"right":1},`
+  + `{"at_least":5,"files":0,"right":0},{"at_least":10,"files":0,"right":0}]}`
+
+// Returns the batch's id.
+fn upload_named(client: TestClient, files: [(Str, Str, Str)]) -> Text {
+  var parts = List<multipart.Part>()
+  for (name, category, text) in files {
+    parts.extend([label(category), :file("file", name, "text/plain", text)])
+  }
+
+  post_form(client, parts).text_at("id")
+}
+
+fn model_of_seven(client: TestClient) -> Text {
+  train(client, naming([upload_named(client, seven_files)])).text_at("id")
+}
+
+test "a report says how well a model sorts, and leaves the model as it was" with scenarios {
+  with_server(() => {
+    ann = sign_up("ann")
+    id = model_of_seven(ann)
+    paths = ["", "/export", "/top-tokens.csv"].map(path => "/models/{id}{path}")
+    (before, verdict) = (paths.map(path => ann.get(path).body), classify(ann, id, "win cash"))
+    expect is_refusal(ann.get("/models/{id}/report"), 404, "no_report")
+    expect report_on(ann, id).body == report_of_seven
+
+    again = ann.post("/models/{id}/report", "")
+    expect again.status() == 200 and again.body == `{"status":"ready"}`
+    expect ann.get("/models/{id}/report").body == report_of_seven
+    expect paths.map(path => ann.get(path).body) == before
+    expect classify(ann, id, "win cash").body == verdict.body and verdict.text_at("label") == "spam"
+  })
+}
+
+test "the same files give the same report, in any order or batches" with scenarios {
+  with_server(() => {
+    ann = sign_up("ann")
+    for part in seven_files.reversed().chunks(3) { _ = upload_named(ann, part) }
+    expect report_on(ann, train(ann).text_at("id")).body == report_of_seven
+  })
+}
+
+test "a report on files that have one text fails, and can be asked for again" with scenarios {
+  with_server(() => {
+    ann = sign_up("ann")
+    id = model_of(ann, [("bug", "a"), ("billing", "a")])
+    for _ in 0..2 {
+      expect report_on(ann, id).body == `{"status":"failed","failure":"too_few_texts"}`
+    }
+
+    expect classify(ann, id, "a").text_at("label") == "billing"
+  })
+}
+
+test "a report may be just as large as the limit" with scenarios {
+  set_time_limit(120s)
+  with_server(() => {
+    ann = sign_up("ann")
+    names = List.filled_by(500, at => "l{at.zero_pad(3)}")
+    var texts = names.map(name => "{name} ".repeat(998) + name)
+    shown = report_on(ann, model_of(ann, List.filled_by(500, at => (names[at][..], texts[at][..]))))
+    expect shown.int_at("files") == 500 and shown.int_at("right") == 0
+    expect shown.int_at("labels.0.chosen") == 499 and shown.int_at("labels.1.chosen") == 1
+    expect shown.int_at("confusions.size") == 100
+    expect shown.json_at("confusions.0") == `{"label":"l000","chosen":"l001","files":1}`
+    expect shown.json_at("confusions.99") == `{"label":"l099","chosen":"l000","files":1}`
+
+    texts[7] += " l007"
+    id = model_of(ann, List.filled_by(500, at => (names[at][..], texts[at][..])))
+    expect is_refusal(ann.post("/models/{id}/report", ""), 422, "too_large")
+    expect is_refusal(ann.get("/models/{id}/report"), 404, "no_report")
+  })
+}
+
 // The next two tests find each route by themselves. If one of them can't make a request work, send
 // that route one here.
 fn set_up_customer(name: Str) -> Customer {
   (owner, spare) = (sign_up(name), log_in(name))
   _ = upload(owner, [("{name} bug", "{name} crashed")])
-  _ = train(owner)
+  _ = upload(owner, [("{name} billing", "{name} paid")])
+  _ = report_on(owner, train(owner).text_at("id"))
   _ = upload(owner, [("{name} spam", "{name} won")])  // No model uses this, so it can be deleted.
   Customer { people: [owner], leavers: [(spare, spare.new_request("POST", "/logout", ""))] }
 }
@@ -534,12 +647,12 @@ test "no sequence of requests breaks a rule" (seed: request_search.Seed) with sc
   request_search.run(with_server, seed, set_up_customer)
 }
 
-test "nobody else can tell what Ann has uploaded or trained" with scenarios {
+test "nobody else can tell what Ann has uploaded, trained or had reported on" with scenarios {
   two_worlds.run(with_server, worlds => {
     (ann, bo) = (set_up_customer("ann").people[0], set_up_customer("bo").people[0])
     _ = worlds.secretly(owner: ann, outsiders: [bo, anonymous()], () => {
       _ = upload(ann, [("billing", "refund")])
-      train(ann)
+      report_on(ann, train(ann).text_at("id"))
     })
   })
 }

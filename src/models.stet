@@ -46,7 +46,7 @@ fn create(caller: SignedIn<Text>, request: Request, new: NewModel) -> Response {
     id = tx.new_id()
     entry = ModelEntry { requested_at: tx.now, batches: chosen_batches(state, viewer, new) }
     state.models.insert(viewer.key(id), Private(tx.user_id, entry))
-    training.enqueue(edit tx, id)
+    training.enqueue(edit tx, id, :training)
     Accepted(summary(id, entry)).respond()
   })
 }

@@ -1,21 +1,23 @@
-// Proves that asking for a batch or a model by its id reveals nothing about other teams. Nothing
-// calls this code. The lists and the writes aren't covered, so main.tests compares those.
+// Proves that asking for a batch, a model or a report by its id reveals nothing about other teams.
+// Nothing calls this code. The lists and the writes aren't covered, so main.tests compares those.
 import error
 import server/private_rows { Private }
 import ./access { Viewer }
 import ./batches { BatchDetail }
 import ./model { Model }
 import ./models { ModelDetail }
+import ./reports
 import ./results
-import ./state { Batch, Key, ModelEntry, State }
+import ./state { Batch, Key, ModelEntry, ReportStatus, State }
 
 // `use_model` is all that classifying, the export and the top tokens read.
-pub type Read = show_batch | show_model | use_model
+pub type Read = show_batch | show_model | use_model | show_report
 
 type Outcome =
   | batch(BatchDetail)
   | model(ModelDetail)
   | counts(Frozen<Model>)
+  | report(ReportStatus)
   | refused(error.Error)
 
 fn outcome_of(state: State, viewer: Viewer, asked: Read, id: Str) -> Outcome {
@@ -24,13 +26,14 @@ fn outcome_of(state: State, viewer: Viewer, asked: Read, id: Str) -> Outcome {
       :show_batch => Outcome.batch(batches.detail(state, viewer, id))
       :show_model => Outcome.model(models.detail(state, viewer, id))
       :use_model => Outcome.counts(results.ready_model(state, viewer, id))
+      :show_report => Outcome.report(reports.status_of(state, viewer, id))
     }
   } catch refusal {
     :refused(refusal)
   }
 }
 
-// Adding, changing or removing another team's batch and model changes no answer and no refusal.
+// Adding, changing or removing another team's rows changes no answer and no refusal.
 pub fn other_teams_change_no_reply(
   edit state: State,
   viewer: Viewer,
@@ -39,6 +42,7 @@ pub fn other_teams_change_no_reply(
   other: Key,
   batch: Private<Batch>?,
   entry: Private<ModelEntry>?,
+  status: Private<ReportStatus>?,
 ) -> ProofOnly<Bool> fails nothing {
   claim result
 
@@ -46,6 +50,7 @@ pub fn other_teams_change_no_reply(
   before = outcome_of(state, viewer, asked, id)
   if batch is some(row) { state.batches.put(other, row) } else { state.batches.remove(other) }
   if entry is some(row) { state.models.put(other, row) } else { state.models.remove(other) }
+  if status is some(row) { state.reports.put(other, row) } else { state.reports.remove(other) }
   after = outcome_of(state, viewer, asked, id)
   proof_only(identical(before, after))
 }

@@ -1,5 +1,5 @@
 // Trains models in the background. Each is a saved job, so it survives a restart, and teams take
-// turns.
+// turns. Reports wait in the same queue.
 import cores
 import error
 import json { Json }
@@ -13,23 +13,29 @@ import ./access
 import ./audit
 import ./corpus { LabeledText }
 import ./model { is_model_of, order_makes_no_difference, train }
-import ./state { Batch, database, State, Status, Trained }
+import ./reporting
+import ./state { Batch, database, ReportStatus, State, Status, Trained }
 
-// Two trainings at once would share the server's memory, so one team's could make another's fail.
+// Two jobs at once would share the server's memory, so one team's could make another's fail.
 const options = jobs.Options {
   max_concurrent: 1,
   try_timeout: 10m,
   limits: tasks.Limits { cpu: :total(5m) },
-  give_up: :not_ever,  // The model would stay pending, so `run` ends it after `max_tries`.
+  give_up: :not_ever,  // Its row would stay pending, so `run` ends it after `max_tries`.
 }
 
 // A try may run out of memory only because requests were using it just then.
-const max_tries = 4
+pub const max_tries = 4
 
 data Limits { labels: Int = 500, counts: Int = 1_000_000, export_bytes: Int = 32_000_000 }
 
-data Job { team: Text, id: Text }
+pub type Work = training | report
+
+// `id` is a model's. A job that was saved before there were reports has no `work`.
+pub data Job { team: Text, id: Text, work: Work = :training }
 Job is Json { is_saved = true }
+
+type Outcome = training(Status?) | report(ReportStatus?)
 
 data Trainings {}
 
@@ -42,8 +48,8 @@ Trainings is jobs.Queue {
 // so that it can delete them all and ask for them again.
 const max_queued = 2_000
 
-// Call this in the change that adds the model.
-pub fn enqueue(edit tx: Tx, id: Str) {
+// Call this in the change that adds the model, or makes its report pending.
+pub fn enqueue(edit tx: Tx, id: Str, work: Work) {
   // Jobs are stored too, so none is added unless its team has room for it.
   claim before jobs.Queue.add(_, _, owner, _) {
     last jobs.Queue.count_for(_, _, owner) returned queued and queued < max_queued
@@ -54,7 +60,7 @@ pub fn enqueue(edit tx: Tx, id: Str) {
     fail error.new(429, "Too many trainings are queued. Try again later.", code: "queue_full")
   }
 
-  Trainings {}.add(edit tx, team, Job { team, id })
+  Trainings {}.add(edit tx, team, Job { team, id, work })
 }
 
 pub fn add_workers(edit router: http.Router<Text>) {
@@ -63,8 +69,14 @@ pub fn add_workers(edit router: http.Router<Text>) {
     operator => Trainings {}.run(
       database,
       :exact,
-      job => run(operator, job.value, job.earlier_tries),
-      (state, tx, job, outcome) => save(edit state, edit tx, operator, job, outcome),
+      job => match job.value.work {
+        :training => Outcome.training(run(operator, job.value, job.earlier_tries))
+        :report => Outcome.report(reporting.run(operator, job.value, job.earlier_tries))
+      },
+      (state, tx, job, outcome) => match outcome {
+        :training(status) => save(edit state, edit tx, operator, job, status)
+        :report(status) => reporting.save(edit state, edit tx, operator, job, status)
+      },
       options,
     ),
   )
@@ -111,7 +123,7 @@ spec fn files_in(state: State, team: Text, batch_ids: [Text]) -> [LabeledText] {
 }
 
 // Returns every file of each of the model's batches, and no others.
-fn files_of(state: State, viewer: access.Viewer, id: Str) -> List<LabeledText>? {
+pub fn files_of(state: State, viewer: access.Viewer, id: Str) -> List<LabeledText>? {
   claim if succeeds {
     match state.model_at(viewer.key(id)) {
       some(entry) =>

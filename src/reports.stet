@@ -1,0 +1,59 @@
+// The routes that start and show a model's report.
+import error
+import format
+import json { Json }
+import server/http { Accepted, Request, Response, SignedIn }
+import server/private_rows { Private }
+import server/verbs { Verbs }
+import ./access
+import ./report { Summary }
+import ./results
+import ./state { database, ReportFailure, ReportStatus, State }
+import ./training
+
+pub fn add_routes(edit router: http.Router<Text>) {
+  router.write("POST /models/:id/report", start)
+  router.read("GET /models/:id/report", show)
+}
+
+data Progress is Json { status: Text, failure: ReportFailure? }
+
+fn progress(status: ReportStatus) -> Progress {
+  Progress { status: status.name, failure: if status is :failed(reason) { reason } else { none } }
+}
+
+fn start(caller: SignedIn<Text>, request: Request, id: Str) -> Response {
+  database.write(request, caller, (state, tx) => {
+    viewer = access.writer_for(tx)
+    model = results.ready_model(state, viewer, id)
+    if viewer.report(state, id) is some(status) and status is not :failed(_) {
+      return http.json_of(200, progress(status))
+    }
+
+    if report.is_too_large(model) {
+      fail error.new(
+        422,
+        "A report needs (files + tokens) × labels to be at most 250 million.",
+        code: "too_large",
+      )
+    }
+
+    state.reports.put(viewer.key(id), Private(tx.user_id, ReportStatus.pending))
+    training.enqueue(edit tx, id, :report)
+    Accepted(progress(:pending)).respond()
+  })
+}
+
+data ReadyReport is Json { status: Text, summary: format.Flat<Summary> }
+
+fn show(caller: SignedIn<Text>, request: Request, id: Str) -> Response {
+  status = database.read(request, state => status_of(state, access.viewer_for(caller), id))
+  :ready(ready) = status else return http.json_of(200, progress(status))
+  http.json_of(200, ReadyReport { status: status.name, summary: format.Flat(ready.summary) })
+}
+
+pub fn status_of(state: State, viewer: access.Viewer, id: Str) -> ReportStatus {
+  _ = results.ready_model(state, viewer, id)  // This refuses a model just as classifying does.
+  viewer.report(state, id)
+    else fail error.new(404, "Nobody has asked for this model's report.", code: "no_report")
+}
