@@ -601,6 +601,7 @@ test "a report on files that have one text fails, and can be asked for again" wi
     id = model_of(ann, [("bug", "a"), ("billing", "a")])
     for _ in 0..2 {
       expect report_on(ann, id).body == `{"status":"failed","failure":"too_few_texts"}`
+      expect is_refusal(ann.get("/models/{id}/mistakes.csv"), 409, "report_failed")
     }
 
     expect classify(ann, id, "a").text_at("label") == "billing"
@@ -624,6 +625,70 @@ test "a report may be just as large as the limit" with scenarios {
     id = model_of(ann, List.filled_by(500, at => (names[at][..], texts[at][..])))
     expect is_refusal(ann.post("/models/{id}/report", ""), 422, "too_large")
     expect is_refusal(ann.get("/models/{id}/report"), 404, "no_report")
+  })
+}
+
+// Returns the table's rows, without its heading or its quotes.
+fn mistakes_of(client: TestClient, id: Str) -> List<Text> {
+  reply = client.get("/models/{id}/mistakes.csv")
+  expect reply.header("content-type") == "text/csv; charset=utf-8"
+  table = reply.body.replace(`"`, "")
+  expect table.starts_with("\u{feff}batch,file,name,label,chosen,lead\r\n")
+  table.trim().lines()[1..].map(line => copy line)
+}
+
+test "the mistakes download as CSV, with the greatest lead first" with scenarios {
+  with_server(() => {
+    ann = sign_up("ann")
+    batch = upload_named(ann, seven_files)
+    id = train(ann).text_at("id")
+    expect is_refusal(ann.get("/models/{id}/mistakes.csv"), 404, "no_report")
+    _ = report_on(ann, id)
+    expect mistakes_of(ann, id) == [
+      "{batch},6,'=6.txt,billing,bug,2.352363399536",
+      "{batch},7,7.txt,spam,billing,0.000000000000",
+    ]
+
+    reversed = seven_files.reversed().chunks(3).map(part => upload_named(ann, part))
+    doubled = train(ann).text_at("id")
+    shown = report_on(ann, doubled)
+    expect shown.int_at("files") == 14 and shown.int_at("right") == 10
+    expect mistakes_of(ann, doubled) == [
+      "{batch},6,'=6.txt,billing,bug,3.009635178724",
+      "{reversed[0]},2,'=6.txt,billing,bug,3.009635178724",
+      "{batch},7,7.txt,spam,billing,0.000000000000",
+      "{reversed[0]},1,7.txt,spam,billing,0.000000000000",
+    ]
+  })
+}
+
+test "a model with one label has no mistakes and no leads" with scenarios {
+  with_server(() => {
+    ann = sign_up("ann")
+    id = model_of(ann, [("bug", "a"), ("bug", "b")])
+    shown = report_on(ann, id)
+    expect shown.int_at("right") == 2 and shown.json_at("confusions") == "[]"
+    for at in 0..4 { expect shown.int_at("leads.{at}.files") == 0 }
+    expect mistakes_of(ann, id).is_empty()
+  })
+}
+
+test "the mistakes stop at 1,000, and ties go by batch and then number" with scenarios {
+  with_server(() => {
+    ann = sign_up("ann")
+    texts = List.filled_by(600, at => "a{at + 1}") + List.filled_by(600, at => "b{at + 1}")
+    ids = texts.chunks(400).map(part => {
+      upload(ann, part.map(text => (text[..1], text[..]))).text_at("id")
+    })
+
+    id = train(ann, naming(ids.reversed())).text_at("id")
+    expect report_on(ann, id).int_at("right") == 0
+    rows = mistakes_of(ann, id)
+    expect rows.size == 1_000
+    for at, row in rows {
+      expect row.starts_with("{ids.sorted()[at / 400]},{at % 400 + 1},")
+      expect row.cut_last(',').1 == rows[0].cut_last(',').1
+    }
   })
 }
 

@@ -4,6 +4,7 @@ import error
 import server/private_rows { Private }
 import ./access { Viewer }
 import ./batches { BatchDetail }
+import ./mistakes
 import ./model { Model }
 import ./models { ModelDetail }
 import ./reports
@@ -11,13 +12,14 @@ import ./results
 import ./state { Batch, Key, ModelEntry, ReportStatus, State }
 
 // `use_model` is all that classifying, the export and the top tokens read.
-pub type Read = show_batch | show_model | use_model | show_report
+pub type Read = show_batch | show_model | use_model | show_report | list_mistakes
 
 type Outcome =
   | batch(BatchDetail)
   | model(ModelDetail)
   | counts(Frozen<Model>)
   | report(ReportStatus)
+  | mistakes(List<mistakes.Row>)
   | refused(error.Error)
 
 fn outcome_of(state: State, viewer: Viewer, asked: Read, id: Str) -> Outcome {
@@ -27,6 +29,7 @@ fn outcome_of(state: State, viewer: Viewer, asked: Read, id: Str) -> Outcome {
       :show_model => Outcome.model(models.detail(state, viewer, id))
       :use_model => Outcome.counts(results.ready_model(state, viewer, id))
       :show_report => Outcome.report(reports.status_of(state, viewer, id))
+      :list_mistakes => Outcome.mistakes(reports.mistakes_of(state, viewer, id))
     }
   } catch refusal {
     :refused(refusal)

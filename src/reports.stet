@@ -1,11 +1,13 @@
-// The routes that start and show a model's report.
+// The routes that start a model's report, show it and list its mistakes.
 import error
 import format
 import json { Json }
 import server/http { Accepted, Request, Response, SignedIn }
 import server/private_rows { Private }
+import server/sheets
 import server/verbs { Verbs }
 import ./access
+import ./mistakes
 import ./report { Summary }
 import ./results
 import ./state { database, ReportFailure, ReportStatus, State }
@@ -14,6 +16,7 @@ import ./training
 pub fn add_routes(edit router: http.Router<Text>) {
   router.write("POST /models/:id/report", start)
   router.read("GET /models/:id/report", show)
+  router.read("GET /models/:id/mistakes.csv", download_mistakes)
 }
 
 data Progress is Json { status: Text, failure: ReportFailure? }
@@ -56,4 +59,22 @@ pub fn status_of(state: State, viewer: access.Viewer, id: Str) -> ReportStatus {
   _ = results.ready_model(state, viewer, id)  // This refuses a model just as classifying does.
   viewer.report(state, id)
     else fail error.new(404, "Nobody has asked for this model's report.", code: "no_report")
+}
+
+fn download_mistakes(caller: SignedIn<Text>, request: Request, id: Str) -> Response {
+  rows = database.read(request, state => mistakes_of(state, access.viewer_for(caller), id))
+  sheets.download("mistakes.csv", mistakes.sheet(rows))
+}
+
+pub fn mistakes_of(state: State, viewer: access.Viewer, id: Str) -> List<mistakes.Row> {
+  ready = match status_of(state, viewer, id) {
+    :ready(made) => made
+    :pending => fail error.conflict("This model's report isn't ready yet.", code: "pending")
+    :failed(_) => fail error.conflict("This model's report failed.", code: "report_failed")
+  }
+
+  ready.mistakes.map(mistake => viewer.with_batch(state, mistake.place.batch, batch => {
+    file = batch.files[mistake.place.file - 1]
+    mistakes.Row { mistake, name: file.name, label: file.label }
+  }))
 }
