@@ -692,6 +692,192 @@ test "the mistakes stop at 1,000, and ties go by batch and then number" with sce
   })
 }
 
+fn call_report_routes(client: TestClient, id: Str) -> List<Reply> {
+  [
+    client.post("/models/{id}/report", ""),
+    client.get("/models/{id}/report"),
+    client.get("/models/{id}/mistakes.csv"),
+  ]
+}
+
+fn expect_refusals_as_for_classifying(client: TestClient, id: Str, status: Int) {
+  refusal = classify(client, id, "crash")
+  for reply in call_report_routes(client, id) {
+    expect reply.status() == status and reply.body == refusal.body
+  }
+}
+
+test "a model that's missing, another team's or failed has no report" with scenarios {
+  with_server(() => {
+    (ann, bob) = (sign_up("ann"), sign_up("bob"))
+    id = model_of_seven(ann)
+    expect_refusals_as_for_classifying(bob, id, 404)
+    _ = report_on(ann, id)
+    expect_refusals_as_for_classifying(bob, id, 404)
+    expect call_report_routes(bob, id).map(reply => reply.body)
+      == call_report_routes(bob, "0".repeat(32)).map(reply => reply.body)
+
+    names = List.filled_by(501, i => "label {i}")
+    for part in names.chunks(500) { _ = upload(bob, part.map(name => (name[..], "word"[..]))) }
+    expect_refusals_as_for_classifying(bob, train(bob).text_at("id"), 409)
+  })
+}
+
+// Queues enough trainings, on a slow disk, that the team's next job waits for a while.
+fn make_backlog(client: TestClient) {
+  set_disk_fault(:slow(1s))
+  _ = tasks.map_index(20, _ => start_training(client))
+}
+
+test "a pending model has no report, and a pending report has no mistakes" with scenarios {
+  with_server(() => {
+    ann = sign_up("ann")
+    id = model_of_seven(ann)
+    make_backlog(ann)
+    expect_refusals_as_for_classifying(ann, start_training(ann), 409)
+
+    start_report(ann, id)
+    replies = call_report_routes(ann, id)
+    expect replies[..2].all(reply => reply.status() == 200 and reply.body == `{"status":"pending"}`)
+    expect is_refusal(replies[2], 409, "pending")
+  })
+}
+
+test "a report that was accepted outlasts a kill, and then stays the same" with scenarios {
+  with_server(() => {
+    ann = sign_up("ann")
+    id = model_of_seven(ann)
+    make_backlog(ann)
+    start_report(ann, id)
+    kill()
+    set_disk_fault(:ok)
+    start([])
+    expect when_reported(ann, id).body == report_of_seven
+
+    rows = mistakes_of(ann, id)
+    power_loss()
+    start([])
+    expect ann.get("/models/{id}/report").body == report_of_seven and mistakes_of(ann, id) == rows
+  })
+}
+
+test "whatever fails, an accepted report is finished, and is the same" with scenarios {
+  with_server(() => {
+    ann = sign_up("ann")
+    id = model_of_seven(ann)
+    first_try = simulate(() => {
+      reply = ann.post("/models/{id}/report", "")
+      wait(1s)
+      reply
+    })
+
+    if first_try.end is not :status(202) {
+      expect ann.post("/models/{id}/report", "").status() is 200 | 202
+    }
+
+    expect when_reported(ann, id).body == report_of_seven
+  })
+}
+
+test "of callers who ask for a report at once, just one starts it" with scenarios {
+  with_server(() => {
+    ann = sign_up("ann")
+    id = model_of_seven(ann)
+    rows_before = stored_rows().size
+    statuses = simulate(only: [], () => {
+      tasks.map_index(3, _ => ann.post("/models/{id}/report", "").status())
+    })
+
+    expect statuses.sorted() == [200, 200, 202]
+    expect when_reported(ann, id).body == report_of_seven
+    expect stored_rows().size == rows_before + 1
+  })
+}
+
+test "a report goes with its model, at whatever stage it is" with scenarios {
+  with_server(() => {
+    ann = sign_up("ann")
+    batch = upload_named(ann, seven_files)
+    ids = List.filled_by(3, _ => train(ann).text_at("id"))
+    since = checkpoint()
+    _ = report_on(ann, ids[0])
+    expect ann.delete("/models/{ids[0]}").status() == 204
+
+    (started, deleted) = simulate(
+      only: [],
+      () => tasks.all(
+        () => ann.post("/models/{ids[1]}/report", ""),
+        () => ann.delete("/models/{ids[1]}"),
+      ),
+    )
+
+    expect (started.status(), deleted.status()) is (202, 204) | (404, 204)
+    set_disk_fault(:slow(1s))
+    start_report(ann, ids[2])
+    expect ann.delete("/models/{ids[2]}").status() == 204
+    for id in ids { expect_refusals_as_for_classifying(ann, id, 404) }
+    expect ann.delete("/batches/{batch}").status() == 204
+    wait(1m)
+    expect stored_rows("reports").is_empty() and not since.was_logged("error")
+  })
+}
+
+test "a team that leaves takes its reports with it, ready or pending" with scenarios {
+  with_server(() => {
+    ann = sign_up("ann")
+    ids = List.filled_by(12, _ => model_of_seven(ann))
+    _ = report_on(ann, ids[0])
+    set_disk_fault(:slow(1s))
+    _ = tasks.map(ids[1..], id => start_report(ann, id))
+    expect ann.delete("/me").status() == 204
+    set_disk_fault(:ok)
+    since = checkpoint()
+    wait(1m)
+    expect ["reports", "models", "batches"].all(table => stored_rows(table).is_empty())
+    expect not since.was_logged("error")
+  })
+}
+
+test "a team's backlog of reports doesn't hold up another's report or training" with scenarios {
+  with_server(() => {
+    (ann, bo) = (sign_up("ann"), sign_up("bo"))
+    (ids, own) = (List.filled_by(30, _ => model_of_seven(ann)), model_of_seven(bo))
+    set_disk_fault(:slow(1s))
+    _ = tasks.map(ids, id => start_report(ann, id))
+    _ = tasks.all(() => report_on(bo, own), () => train(bo))
+    expect stored_rows("reports").count(row => row.value.contains("pending")) >= 20
+  })
+}
+
+test "reports and trainings count toward the same 2,000 in the queue" with scenarios {
+  set_time_limit(5m)
+  with_server(() => {
+    ann = sign_up("ann")
+    ids = List.filled_by(51, _ => model_of_seven(ann))
+    (reported, unreported) = (ids[0], ids[1..])
+    _ = report_on(ann, reported)
+    set_disk_fault(:slow(1s))
+    _ = tasks.map_index(
+      50,
+      _ => for _ in 0..45 {
+        reply = ann.post("/models", `{}`)
+        if reply.status() == 202 { _ = ann.delete("/models/{reply.text_at("id")}") }
+      },
+    )
+
+    // The queue moves meanwhile, so there's room for a few.
+    replies = tasks.map(unreported, id => ann.post("/models/{id}/report", ""))
+    expect replies.count(reply => reply.status() == 202) < 10
+    for at, reply in replies {
+      if reply.status() == 202 { continue }
+      expect is_refusal(reply, 429, "queue_full")
+      expect is_refusal(ann.get("/models/{unreported[at]}/report"), 404, "no_report")
+    }
+
+    expect ann.post("/models/{reported}/report", "").status() == 200
+  })
+}
+
 // The next two tests find each route by themselves. If one of them can't make a request work, send
 // that route one here.
 fn set_up_customer(name: Str) -> Customer {
