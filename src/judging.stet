@@ -5,6 +5,7 @@
 import ./corpus { LabeledText }
 import ./logarithm { Logarithms }
 import ./model { Model, Tally, tally_of }
+import ./token_index { TokenIndex, Use }
 
 // A score, or the difference between two, in units of 1e-12. A file can be far longer than a
 // message, so its score may not fit in a Logarithm.
@@ -23,9 +24,10 @@ pub fn judge(model: Model, files: [LabeledText]) -> List<Judged>? {
   copies = labels_by_text(files)
   if copies.size < 2 { return none }
 
+  index = TokenIndex(model)
   var logarithms = Logarithms(), winners = Map<Str, Winner>()
   for text, labels in copies {
-    winners[text] = winner_of(scores_without(model, tally_of(text), labels, edit logarithms))
+    winners[text] = winner_of(scores_without(index, tally_of(text), labels, edit logarithms))
   }
 
   files.map(file => {
@@ -41,72 +43,84 @@ fn labels_by_text(files: [LabeledText]) -> Map<Str, List<Str>> {
   labels
 }
 
-// One of the model's labels, `copies` of whose files have the text that's left out.
-data Remainder { label: Str, tally: read Tally, copies: Int }
-
-// What's left of the label's count of a token, which the text has this many `times`.
-fn Remainder.count_of(self, token: Str, times: Int) -> Int {
-  @tally.count_of(token) - @copies * times
-}
-
-// Returns the labels that still have a file, once one is taken away for each of `left_out`.
-fn remainders(model: Model, left_out: [Str]) -> List<Remainder> {
-  from model
-
-  var kept = List<Remainder>()
-  for label, tally in model.labels {
-    copies = left_out.count(other => other == label)
-    if tally.files > copies { kept.push(Remainder { label, tally, copies }) }
-  }
-
-  kept
-}
-
 data Score { label: Str, units: Units }
 
 // Scores a text by what's left of the model, once a file of that text is taken from each of the
-// labels in `left_out`.
+// labels in `left_out`. A label with no file left has no score.
 fn scores_without(
-  model: Model,
+  index: TokenIndex,
   text: Tally,
   left_out: [Str],
   edit logarithms: Logarithms,
 ) -> List<Score> {
-  from model
+  from index
 
-  labels = remainders(model, left_out)
-  known = text.counts.entry_list().filter(entry => {
-    labels.any(left => left.count_of(entry.key, entry.value) > 0)
-  })
-
-  vocabulary_size = model.vocabulary_size - (text.counts.size - known.size)
-  all_files = logarithms.of(model.file_count() - left_out.size)
+  copies = index.labels.map(label => left_out.count(name => name == label.name))
+  sums = sum_tokens(index, text, copies, edit logarithms)
+  vocabulary_size = index.model.vocabulary_size - sums.lost_tokens
+  all_files = logarithms.of(index.model.file_count() - left_out.size)
   var scores = List<Score>()
-  for left in labels {
-    prior = logarithms.of(left.tally.files - left.copies) - all_files
-    denominator = left.tally.total - left.copies * text.total + vocabulary_size
-    likelihood = log_likelihood(left, known, denominator, edit logarithms)
-    scores.push(Score { label: left.label, units: likelihood + prior.units })
+  for at, label in index.labels {
+    files = label.tally.files - copies[at]
+    if files <= 0 { continue }
+    var units = sums.numerators[at] + (logarithms.of(files) - all_files).units
+    if sums.known_tokens > 0 {
+      denominator = label.tally.total - copies[at] * text.total + vocabulary_size
+      units -= i128(sums.known_tokens) * logarithms.of(denominator).units
+    }
+
+    scores.push(Score { label: label.name, units })
   }
 
   scores
 }
 
-fn log_likelihood(
-  left: Remainder,
-  known: [MapEntry<Text, Int>],
-  denominator: Int,
+// Under one label, all of a text's probabilities have the same denominator. So only the logarithms
+// of their numerators are added up token by token.
+data TokenSums {
+  numerators: List<Units>,  // for each label
+  known_tokens: Int = 0,    // how many of the text's tokens are in another text, with repeats
+  lost_tokens: Int = 0,     // how many different ones aren't, and so leave the vocabulary
+}
+
+// `copies` has each label's number of files with this text.
+fn sum_tokens(
+  index: TokenIndex,
+  text: Tally,
+  copies: [Int],
   edit logarithms: Logarithms,
-) -> Units {
-  if known.is_empty() { return 0 }
-  below = logarithms.of(denominator)
-  var sum: Units = 0
-  for entry in known {
-    above = logarithms.of(left.count_of(entry.key, entry.value) + 1)
-    sum += i128(entry.value) * (above - below).units
+) -> TokenSums {
+  var sums = TokenSums { numerators: List.filled(copies.size, i128(0)) }
+  for token, times in text.counts {
+    if add_token(edit sums.numerators, index.uses[token], times, copies, edit logarithms) {
+      sums.known_tokens += times
+    } else {
+      sums.lost_tokens += 1
+    }
   }
 
-  sum
+  sums
+}
+
+// Adds a token that the text has this many `times`, and returns false if no other text has it. A
+// label that doesn't have it adds ln(0 + 1), which is nothing.
+fn add_token(
+  edit numerators: List<Units>,
+  uses: [Use],
+  times: Int,
+  copies: [Int],
+  edit logarithms: Logarithms,
+) -> Bool {
+  var is_known = false
+  for use in uses {
+    left = use.count - copies[use.at] * times
+    if left > 0 {
+      numerators[use.at] += i128(times) * logarithms.of(left + 1).units
+      is_known = true
+    }
+  }
+
+  is_known
 }
 
 data Winner { label: Str, lead: Units }

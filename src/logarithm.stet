@@ -89,7 +89,6 @@ pub type Logarithms { known: Map<Int, Logarithm> }
 pub fn Logarithms.new() -> Logarithms { Logarithms { known: Map() } }
 
 pub fn Logarithms.of(edit self, count: Count) -> Logarithm {
-  if count == 1 { return 0 }
   if @known.get(count) is some(logarithm) { return logarithm }
   logarithm = ln(count)
   @known[count] = logarithm
