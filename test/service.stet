@@ -22,6 +22,7 @@ pub data Model is Json {
 }
 
 data ModelList is Json { models: List<Model> }
+pub data Report is Json { status: Text, failure: Text = "", files: Int = 0, right: Int = 0 }
 
 pub const label_count = 500
 pub const words_per_label = 2_000
@@ -133,4 +134,26 @@ pub fn when_ready(api: web.Client, id: Str) -> Model {
   model = when_finished(api, id)
   if model.status != "ready" { panic("training failed") }
   model
+}
+
+pub fn start_report(api: web.Client, id: Str) {
+  response = api.request("/models/{id}/report", web.Request { method: "POST" })
+  if response.status != 202 { panic("no report was started") }
+}
+
+pub fn when_reported(api: web.Client, id: Str) -> Report {
+  deadline = Clock.monotonic() + 1m
+  while Clock.monotonic() < deadline {
+    report = api.get_json<Report>("/models/{id}/report")
+    if report.status != "pending" { return report }
+    _ = tasks.sleep(100ms)
+  }
+
+  panic("a report took over a minute")
+}
+
+// Returns the table's rows, without its heading or its quotes.
+pub fn mistakes_of(api: web.Client, id: Str) -> List<Text> {
+  table = api.get("/models/{id}/mistakes.csv").text().replace(`"`, "")
+  table.lines()[1..].map(line => copy line)
 }
