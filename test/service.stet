@@ -67,22 +67,34 @@ pub fn words_of(label: Int) -> Text {
   List.filled_by(words_per_label, i => "{1_000_000 + label * words_per_label + i}").join(" ")
 }
 
-// Returns a batch with a file for each of the labels from `first` up to `end`.
-pub fn form_of_labels(first: Int, end: Int) -> multipart.EncodedForm {
-  labels = List.filled_by(end - first, at => "label {first + at}")
-  texts = List.filled_by(end - first, at => words_of(first + at) + " ".repeat(2_000))
+// Each file is a label and a text.
+fn form_of(files: [(Text, Text)]) -> multipart.EncodedForm {
   var parts = List<multipart.Part>()
-  for at, label in labels {
-    parts.extend([:field("label", label), :file("file", "a.txt", "text/plain", texts[at])])
+  for (label, text) in files {
+    parts.extend([:field("label", label), :file("file", "a.txt", "text/plain", text)])
   }
 
   multipart.encode(parts)
 }
 
+fn upload_form(api: web.Client, form: multipart.EncodedForm) -> Text {
+  json.decode<Batch>(api.post("/batches", :bytes(form.content_type, form.body)).body).id
+}
+
+pub fn upload_files(api: web.Client, files: [(Text, Text)]) -> Text {
+  upload_form(api, form_of(files))
+}
+
+// Returns a batch with a file for each of the labels from `first` up to `end`.
+pub fn form_of_labels(first: Int, end: Int) -> multipart.EncodedForm {
+  form_of(List.filled_by(end - first, at => {
+    ("label {first + at}", words_of(first + at) + " ".repeat(2_000))
+  }))
+}
+
 // Uploads that batch, and returns its id.
 pub fn upload_labels(api: web.Client, first: Int, end: Int) -> Text {
-  form = form_of_labels(first, end)
-  json.decode<Batch>(api.post("/batches", :bytes(form.content_type, form.body)).body).id
+  upload_form(api, form_of_labels(first, end))
 }
 
 // Each batch has 9 MB of files, with 500 labels and a million counts.

@@ -1,0 +1,29 @@
+// A report that doesn't fit in memory ends as `stopped`, and can be asked for again.
+import ./service {
+  naming, shut_down, start, start_report, start_training, start_with_memory, upload_files,
+  upload_labels, when_ready, when_reported, words_of,
+}
+
+fn main() {
+  var server = start()
+  api = service.sign_up()
+
+  // This has a million tokens, under few enough labels to have a report.
+  batch = upload_files(api, List.filled_by(500, at => ("label {at % 2}", words_of(at))))
+  large = when_ready(api, start_training(api, naming([batch])))
+  small = when_ready(api, start_training(api, naming([upload_labels(api, 0, 2)])))
+  shut_down(server)
+
+  server = start_with_memory("200M")
+  start_report(api, large.id)
+  if when_reported(api, large.id).failure != "stopped" { panic("the report wasn't stopped") }
+  start_report(api, small.id)
+  if when_reported(api, small.id).status != "ready" { panic("the queue didn't carry on") }
+  shut_down(server)
+
+  server = start()
+  start_report(api, large.id)
+  if when_reported(api, large.id).files != 500 { panic("the report didn't start again") }
+  if when_ready(api, large.id).fingerprint != large.fingerprint { panic("the model has changed") }
+  shut_down(server)
+}
