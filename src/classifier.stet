@@ -48,12 +48,12 @@ spec fn log_ratio(above: Int, below: Int) -> Int {
 }
 
 // What one token of a message adds to a label's score.
-spec fn weight(model: Model, tally: Tally, token: Str) -> Int {
+pub spec fn weight(model: Model, tally: Tally, token: Str) -> Int {
   log_ratio(tally.count_of(token) + 1, tally.total + model.vocabulary_size)
 }
 
 // The naive Bayes score, taking one token at a time.
-spec fn plain_score(model: Model, tally: Tally, message: [Str]) -> Int {
+pub spec fn plain_score(model: Model, tally: Tally, message: [Str]) -> Int {
   log_ratio(tally.files, model.labels.values().sum(each => each.files))
     + message.sum(token => if has_token(model.labels, token) {
       weight(model, tally, token)
@@ -63,7 +63,7 @@ spec fn plain_score(model: Model, tally: Tally, message: [Str]) -> Int {
 }
 
 // Says that every label has its own score, once, and that nothing else is scored.
-spec fn are_scores_of(scores: [Score], model: Model, message: [Str]) -> Bool {
+pub spec fn are_scores_of(scores: [Score], model: Model, message: [Str]) -> Bool {
   (every name: Text {
     scores.count(scored => scored.label == name) == if model.labels.has(name) { 1 } else { 0 }
   }) and every scored in scores { is_score_of(scored, model, message) }
@@ -75,7 +75,7 @@ spec fn is_score_of(scored: Score, model: Model, message: [Str]) -> Bool {
 }
 
 // Says that `label` has the highest score, and the first name of those that do.
-spec fn is_winner(label: Str, scores: [Score]) -> Bool {
+pub spec fn is_winner(label: Str, scores: [Score]) -> Bool {
   any chosen in scores {
     chosen.label == label and every other in scores {
       other.score < chosen.score or (other.score == chosen.score and chosen.label <= other.label)
@@ -83,7 +83,7 @@ spec fn is_winner(label: Str, scores: [Score]) -> Bool {
   }
 }
 
-spec fn is_best_first(scores: [Score]) -> Bool {
+pub spec fn is_best_first(scores: [Score]) -> Bool {
   every at in 1..scores.size { scores[at - 1].score >= scores[at].score }
 }
 

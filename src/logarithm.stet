@@ -27,6 +27,7 @@ pub fn ln(count: Count) -> Logarithm {
   claim terminates
   claim -20 * unit < error_in(result, count) < 20 * unit
   claim 0 <= result.units < 22_000_000_000_000
+  claim if count == 1 { result == 0 }
 
   var sum: Logarithm = 0, left: Int = count, divisor = 2
   spec var factors = 0
@@ -34,6 +35,7 @@ pub fn ln(count: Count) -> Logarithm {
     invariant 2 <= divisor <= 40_000 and 0 <= factors < 30 and 1 <= left <= max_count >> factors
     invariant 0 <= sum.units <= factors * 22_000_000_000_000
     invariant 3 * (error_in(sum, count) + true_log2(left) * ln_2).abs() <= 2 * factors * unit
+    invariant if count == 1 { left == 1 and sum == 0 }
     decreases left + 40_000 - divisor
 
     if left % divisor == 0 {
@@ -84,11 +86,14 @@ pub proof fn ln_grows(low: Count, high: Count) {
 }
 
 // Remembers each logarithm that it's asked for, since a large count takes long to factor.
-pub type Logarithms { known: Map<Int, Logarithm> }
+pub type Logarithms { known: Map<Count, Logarithm> }
+  claim every count, logarithm in @known { logarithm == ln(count) }
 
 pub fn Logarithms.new() -> Logarithms { Logarithms { known: Map() } }
 
 pub fn Logarithms.of(edit self, count: Count) -> Logarithm {
+  claim result == ln(count)
+
   if @known.get(count) is some(logarithm) { return logarithm }
   logarithm = ln(count)
   @known[count] = logarithm

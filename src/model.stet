@@ -1,5 +1,7 @@
 // A naive Bayes model, and how it's trained. It holds only integers, so nothing in it depends on
 // rounding.
+part proofs/model
+
 import server/store
 import ./corpus { LabeledText }
 import ./logarithm { max_count }
@@ -48,8 +50,17 @@ fn Tally.add_file(edit self, spaced_tokens: Str) {
   }
 }
 
+// Says that `tally` counts just the tokens of this text.
+pub spec fn is_tally_of(tally: Tally, text: Str) -> Bool {
+  words = tokens.spaced(text).bytes.word_list()
+  tally.total == words.size
+    and every token: Text { tally.count_of(token) == occurrences(token, words) }
+}
+
 // What one file with this text adds to its label's tally.
 pub fn tally_of(text: Str) -> Tally {
+  claim is_tally_of(result, text)
+
   var tally = Tally {}
   tally.add_file(tokens.spaced(text))
   tally

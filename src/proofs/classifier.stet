@@ -18,7 +18,7 @@ proof fn likelihood_is_plain(model: Model, tally: Tally, known: Map<Text, Int>, 
 }
 
 // Taking each different token once, times its count, gives the same sum as taking them one by one.
-proof fn sum_by_counts(counts: [MapEntry<Text, Int>], message: [Str], f: fn(Str) -> Int) {
+pub proof fn sum_by_counts(counts: [MapEntry<Text, Int>], message: [Str], f: fn(Str) -> Int) {
   require counts.all_distinct(entry => entry.key)
   require every entry in counts { entry.value == message.count(each => each == entry.key) }
 

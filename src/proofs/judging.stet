@@ -1,0 +1,445 @@
+// The terms and lemmas behind judging.stet's claims.
+part of judging
+
+pub spec fn have_one_text(files: [LabeledText]) -> Bool {
+  every one in files {
+    every other in files { one.text == other.text }
+  }
+}
+
+spec fn labels_of(files: [LabeledText], text: Text) -> [Str] {
+  files.filter(file => file.text == text).map(file => file.label[..])
+}
+
+spec fn log(n: Int) -> Int {
+  if 1 <= n <= max_count { ln(n).units } else { 0 }
+}
+
+spec fn copies_in(left_out: [Str], label: Str) -> Int { left_out.count(name => name == label) }
+
+spec fn has_files_left(model: Model, left_out: [Str], label: Str) -> Bool {
+  model.labels.get(label) is some(tally) and tally.files > copies_in(left_out, label)
+}
+
+// `entry` is one of the text's tokens, with its count in that text.
+spec fn count_left(tally: Tally, copies: Int, entry: MapEntry<Text, Int>) -> Int {
+  tally.count_of(entry.key) - copies * entry.value
+}
+
+spec fn is_still_known(model: Model, left_out: [Str], entry: MapEntry<Text, Int>) -> Bool {
+  any label, tally in model.labels { count_left(tally, copies_in(left_out, label), entry) > 0 }
+}
+
+spec fn numerator(tally: Tally, copies: Int, entry: MapEntry<Text, Int>) -> Int {
+  left = count_left(tally, copies, entry)
+  if left > 0 { entry.value * log(left + 1) } else { 0 }
+}
+
+spec fn score_without(model: Model, text: Tally, left_out: [Str], label: Str) -> Int {
+  tally = model.labels.get(label) else return 0
+  (copies, entries) = (copies_in(left_out, label), text.counts.entry_list())
+  known = entries.sum(entry => if is_still_known(model, left_out, entry) { entry.value } else { 0 })
+  lost = entries.count(entry => not is_still_known(model, left_out, entry))
+  log(tally.files - copies)
+    - log(model.labels.values().sum(each => each.files) - left_out.size)
+    + entries.sum(entry => numerator(tally, copies, entry))
+    - known * log(tally.total - copies * text.total + model.vocabulary_size - lost)
+}
+
+spec fn are_scores_without(scores: [Score], model: Model, text: Tally, left_out: [Str]) -> Bool {
+  scores.all_distinct(score => score.label)
+    and (every score in scores {
+      has_files_left(model, left_out, score.label)
+        and score.units == score_without(model, text, left_out, score.label)
+    })
+    and every label: Text {
+      if has_files_left(model, left_out, label) { scores.any(score => score.label == label) }
+    }
+}
+
+spec fn is_winner(label: Str, lead: Int, scores: [Score]) -> Bool {
+  any best in scores {
+    best.label == label
+      and (every other in scores {
+        other.label == label
+          or (other.units + lead <= best.units
+            and (other.units < best.units or (other.units == best.units and label < other.label)))
+      })
+      and if scores.all(other => other.label == label) {
+        lead == 0
+      } else {
+        any next in scores { next.label != label and next.units + lead == best.units }
+      }
+  }
+}
+
+// Says that `chosen` has the best of the scores that are left, and leads the next by `lead`.
+spec fn wins(chosen: Str, lead: Int, model: Model, text: Tally, left_out: [Str]) -> Bool {
+  best = score_without(model, text, left_out, chosen)
+  has_files_left(model, left_out, chosen)
+    and (every other: Text {
+      if other != chosen and has_files_left(model, left_out, other) {
+        score = score_without(model, text, left_out, other)
+        score + lead <= best and (score < best or (score == best and chosen < other))
+      }
+    })
+    and if any other: Text { other != chosen and has_files_left(model, left_out, other) } {
+      any next: Text {
+        next != chosen
+          and has_files_left(model, left_out, next)
+          and score_without(model, text, left_out, next) + lead == best
+      }
+    } else {
+      lead == 0
+    }
+}
+
+pub spec fn wins_without(
+  chosen: Str,
+  lead: Int,
+  model: Model,
+  files: [LabeledText],
+  text: Text,
+) -> Bool {
+  tally_of(text) returns _ and wins(chosen, lead, model, tally_of(text), labels_of(files, text))
+}
+
+spec fn left_of(use: Use, copies: [Int], times: Int) -> Int {
+  use.count - (copies.get(use.at) else 0) * times
+}
+
+spec fn added(uses: [Use], copies: [Int], times: Int, at: Int) -> Int {
+  uses.sum(use => {
+    left = left_of(use, copies, times)
+    if use.at == at and left > 0 { times * log(left + 1) } else { 0 }
+  })
+}
+
+spec fn is_known_in(index: TokenIndex, copies: [Int], entry: MapEntry<Text, Int>) -> Bool {
+  any at, label in index.labels { count_left(label.tally, copies.get(at) else 0, entry) > 0 }
+}
+
+spec fn are_sums_of(
+  sums: TokenSums,
+  index: TokenIndex,
+  copies: [Int],
+  entries: [MapEntry<Text, Int>],
+) -> Bool {
+  sums.numerators.size == index.labels.size
+    and (every at, label in index.labels {
+      sums.numerators[at]
+        == entries.sum(entry => numerator(label.tally, copies.get(at) else 0, entry))
+    })
+    and sums.known_tokens
+      == entries.sum(entry => if is_known_in(index, copies, entry) { entry.value } else { 0 })
+    and sums.lost_tokens == entries.count(entry => not is_known_in(index, copies, entry))
+}
+
+proof fn sums_by_name(index: TokenIndex, text: Tally, left_out: [Str], copies: [Int]) {
+  require copies == index.labels.map(label => copies_in(left_out, label.name))
+
+  entries = text.counts.entry_list()
+  claim entries.sum(entry => if is_known_in(index, copies, entry) { entry.value } else { 0 })
+    == entries.sum(entry => if is_still_known(index.model, left_out, entry) {
+      entry.value
+    } else {
+      0
+    })
+
+  claim entries.count(entry => not is_known_in(index, copies, entry))
+    == entries.count(entry => not is_still_known(index.model, left_out, entry))
+
+  prove every entry in entries {
+    is_known_in(index, copies, entry) == is_still_known(index.model, left_out, entry)
+  }
+}
+
+proof fn token_adds(index: TokenIndex, copies: [Int], entry: MapEntry<Text, Int>) {
+  require copies.size == index.labels.size, entry.value >= 0, every count in copies { count >= 0 }
+
+  uses = index.uses.get(entry.key) else []
+  claim uses.any(use => left_of(use, copies, entry.value) > 0) == is_known_in(index, copies, entry)
+  claim every at, label in index.labels {
+    added(uses, copies, entry.value, at) == numerator(label.tally, copies.get(at) else 0, entry)
+  } by {
+    one_use_adds(uses, copies, entry.value, at)
+  }
+
+  prove are_uses_of(uses, index.labels, entry.key)
+  prove every count in copies { count * entry.value >= 0 }
+}
+
+proof fn one_use_adds(uses: [Use], copies: [Int], times: Int, at: Int) {
+  require uses.all_distinct(use => use.at)
+
+  claim if not uses.any(use => use.at == at) { added(uses, copies, times, at) == 0 }
+  claim every use in uses {
+    left = left_of(use, copies, times)
+    if use.at == at {
+      added(uses, copies, times, at) == if left > 0 { times * log(left + 1) } else { 0 }
+    }
+  }
+
+  if not uses.is_empty() { one_use_adds(uses[..uses.size - 1], copies, times, at) }
+}
+
+proof fn one_key_means_one_text(labels: Map<Str, List<Str>>, files: [LabeledText]) {
+  require every file in files { labels.has(file.text) }
+  require every text, _ in labels { files.any(file => file.text == text) }
+
+  claim (labels.size < 2) == have_one_text(files)
+
+  entries = labels.entry_list()
+  if entries.size >= 2 {
+    prove entries[0].key != entries[1].key
+    prove files.any(file => file.text == entries[0].key)
+    prove files.any(file => file.text == entries[1].key)
+  } else {
+    prove every file in files { entries.size == 1 and file.text == entries[0].key }
+  }
+}
+
+// Each label has the score that classifying the text would give it, with a model of the other
+// texts.
+proof fn score_is_the_same(
+  model: Model,
+  rest: Model,
+  files: [LabeledText],
+  text: Text,
+  own: Tally,
+  label: Text,
+) {
+  require is_model_of(model, files), is_model_of(rest, without_text(files, text))
+  require files.any(file => file.text == text), is_tally_of(own, text)
+
+  left_out = labels_of(files, text)
+  words = tokens.spaced(text).words().list()
+  claim has_files_left(model, left_out, label) == rest.labels.has(label)
+  claim if rest.labels.get(label) is some(tally) {
+    score_without(model, own, left_out, label) == classifier.plain_score(rest, tally, words)
+  }
+
+  prove every name: Text { copies_in(left_out, name) == copies_under(files, text, name) }
+  prove every name: Text {
+    is_less_copies(rest.tally(name), model.tally(name), copies_in(left_out, name), own)
+  } by {
+    tallies_without(model, rest, files, text, own, name)
+  }
+
+  every_file_has_a_label(model, files)
+  every_file_has_a_label(rest, without_text(files, text))
+  prove left_out.size + without_text(files, text).size == files.size
+  vocabulary_without(model, rest, files, text, own)
+  tally_counts_words(own, text)
+  remainder_scores_the_same(model, rest, own, left_out, words, label)
+}
+
+proof fn remainder_scores_the_same(
+  model: Model,
+  rest: Model,
+  own: Tally,
+  left_out: [Str],
+  words: [Str],
+  label: Text,
+) {
+  require every name: Text {
+    is_less_copies(rest.tally(name), model.tally(name), copies_in(left_out, name), own)
+  }
+
+  require rest.labels.values().sum(tally => tally.files)
+    == model.labels.values().sum(tally => tally.files) - left_out.size
+  require rest.vocabulary_size
+    == model.vocabulary_size - own.counts.keys().count(token => not has_token(rest.labels, token))
+  require every token: Text { own.count_of(token) == words.count(word => word == token) }
+
+  claim has_files_left(model, left_out, label) == rest.labels.has(label)
+  claim if rest.labels.get(label) is some(tally) {
+    score_without(model, own, left_out, label) == classifier.plain_score(rest, tally, words)
+  }
+
+  if rest.labels.get(label) is some(tally) {
+    entries = own.counts.entry_list()
+    (whole, copies) = (model.tally(label), copies_in(left_out, label))
+    prove is_less_copies(tally, whole, copies, own) and model.labels.has(label)
+    prove every entry in entries {
+      is_still_known(model, left_out, entry) == has_token(rest.labels, entry.key)
+        and count_left(whole, copies, entry) == tally.count_of(entry.key)
+    } by {
+      prove own.count_of(entry.key) == entry.value
+      known_is_the_same(model, rest, own, left_out, entry)
+    }
+
+    prove entries.count(entry => not is_still_known(model, left_out, entry))
+      == own.counts.keys().count(token => not has_token(rest.labels, token))
+
+    below = log(tally.total + rest.vocabulary_size)
+    prove every entry in entries {
+      numerator(whole, copies, entry)
+          - (if is_still_known(model, left_out, entry) { entry.value } else { 0 }) * below
+        == entry.value * known_weight(rest, tally, entry.key)
+    } by {
+      weight_splits(rest, label, entry.key)
+    }
+
+    sum_less_scaled(
+      entries,
+      entry => numerator(whole, copies, entry),
+      entry => if is_still_known(model, left_out, entry) { entry.value } else { 0 },
+      below,
+      entry => entry.value * known_weight(rest, tally, entry.key),
+    )
+
+    likelihood_by_counts(rest, tally, own, words)
+    prove 1 <= tally.files <= rest.labels.values().sum(each => each.files) <= max_count
+  }
+}
+
+spec fn known_weight(model: Model, tally: Tally, token: Str) -> Int {
+  if has_token(model.labels, token) { classifier.weight(model, tally, token) } else { 0 }
+}
+
+proof fn weight_splits(model: Model, label: Text, token: Text) {
+  require model.labels.has(label)
+
+  tally = model.labels[label]
+  claim if tally.count_of(token) > 0 { has_token(model.labels, token) }
+  claim log(1) == 0
+  claim if has_token(model.labels, token) {
+    known_weight(model, tally, token)
+      == log(tally.count_of(token) + 1) - log(tally.total + model.vocabulary_size)
+  }
+}
+
+proof fn known_is_the_same(
+  model: Model,
+  rest: Model,
+  own: Tally,
+  left_out: [Str],
+  entry: MapEntry<Text, Int>,
+) {
+  require every name: Text {
+    is_less_copies(rest.tally(name), model.tally(name), copies_in(left_out, name), own)
+  }
+
+  require own.count_of(entry.key) == entry.value
+
+  claim is_still_known(model, left_out, entry) == has_token(rest.labels, entry.key)
+
+  prove every name, tally in model.labels {
+    if count_left(tally, copies_in(left_out, name), entry) > 0 { has_token(rest.labels, entry.key) }
+  } by {
+    prove rest.tally(name).count_of(entry.key) > 0
+  }
+
+  prove every name, tally in rest.labels {
+    if tally.counts.has(entry.key) { is_still_known(model, left_out, entry) }
+  } by {
+    prove tally.count_of(entry.key) > 0 and tally.files >= 1 and model.labels.has(name)
+    prove count_left(model.labels[name], copies_in(left_out, name), entry) > 0
+  }
+}
+
+proof fn sum_less_scaled<T: Exact>(
+  items: [T],
+  f: fn(T) -> Int,
+  g: fn(T) -> Int,
+  factor: Int,
+  both: fn(T) -> Int,
+) {
+  require every item in items { f(item) - g(item) * factor == both(item) }
+
+  claim items.sum(f) - items.sum(g) * factor == items.sum(both)
+
+  if not items.is_empty() { sum_less_scaled(items[..items.size - 1], f, g, factor, both) }
+}
+
+proof fn likelihood_by_counts(model: Model, tally: Tally, own: Tally, words: [Str]) {
+  require every token: Text { own.count_of(token) == words.count(word => word == token) }
+
+  claim own.counts.entry_list().sum(entry => entry.value * known_weight(model, tally, entry.key))
+    == words.sum(token => if has_token(model.labels, token) {
+      classifier.weight(model, tally, token)
+    } else {
+      0
+    })
+
+  prove every entry in own.counts.entry_list() { own.count_of(entry.key) == entry.value }
+
+  classifier.sum_by_counts(
+    own.counts.entry_list(),
+    words,
+    token => known_weight(model, tally, token),
+  )
+  prove every token in words { own.counts.entry_list().any(entry => entry.key == token) } by {
+    prove own.count_of(token) > 0
+  }
+}
+
+proof fn winner_is_the_same(
+  chosen: Str,
+  lead: Int,
+  model: Model,
+  rest: Model,
+  files: [LabeledText],
+  text: Text,
+) {
+  require is_model_of(model, files), is_model_of(rest, without_text(files, text))
+  require files.any(file => file.text == text), wins_without(chosen, lead, model, files, text)
+
+  claim is_verdict(chosen, lead, rest, text)
+
+  (own, left_out) = (tally_of(text), labels_of(files, text))
+  prove every label: Text {
+    has_files_left(model, left_out, label) == rest.labels.has(label)
+      and if rest.labels.has(label) {
+        score_without(model, own, left_out, label) == plain_score(rest, label, text)
+      }
+  } by {
+    score_is_the_same(model, rest, files, text, own, label)
+  }
+}
+
+proof fn verdict_is_unique(
+  chosen: Str,
+  lead: Int,
+  model: Model,
+  text: Text,
+  label: Text,
+  scores: [classifier.Score],
+) {
+  require is_verdict(chosen, lead, model, text)
+  require classifier.are_scores_of(scores, model, tokens.spaced(text).words().list())
+  require classifier.is_winner(label, scores), classifier.is_best_first(scores)
+
+  claim chosen == label and lead == lead_in(scores)
+
+  prove every scored in scores {
+    model.labels.has(scored.label) and scored.score.units == plain_score(model, scored.label, text)
+  }
+
+  prove every name, _ in model.labels { scores.any(scored => scored.label == name) } by {
+    prove scores.count(scored => scored.label == name) == 1
+  }
+
+  prove chosen == label
+
+  best_comes_first(scores)
+  if scores.size >= 2 {
+    prove scores[0].label != scores[1].label by {
+      prove scores[..2].count(scored => scored.label == scores[0].label)
+        <= scores.count(scored => scored.label == scores[0].label)
+    }
+
+    prove scores[0].score.units == plain_score(model, chosen, text)
+    prove lead <= lead_in(scores)
+  }
+}
+
+proof fn best_comes_first(scores: [classifier.Score]) {
+  require classifier.is_best_first(scores)
+
+  claim every at in 0..scores.size { scores[at].score <= scores[0].score }
+  claim every at in 1..scores.size { scores[at].score <= scores[1].score }
+
+  if scores.size > 2 { best_comes_first(scores[..scores.size - 1]) }
+}
