@@ -57,5 +57,5 @@ pub fn Viewer.model(self, state: State, id: Str) -> ModelEntry {
 // Returns none if the team has no model with this id, or hasn't asked for its report.
 pub fn Viewer.report(self, state: State, id: Str) -> ReportStatus? {
   stored = try state.reports.get(@key(id))
-  copy (try @open(stored))
+  copy (@open(stored) else panic("a row under a team's key is that team's"))
 }

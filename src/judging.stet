@@ -9,7 +9,7 @@ import ./corpus { LabeledText }
 import ./logarithm { ln, Logarithms, max_count }
 import ./model {
   copies_under, every_file_has_a_label, has_token, is_less_copies, is_model_of, is_tally_of, Model,
-  Tally, tallies_without, tally_counts_words, tally_of, train, vocabulary_without, without_text,
+  Tally, tallies_without, tally_counts_words, tally_of, vocabulary_without, without_text,
 }
 import ./tokens
 import ./token_index { are_uses_of, TokenIndex, Use }
@@ -29,12 +29,7 @@ pub fn Judged.is_right(self) -> Bool { @chosen == @label }
 // none if they all have one text, since nothing would be left to judge it by.
 pub fn judge(model: Model, files: [LabeledText]) -> List<Judged>? {
   claim (result is none) == have_one_text(files)
-  claim if result is some(judged) {
-    judged.size == files.size and every at, file in files {
-      judged[at].label == file.label
-        and wins_without(judged[at].chosen, judged[at].lead, model, files, file.text)
-    }
-  }
+  claim if result is some(judged) { are_judged_from(judged, model, files) }
 
   copies = labels_by_text(files)
   proof one_key_means_one_text(copies, files)

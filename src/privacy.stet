@@ -7,19 +7,21 @@ import ./batches { BatchDetail }
 import ./mistakes
 import ./model { Model }
 import ./models { ModelDetail }
+import ./report { Mistake }
 import ./reports
 import ./results
 import ./state { Batch, Key, ModelEntry, ReportStatus, State }
 
-// `use_model` is all that classifying, the export and the top tokens read.
-pub type Read = show_batch | show_model | use_model | show_report | list_mistakes
+// `use_model` is all that classifying, the export and the top tokens read. The table of mistakes
+// reads a report, and then the file of each mistake.
+pub type Read = show_batch | show_model | use_model | show_report | show_mistake(Mistake)
 
 type Outcome =
   | batch(BatchDetail)
   | model(ModelDetail)
   | counts(Frozen<Model>)
   | report(ReportStatus)
-  | mistakes(List<mistakes.Row>)
+  | mistake(mistakes.Row)
   | refused(error.Error)
 
 fn outcome_of(state: State, viewer: Viewer, asked: Read, id: Str) -> Outcome {
@@ -29,7 +31,7 @@ fn outcome_of(state: State, viewer: Viewer, asked: Read, id: Str) -> Outcome {
       :show_model => Outcome.model(models.detail(state, viewer, id))
       :use_model => Outcome.counts(results.ready_model(state, viewer, id))
       :show_report => Outcome.report(reports.status_of(state, viewer, id))
-      :list_mistakes => Outcome.mistakes(reports.mistakes_of(state, viewer, id))
+      :show_mistake(mistake) => Outcome.mistake(reports.row_for(state, viewer, mistake))
     }
   } catch refusal {
     :refused(refusal)

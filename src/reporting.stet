@@ -10,10 +10,27 @@ import ./model { Model }
 import ./report { Place }
 import ./results
 import ./state { database, ReportStatus, State }
-import ./training { files_of, Job, max_tries }
+import ./training { files_in, files_of, Job, max_tries }
 
 // Returns none if the report was deleted while it waited.
 pub fn run(operator: Operator, job: Job, earlier_tries: Int) -> ReportStatus? {
+  claim before build(given) {
+    any inputs_of(_, viewer, id) returned some(inputs) {
+      viewer.team() == job.team and id == job.id and identical(given, inputs)
+    }
+  }
+
+  claim if succeeds {
+    match result {
+      none => inputs_of returned none
+      some(status) => if earlier_tries >= max_tries {
+        status is :failed(:stopped)
+      } else {
+        any build(_) returned built { identical(built, status) }
+      }
+    }
+  }
+
   if earlier_tries >= max_tries {
     logging.error("report stopped", [("model", "{job.id}"), ("reason", "every try failed")])
     return ReportStatus.failed(:stopped)
@@ -27,7 +44,18 @@ pub fn run(operator: Operator, job: Job, earlier_tries: Int) -> ReportStatus? {
 
 data Inputs { model: Frozen<Model>, files: List<LabeledText>, places: List<Place> }
 
+// Returns the model, with every file of each of its batches.
 fn inputs_of(state: State, viewer: access.Viewer, id: Str) -> Inputs? {
+  claim if succeeds {
+    match result {
+      none => state.reports.row(viewer.key(id)) is none
+      some(inputs) => state.model_at(viewer.key(id)) is some(entry)
+        and entry.status is :ready(trained)
+        and identical(inputs.model, trained.model)
+        and inputs.files == files_in(state, viewer.team(), entry.batches)
+    }
+  }
+
   if not state.reports.has(viewer.key(id)) { return none }
   files = files_of(state, viewer, id) else panic("no report outlasts its model")
   var places = List<Place>()
@@ -47,6 +75,13 @@ fn build(inputs: Inputs) -> ReportStatus {
 }
 
 pub fn save(edit state: State, edit tx: Tx, operator: Operator, job: Job, outcome: ReportStatus?) {
+  spec key = (job.team, job.id)
+  claim identical(state.models, old state.models) and identical(state.batches, old state.batches)
+  claim state.reports.differs_only_at(old state.reports, key)
+  claim if succeeds and outcome is not none and (old state).reports.row(key) is not none {
+    identical(state.report_at(key), outcome)
+  }
+
   // The report may also have been deleted while it was being made.
   if outcome is some(status) and state.reports.has((job.team, job.id)) {
     tx.act_for(operator, job.team)

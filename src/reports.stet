@@ -8,7 +8,7 @@ import server/sheets
 import server/verbs { Verbs }
 import ./access
 import ./mistakes
-import ./report { Summary }
+import ./report { Mistake, Summary }
 import ./results
 import ./state { database, ReportFailure, ReportStatus, State }
 import ./training
@@ -66,15 +66,19 @@ fn download_mistakes(caller: SignedIn<Text>, request: Request, id: Str) -> Respo
   sheets.download("mistakes.csv", mistakes.sheet(rows))
 }
 
-pub fn mistakes_of(state: State, viewer: access.Viewer, id: Str) -> List<mistakes.Row> {
+fn mistakes_of(state: State, viewer: access.Viewer, id: Str) -> List<mistakes.Row> {
   ready = match status_of(state, viewer, id) {
     :ready(made) => made
     :pending => fail error.conflict("This model's report isn't ready yet.", code: "pending")
     :failed(_) => fail error.conflict("This model's report failed.", code: "report_failed")
   }
 
-  ready.mistakes.map(mistake => viewer.with_batch(state, mistake.place.batch, batch => {
+  ready.mistakes.map(mistake => row_for(state, viewer, mistake))
+}
+
+pub fn row_for(state: State, viewer: access.Viewer, mistake: Mistake) -> mistakes.Row {
+  viewer.with_batch(state, mistake.place.batch, batch => {
     file = batch.files[mistake.place.file - 1]
     mistakes.Row { mistake, name: file.name, label: file.label }
-  }))
+  })
 }

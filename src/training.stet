@@ -118,7 +118,7 @@ spec fn texts_in(batch: Batch?) -> [LabeledText] {
   files.map(file => LabeledText { label: file.label, text: file.text })
 }
 
-spec fn files_in(state: State, team: Text, batch_ids: [Text]) -> [LabeledText] {
+pub spec fn files_in(state: State, team: Text, batch_ids: [Text]) -> [LabeledText] {
   batch_ids.flat_map(id => texts_in(state.batch_at((team, id))))
 }
 

@@ -94,7 +94,7 @@ spec fn wins(chosen: Str, lead: Int, model: Model, text: Tally, left_out: [Str])
     }
 }
 
-pub spec fn wins_without(
+spec fn wins_without(
   chosen: Str,
   lead: Int,
   model: Model,
@@ -102,6 +102,13 @@ pub spec fn wins_without(
   text: Text,
 ) -> Bool {
   tally_of(text) returns _ and wins(chosen, lead, model, tally_of(text), labels_of(files, text))
+}
+
+pub spec fn are_judged_from(judged: [Judged], model: Model, files: [LabeledText]) -> Bool {
+  judged.size == files.size and every at, file in files {
+    judged[at].label == file.label
+      and wins_without(judged[at].chosen, judged[at].lead, model, files, file.text)
+  }
 }
 
 spec fn left_of(use: Use, copies: [Int], times: Int) -> Int {
@@ -442,4 +449,112 @@ proof fn best_comes_first(scores: [classifier.Score]) {
   claim every at in 1..scores.size { scores[at].score <= scores[1].score }
 
   if scores.size > 2 { best_comes_first(scores[..scores.size - 1]) }
+}
+
+// A file is judged the same wherever it comes.
+pub proof fn order_leaves_judgments(
+  model: Model,
+  files: [LabeledText],
+  one: [Judged],
+  reordered: [LabeledText],
+  other: [Judged],
+) {
+  require is_permutation(files, reordered)
+  require are_judged_from(one, model, files), are_judged_from(other, model, reordered)
+
+  claim is_permutation(one, other)
+
+  judged_by_text(model, files, one, files, one)
+  judged_by_text(model, files, one, reordered, other)
+  permutation_map(files, reordered, file => first_judged(file, files, one))
+  prove one == files.map(file => first_judged(file, files, one))
+  prove other == reordered.map(file => first_judged(file, files, one))
+}
+
+// How the first of `files` that has this file's text was judged.
+spec fn first_judged(file: LabeledText, files: [LabeledText], judged: [Judged]) -> Judged {
+  at = files.find_where(other => other.text == file.text) else 0
+  first = judged.get(at) else Judged { label: "", chosen: "", lead: 0 }
+  Judged { label: file.label, chosen: first.chosen, lead: first.lead }
+}
+
+proof fn judged_by_text(
+  model: Model,
+  files: [LabeledText],
+  one: [Judged],
+  reordered: [LabeledText],
+  other: [Judged],
+) {
+  require is_permutation(files, reordered)
+  require are_judged_from(one, model, files), are_judged_from(other, model, reordered)
+
+  claim every at, file in reordered { first_judged(file, files, one) == other[at] } by {
+    prove files.has(file)
+    if files.find_where(each => each.text == file.text) is some(first) {
+      order_leaves_copies(files, reordered, file.text)
+      prove files[first].text == file.text
+      prove wins_without(one[first].chosen, one[first].lead, model, files, file.text)
+      prove wins_without(other[at].chosen, other[at].lead, model, reordered, file.text)
+      winner_is_unique(
+        one[first],
+        other[at],
+        model,
+        tally_of(file.text),
+        labels_of(files, file.text),
+        labels_of(reordered, file.text),
+      )
+    }
+  }
+}
+
+proof fn order_leaves_copies(files: [LabeledText], reordered: [LabeledText], text: Text) {
+  require is_permutation(files, reordered)
+
+  claim labels_of(files, text).size == labels_of(reordered, text).size
+  claim every label: Text {
+    copies_in(labels_of(files, text), label) == copies_in(labels_of(reordered, text), label)
+  }
+
+  permutation_filter(files, reordered, file => file.text == text)
+}
+
+proof fn winner_is_unique(
+  one: Judged,
+  other: Judged,
+  model: Model,
+  own: Tally,
+  left_out: [Str],
+  reordered: [Str],
+) {
+  require left_out.size == reordered.size
+  require every label: Text { copies_in(left_out, label) == copies_in(reordered, label) }
+  require wins(one.chosen, one.lead, model, own, left_out)
+  require wins(other.chosen, other.lead, model, own, reordered)
+
+  claim one.chosen == other.chosen and one.lead == other.lead
+
+  prove every label: Text {
+    score_without(model, own, left_out, label) == score_without(model, own, reordered, label)
+  } by {
+    order_leaves_score(model, own, left_out, reordered, label)
+  }
+
+  prove one.chosen == other.chosen
+}
+
+proof fn order_leaves_score(
+  model: Model,
+  own: Tally,
+  left_out: [Str],
+  reordered: [Str],
+  label: Text,
+) {
+  require left_out.size == reordered.size
+  require every name: Text { copies_in(left_out, name) == copies_in(reordered, name) }
+
+  claim score_without(model, own, left_out, label) == score_without(model, own, reordered, label)
+
+  prove every entry in own.counts.entry_list() {
+    is_still_known(model, left_out, entry) == is_still_known(model, reordered, entry)
+  }
 }
