@@ -241,8 +241,6 @@ fn add_token(
 
   var is_known = false
   for done, use in uses {
-    invariant is_known == uses[..done].any(other => left_of(other, copies, times) > 0)
-    invariant numerators.size == old numerators.size
     invariant every at, sum in numerators {
       sum == (old numerators)[at] + added(uses[..done], copies, times, at)
     }

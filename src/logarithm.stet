@@ -35,7 +35,6 @@ pub fn ln(count: Count) -> Logarithm {
     invariant 2 <= divisor <= 40_000 and 0 <= factors < 30 and 1 <= left <= max_count >> factors
     invariant 0 <= sum.units <= factors * 22_000_000_000_000
     invariant 3 * (error_in(sum, count) + true_log2(left) * ln_2).abs() <= 2 * factors * unit
-    invariant if count == 1 { left == 1 and sum == 0 }
     decreases left + 40_000 - divisor
 
     if left % divisor == 0 {

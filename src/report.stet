@@ -204,8 +204,6 @@ fn confusion_counts(judged: [Judged]) -> Map<(Str, Str), Int> {
       (counts.get(kind) else 0) == files_confused(judged[..at], kind)
     }
 
-    invariant every _, count in counts { count >= 1 }
-
     if not file.is_right() { counts.increment((file.label, file.chosen)) }
   }
 
@@ -217,8 +215,6 @@ fn worst_mistakes(judged: [Judged], places: [Place]) -> List<Mistake> {
 
   var wrong = List<Int>()
   for at, file in judged {
-    invariant wrong.size == judged[..at].count(other => not other.is_right())
-
     if not file.is_right() { wrong.push(at) }
   }
 

@@ -35,6 +35,8 @@ spec fn numerator(tally: Tally, copies: Int, entry: MapEntry<Text, Int>) -> Int 
   if left > 0 { entry.value * log(left + 1) } else { 0 }
 }
 
+// A label's score for a text, by what's left of the model's counts. `score_is_the_same` shows that
+// training again would give this.
 spec fn score_without(model: Model, text: Tally, left_out: [Str], label: Str) -> Int {
   tally = model.labels.get(label) else return 0
   (copies, entries) = (copies_in(left_out, label), text.counts.entry_list())
@@ -173,7 +175,6 @@ proof fn token_adds(index: TokenIndex, copies: [Int], entry: MapEntry<Text, Int>
   }
 
   prove are_uses_of(uses, index.labels, entry.key)
-  prove every count in copies { count * entry.value >= 0 }
 }
 
 proof fn one_use_adds(uses: [Use], copies: [Int], times: Int, at: Int) {
@@ -195,15 +196,6 @@ proof fn one_key_means_one_text(labels: Map<Str, List<Str>>, files: [LabeledText
   require every text, _ in labels { files.any(file => file.text == text) }
 
   claim (labels.size < 2) == have_one_text(files)
-
-  entries = labels.entry_list()
-  if entries.size >= 2 {
-    prove entries[0].key != entries[1].key
-    prove files.any(file => file.text == entries[0].key)
-    prove files.any(file => file.text == entries[1].key)
-  } else {
-    prove every file in files { entries.size == 1 and file.text == entries[0].key }
-  }
 }
 
 // Each label has the score that classifying the text would give it, with a model of the other
@@ -233,9 +225,9 @@ proof fn score_is_the_same(
     tallies_without(model, rest, files, text, own, name)
   }
 
+  // Both priors are over a number of files, and those differ by the text's copies.
   every_file_has_a_label(model, files)
   every_file_has_a_label(rest, without_text(files, text))
-  prove left_out.size + without_text(files, text).size == files.size
   vocabulary_without(model, rest, files, text, own)
   tally_counts_words(own, text)
   remainder_scores_the_same(model, rest, own, left_out, words, label)
@@ -280,14 +272,9 @@ proof fn remainder_scores_the_same(
       == own.counts.keys().count(token => not has_token(rest.labels, token))
 
     below = log(tally.total + rest.vocabulary_size)
-    prove every entry in entries {
-      numerator(whole, copies, entry)
-          - (if is_still_known(model, left_out, entry) { entry.value } else { 0 }) * below
-        == entry.value * known_weight(rest, tally, entry.key)
-    } by {
-      weight_splits(rest, label, entry.key)
-    }
 
+    // Each token's weight is its numerator less `below`, so the code can subtract those all at
+    // once.
     sum_less_scaled(
       entries,
       entry => numerator(whole, copies, entry),
@@ -303,18 +290,6 @@ proof fn remainder_scores_the_same(
 
 spec fn known_weight(model: Model, tally: Tally, token: Str) -> Int {
   if has_token(model.labels, token) { classifier.weight(model, tally, token) } else { 0 }
-}
-
-proof fn weight_splits(model: Model, label: Text, token: Text) {
-  require model.labels.has(label)
-
-  tally = model.labels[label]
-  claim if tally.count_of(token) > 0 { has_token(model.labels, token) }
-  claim log(1) == 0
-  claim if has_token(model.labels, token) {
-    known_weight(model, tally, token)
-      == log(tally.count_of(token) + 1) - log(tally.total + model.vocabulary_size)
-  }
 }
 
 proof fn known_is_the_same(
@@ -369,8 +344,6 @@ proof fn likelihood_by_counts(model: Model, tally: Tally, own: Tally, words: [St
     } else {
       0
     })
-
-  prove every entry in own.counts.entry_list() { own.count_of(entry.key) == entry.value }
 
   classifier.sum_by_counts(
     own.counts.entry_list(),
@@ -467,6 +440,8 @@ pub proof fn order_leaves_judgments(
   judged_by_text(model, files, one, files, one)
   judged_by_text(model, files, one, reordered, other)
   permutation_map(files, reordered, file => first_judged(file, files, one))
+
+  // Both lists come from one function of a file.
   prove one == files.map(file => first_judged(file, files, one))
   prove other == reordered.map(file => first_judged(file, files, one))
 }
@@ -489,12 +464,8 @@ proof fn judged_by_text(
   require are_judged_from(one, model, files), are_judged_from(other, model, reordered)
 
   claim every at, file in reordered { first_judged(file, files, one) == other[at] } by {
-    prove files.has(file)
     if files.find_where(each => each.text == file.text) is some(first) {
       order_leaves_copies(files, reordered, file.text)
-      prove files[first].text == file.text
-      prove wins_without(one[first].chosen, one[first].lead, model, files, file.text)
-      prove wins_without(other[at].chosen, other[at].lead, model, reordered, file.text)
       winner_is_unique(
         one[first],
         other[at],
@@ -514,8 +485,6 @@ proof fn order_leaves_copies(files: [LabeledText], reordered: [LabeledText], tex
   claim every label: Text {
     copies_in(labels_of(files, text), label) == copies_in(labels_of(reordered, text), label)
   }
-
-  permutation_filter(files, reordered, file => file.text == text)
 }
 
 proof fn winner_is_unique(

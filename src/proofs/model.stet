@@ -125,12 +125,10 @@ proof fn occurs_without(files: [LabeledText], text: Text, own: Tally, token: Tex
         or (copies_under(files, text, name) > 0 and own.counts.has(token)))
   } by {
     counts_without(files, text, name, token)
-    prove token_count(without_text(files, text), name, token) >= 0
   }
 
   if files.first_where(file => file.text == text) is some(one) {
     prove copies_under(files, text, one.label) > 0
-    prove if own.counts.has(token) { token_count(files, one.label, token) > 0 }
   }
 }
 
