@@ -68,6 +68,11 @@ fn inputs_of(state: State, viewer: access.Viewer, id: Str) -> Inputs? {
 }
 
 fn build(inputs: Inputs) -> ReportStatus {
+  claim match report.build(inputs.model, inputs.files, inputs.places) {
+    some(built) => result is :ready(kept) and identical(kept, Frozen.of(built))
+    none => result is :failed(:too_few_texts)
+  }
+
   built =
     report.build(inputs.model, inputs.files, inputs.places) else return :failed(:too_few_texts)
 

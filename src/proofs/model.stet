@@ -101,15 +101,23 @@ pub proof fn vocabulary_without(
 
   others = without_text(files, text)
   lost = own.counts.keys().filter(token => not has_token(rest.labels, token))
-  prove every token: Text {
-    has_token(rest.labels, token) == occurs_in(others, token)
-      and occurs_in(files, token) == (occurs_in(others, token) or own.counts.has(token))
-  } by {
+  prove every token: Text { has_token(rest.labels, token) == occurs_in(others, token) } by {
     has_tokens_of_files(rest.labels, others, token)
-    occurs_without(files, text, own, token)
   }
 
+  tokens_without(files, text, own)
   sizes_add_up(model.vocabulary_size, rest.vocabulary_size, files, others, lost)
+}
+
+proof fn tokens_without(files: [LabeledText], text: Text, own: Tally) {
+  require is_tally_of(own, text), files.any(file => file.text == text)
+
+  claim every token: Text {
+    occurs_in(files, token)
+      == (occurs_in(without_text(files, text), token) or own.counts.has(token))
+  } by {
+    occurs_without(files, text, own, token)
+  }
 }
 
 proof fn occurs_without(files: [LabeledText], text: Text, own: Tally, token: Text) {
