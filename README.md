@@ -34,6 +34,45 @@ This signs up on a server that has no code, and then trains and uses a model:
     api "$MODEL/top-tokens.csv?limit=3"
     api $MODEL/export | sha256sum      # the same fingerprint
 
+## Reading a report
+
+Classifying a model's own files flatters it. A report judges each file by the model that the other
+files would give. Every file with the same text is left out with it, so copies can't vouch for each
+other. **Near copies still flatter it,** since texts that differ by even one byte, such as a signature or
+a capital letter, do vouch for each other.
+
+    api -X POST $MODEL/report          # "status": "pending"
+    sleep 1; api $MODEL/report
+    api $MODEL/mistakes.csv
+
+For a model of seven files, that might be:
+
+    {"status": "ready", "files": 7, "right": 5,
+     "labels": [{"label": "billing", "files": 3, "right": 2, "chosen": 3},
+                {"label": "bug", "files": 3, "right": 3, "chosen": 4},
+                {"label": "spam", "files": 1, "right": 0, "chosen": 0}],
+     "confusions": [{"label": "billing", "chosen": "bug", "files": 1},
+                    {"label": "spam", "chosen": "billing", "files": 1}],
+     "leads": [{"at_least": 1, "files": 4, "right": 3}, {"at_least": 2, "files": 2, "right": 1},
+               {"at_least": 5, "files": 0, "right": 0}, {"at_least": 10, "files": 0, "right": 0}]}
+
+    batch,file,name,label,chosen,lead
+    06647b9d…,6,6.txt,billing,bug,2.352363399536
+    06647b9d…,7,7.txt,spam,billing,0.000000000000
+
+- `files` and `right` say that 5 of the 7 went to their own label.
+- In `labels`, all 3 `bug` files were right, but 4 files went to `bug`. A label with only one text, as
+  `spam` has, is never right, since it's gone once that text is left out.
+- `confusions` has the 100 commonest kinds of mistake. Here one `billing` file went to `bug`.
+- A file's lead is its best score minus the next, or 0 if only one label is left. In `leads`, 4 files
+  led by at least 1, and 3 of those were right. Pick a step that's right often enough, and hand a
+  message to a person when its first two scores are closer than that.
+- The CSV has up to 1,000 wrong files, with the greatest lead first, since that's the likeliest to be
+  mislabeled. `file` is its number in its batch, from 1.
+
+A model has one report, which never changes once it's ready. If all of its files have one text, the
+report fails with `too_few_texts`. A report that has failed can be asked for again.
+
 ## Routes
 
 | Route | What it does |
@@ -45,11 +84,14 @@ This signs up on a server that has no code, and then trains and uses a model:
 | `DELETE /batches/:id` | Deletes a batch, or gets 409 while a model uses it |
 | `POST /models` | Starts training on `{"batches": [ids]}`, or on all of the team's for `{}` |
 | `GET /models/:id` | Shows its `status` (`pending`, `ready` or `failed`), fingerprint and labels' totals |
-| `DELETE /models/:id` | Deletes a model, even a pending one |
+| `DELETE /models/:id` | Deletes a model and its report, even if either is pending |
 | `GET /batches`, `GET /models` | List them, newest first. Pass a page's `next` as `?from=`, and a `?limit=` up to 200 |
 | `POST /models/:id/classify` | Takes `{"text": …}`, and returns its `label` and every label's score, best first |
 | `GET /models/:id/top-tokens.csv` | Downloads each label's 20 most frequent tokens. Takes `?label=`, and `?limit=` up to 200 |
 | `GET /models/:id/export` | Returns all of the model's counts. The fingerprint is the SHA-256 of these bytes |
+| `POST /models/:id/report` | Starts the model's report, with 202. If that's already pending or ready, gets 200 with its `status` |
+| `GET /models/:id/report` | Shows its `status`, and the results once it's `ready`. Gets 404 `no_report` until it's asked for |
+| `GET /models/:id/mistakes.csv` | Downloads the files that it got wrong. Gets 404 `no_report` too, or 409 `pending` or `report_failed` |
 | `GET /healthz` | Says that the server is up |
 
 Scores and log probabilities are natural logarithms, to 12 places.
@@ -63,16 +105,20 @@ Scores and log probabilities are natural logarithms, to 12 places.
 | A file is UTF-8, with no NUL byte | 400 `not_text` |
 | A message is at most 250,000 bytes | 400 |
 | A team keeps at most 1,000 batches, 64 MB of files and 1,000 models | 409 |
-| A team has at most 2,000 trainings queued, counting those of models that it has deleted | 429 |
+| A team has at most 2,000 trainings and reports queued, counting those of models that it has deleted | 429 |
 | A model has at most 500 labels | Its `failure` is `too_many_labels` |
 | A model has at most a million counts (one for each token of each label), and a 32 MB export | `too_large` |
 | A team's models' exports come to at most 128 MB | `over_quota` |
-| A training has to fit in the server's memory | `stopped` |
+| For a report, a model's (files + tokens) × labels is at most 250 million | 422 `too_large` |
+| A training or a report has to fit in the server's memory | `stopped` |
 
 All data is held in memory, and a team at its quotas takes about 1 GB. At these limits a training
 takes a few hundred MB more, and from one second for ASCII text to six for the costliest Unicode.
+Making a report takes about as much memory. It takes under ten seconds for 50,000 files of 200 tokens
+under 20 labels, and about half a minute for 500,000 files under 500 labels. Other jobs wait meanwhile.
+A saved report takes up to about 300 KB, which no quota counts, so 1,000 could add 300 MB to a team.
 
-Leave room for that. While a training or a burst of downloads has filled the memory, any team's
+Leave room for that. While a job or a burst of downloads has filled the memory, any team's
 request may be refused, or stopped with 500. A write that's stopped may have been saved, so give each
 write an `idempotency-key` header, and repeat it with the same key.
 
@@ -85,7 +131,7 @@ word with no space or line ending, can still be misread as UTF-8.
 A word can be disguised by look-alike letters, or by an invisible character before its accent, which
 make it another token. Tokens stay as they are, so that auditors' fingerprints don't change.
 
-The CSV doesn't protect cells that look like dates, so a spreadsheet may show `mar12` as one.
+The CSVs don't protect cells that look like dates, so a spreadsheet may show `mar12` as one.
 
 ## What's proved, and what isn't
 
@@ -100,7 +146,7 @@ The CSV doesn't protect cells that look like dates, so a spreadsheet may show `m
   has those files' counts and the fingerprint of its own export. It's saved as it was built, unless
   the team has no room for it. It's `stopped` only after four failed tries. That the job queue counts
   the tries, and passes a training's outcome on to be saved, is only tested.
-- A training is queued only if its team has fewer than 2,000 in the queue.
+- A training or a report is queued only if its team has fewer than 2,000 jobs in the queue.
 - An export is JSON that has exactly the model's counts, with its labels and tokens in sorted order.
   That its fingerprint is the SHA-256 of those bytes is only tested.
 
@@ -114,14 +160,26 @@ The CSV doesn't protect cells that look like dates, so a spreadsheet may show `m
   a sum of rounded logarithms, so if two labels are very nearly tied, the less likely may win.
 - Scoring can't overflow or panic, if the model has a label and the message has at most 400,000 tokens.
 
+**Proved, of reports,** for a model that has its files' counts, as training is proved to give:
+- A file's chosen label and lead are those that a model trained without its text would give, however
+  long it is. If it's short enough to be a message, they're just what classifying it returns.
+- Each file is counted once: the labels' `files`, and their `chosen`, add up to the number of files.
+  Every count in `right`, `labels`, `confusions` and `leads` is exact. Which confusions are shown, and
+  which rows the CSV has and in what order, are only tested.
+- The same files in any order give the same results. Writing those as JSON is only tested.
+- A report is made from its model and every file of that model's batches. Those give no results just
+  when they all have one text. That the job queue passes the outcome on to be saved is only tested.
+- Saving a report changes no model, no batch and no other report.
+
 **Proved, of the stored data,** taking the store's own code on trust:
 - No route or job changes another team's rows, edits a batch or a finished model, or changes which
   batches a model uses. A new model is pending, and lists each of its batches once. These are also
   checked at every change.
+- No route or job edits a ready report, or leaves a report without its model. That's checked too.
 - No route or job saves a new batch unless its files and labels pass the checks for NUL bytes,
   invisible characters and NFC. That's also checked at every change. What they refuse is only tested.
-- What a team is told when it reads a batch or a model by its id, even in a refusal, doesn't depend
-  on another team's rows. That trusts sign-in, and each handler to pass the real caller. It says
+- What a team is told when it reads a batch, a model or a report by its id, even in a refusal, doesn't
+  depend on another team's rows. That trusts sign-in, and each handler to pass the real caller. It says
   nothing of timing, and the lists and the replies to writes are only tested.
 
 **Proved, of signing up:**
@@ -140,14 +198,18 @@ The CSV doesn't protect cells that look like dates, so a spreadsheet may show `m
 - Tokens match a plain version, for every character and for mixes of the tricky ones. A digest of
   every character's tokens shows if a release would change them.
 - Probabilities that are equal get equal scores, so labels match a version that uses exact fractions.
-- Valid requests are accepted, and a training that's within the limits gives a model. The proofs
-  would allow a refusal. Replies and the CSV show what the proved functions return.
+- Valid requests are accepted, and a training or a report that's within the limits gets its result.
+  The proofs would allow a refusal or a panic. Replies and the CSVs show what the proved functions return.
 - A batch that was saved with a label or a file that's now refused still opens, and trains as it did.
+- A model that was saved before there were reports can have one.
 - Accepted uploads and trainings survive crashes, power failures, a full disk and an orderly shutdown.
+  Accepted reports survive crashes and disk faults, and one that runs out of memory ends as `stopped`.
 - A training that runs out of memory, as it's built or saved, ends as `stopped`, and the server
   carries on. One that fits gives a model, despite another team's trainings or a burst of its
   downloads. Requests that keep the memory full through all four tries would still stop it.
+- With memory to spare, writes succeed at their first try while another team's trainings and
+  reports run.
 - A write that's stopped for want of memory, and repeated with its key, is done exactly once.
 - A missing or wrong join code gets the same answer whatever the name and password are, and the code
   appears in no reply, log or saved file.
-- Teams take turns at training, and no route shows one team's data to another.
+- Teams take turns at trainings and reports, and no route shows one team's data to another.
