@@ -18,6 +18,7 @@ proof fn labels_add_up(model: Model, files: [LabeledText], judged: [Judged]) {
     prove files[at].label == file.label
   }
 
+  prove judged.map(file => file.label) == files.map(file => file.label[..])
   counts_add_up(judged, names)
 }
 
@@ -40,7 +41,10 @@ proof fn order_leaves_confusions(one: List<Judged>, other: List<Judged>) {
   claim if commonest_confusions(one) returns a and commonest_confusions(other) returns b { a == b }
 
   if confusion_counts(one) returns a and confusion_counts(other) returns b {
+    prove every kind: (Str, Str) { files_confused(one, kind) == files_confused(other, kind) }
+    prove a == b
     permutation_of_equal_maps(a, b)
+    permutation_map(a.entry_list(), b.entry_list(), ranking)
     rankings_sort_the_same(a.entry_list().map(ranking), b.entry_list().map(ranking))
   }
 }
@@ -62,7 +66,9 @@ proof fn summary_adds_up(summary: Summary, names: List<Text>, judged: List<Judge
     == names.sum(name => judged.count(file => file.label == name and file.chosen == file.label))
   claim every each in summary.labels { names.has(each.label) and counts_label(each, judged) }
 
+  // Each entry goes with one name, and has that name's counts.
   prove summary.labels.map(each => each.label) == names
+  prove every each in summary.labels { counts_label(each, judged) }
 }
 
 proof fn summaries_agree(
@@ -77,4 +83,12 @@ proof fn summaries_agree(
   claim a == b
 
   order_leaves_confusions(one, other)
+
+  // Both have the same labels and steps, and a count doesn't depend on the files' order.
+  prove every at in 0..names.size { a.labels[at] == b.labels[at] }
+  prove a.leads.size == 4 and b.leads.size == 4
+  prove every at in 0..4 { a.leads[at] == b.leads[at] } by {
+    prove a.leads[at].at_least == b.leads[at].at_least
+    prove counts_leads(a.leads[at], one) and counts_leads(b.leads[at], other)
+  }
 }
