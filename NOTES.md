@@ -1,23 +1,33 @@
 # Notes
 
+## Open questions
+- Should the labels that older models keep count toward a team's 64 MB? For now only each file's
+  latest label does, as the ticket's case 8 has it. So nothing but the limits on files and models
+  bounds the others, though each takes a correction and a model to add.
+
 ## Rules that must always hold
 1. A label's token count is the number of tokens in that label's files, no more and no fewer.
 2. The same files give the same model, bit for bit, in whatever order they come.
 3. Every smoothed log probability is finite and at most zero.
 4. A message gets the label with the highest score, and a tie goes to the name that sorts first.
-5. An upload, a training or a report that was accepted isn't lost, even if the server crashes.
-6. A trained model never changes, and its files are kept for as long as it is.
+5. An upload, a correction, a training or a report that was accepted isn't lost, even if the server
+   crashes.
+6. A trained model never changes, and its files are kept for as long as it is, with the labels that it
+   was trained on.
 7. No team can see or change another team's files, models or reports.
 8. A model is trained on every file of its batches, each once, and its export has exactly its counts.
 9. A text has the same tokens in every release, since auditors' fingerprints depend on them.
 10. While a join code is set, no team is created without it. The code is in no reply and no log.
-11. No new upload saves a label or a file that the rules below refuse.
+11. No new upload or correction saves a label or a file that the rules below refuse.
 12. Everything that was saved under earlier rules still opens, and retrains to the same fingerprint.
 13. In a report, a file's chosen label and lead are exactly what training without its text, and then
     classifying it, would give.
 14. A report counts each file once, and its JSON is the same for the same files, in any order or batches.
 15. A report never changes its model, or that model's fingerprint or answers.
 16. A ready report never changes, and is deleted with its model or its team.
+17. A model that's asked for after a correction has the same fingerprint as if the file had been
+    uploaded with its new label.
+18. A correction changes one file's label, and nothing else that a team can see.
 
 ## Other rules
 - A team is one account, which its people and scripts all log in to. There are no roles, so an auditor
@@ -33,7 +43,10 @@
   to classify may have a NUL.
 - A file that's uploaded twice counts twice, since two customers can send the same message.
 - An upload that repeats an `idempotency-key` within a day gets 409 `already_done`, and saves nothing.
-- Files' names and labels count toward a team's quota, along with their text.
+- Files' names and labels count toward a team's quota, along with their text. A corrected file counts
+  with its latest label.
+- A correction's label is checked before its batch and number, so 400 comes before 404. A label that
+  only an older upload could have gets 400, even if the file has it now.
 - A token is a run of Unicode letters and digits, with their accents, after case folding. Invisible
   characters are dropped, and each Chinese character or hiragana is a token of its own.
 - A label's score is ln(its share of the files), plus the smoothed log probability of each of the
@@ -41,7 +54,9 @@
 - Names sort by their Unicode code points, so `Spam` comes before `bug`.
 - Scores are compared as they're shown, to 12 places. So rounding can decide between two labels whose
   probabilities differ by less than about one part in 10^10 for each token of the message.
-- A model's batches are fixed when it's asked for. A batch that's named twice is used once.
+- A model's batches, and their files' labels, are fixed when it's asked for. A later correction doesn't
+  reach it, even while it's pending, or its report or table of mistakes, whenever those are made.
+- A batch that's named twice for a model is used once.
 - Trainings and reports share one queue. One job runs at a time, so that it needn't share memory with
   another, and teams take turns.
 - A label's top tokens are its most frequent, and those with the same count are in sorted order.
