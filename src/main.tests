@@ -870,7 +870,7 @@ test "reports and trainings count toward the same 2,000 in the queue" with scena
     expect replies.count(reply => reply.status() == 202) < 10
     for at, reply in replies {
       if reply.status() == 202 { continue }
-      expect is_refusal(reply, 429, "queue_full")
+      expect is_refusal(reply, 429, "queue_full") and reply.contains("trainings and reports")
       expect is_refusal(ann.get("/models/{unreported[at]}/report"), 404, "no_report")
     }
 

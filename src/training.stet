@@ -57,7 +57,11 @@ pub fn enqueue(edit tx: Tx, id: Str, work: Work) {
 
   team = copy tx.user_id
   if Trainings {}.count_for(tx, team) >= max_queued {
-    fail error.new(429, "Too many trainings are queued. Try again later.", code: "queue_full")
+    fail error.new(
+      429,
+      "Too many trainings and reports are queued. Try again later.",
+      code: "queue_full",
+    )
   }
 
   Trainings {}.add(edit tx, team, Job { team, id, work })
