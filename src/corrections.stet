@@ -1,0 +1,55 @@
+// The labels that a batch's files have been given since they were uploaded. A model sees just the
+// corrections that were made before it was asked for, so that its report judges the same labels.
+import ./corpus { Label }
+
+// `id` comes from `tx.new_id()`, as a model's does, so the one that came first sorts first.
+pub data Correction { id: Text, label: Label }
+
+pub data Corrections {
+  // Each corrected file's are under its number in the batch, with the oldest first.
+  of_file: Map<Int, List<Correction>> = Map(),
+
+  // How much longer the files' labels are now than when they were uploaded. It may be negative.
+  added_bytes: Int = 0,
+}
+
+// Returns none if the file still has the label that it was uploaded with.
+pub fn Corrections.latest(self, number: Int) -> Label? {
+  history = try @of_file.get(number)
+  history.last()?.label
+}
+
+// Returns what `latest` did when the model was asked for.
+pub fn Corrections.seen_by(self, model_id: Str, number: Int) -> Label? {
+  history = try @of_file.get(number)
+  history[try last_before(history, model_id)].label
+}
+
+fn last_before(history: [Correction], model_id: Str) -> Int? {
+  history.find_last_where(correction => correction.id < model_id)
+}
+
+// `uploaded` is the file's first label, and `model_ids` are all of the models that use the batch.
+pub fn Corrections.add(
+  edit self,
+  number: Int,
+  uploaded: Label,
+  take correction: Correction,
+  model_ids: [Text],
+) {
+  @added_bytes += correction.label.size - (@latest(number) else uploaded).size
+  var history = still_seen(@of_file.get(number) else [], model_ids)
+  history.push(correction)
+  @of_file[number] = history
+}
+
+// Dropping the rest keeps a file's history short, however often it's corrected.
+fn still_seen(history: [Correction], model_ids: [Text]) -> List<Correction> {
+  seen = Set.of(model_ids.filter_map(id => last_before(history, id)))
+  var kept = List<Correction>()
+  for at, correction in history {
+    if seen.has(at) { kept.push(correction) }
+  }
+
+  kept
+}
