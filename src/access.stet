@@ -5,6 +5,7 @@ import error
 import server/http
 import server/private_rows { Private, Reader }
 import server/saved_state { Operator, Tx }
+import ./corrections { Corrections }
 import ./state { Batch, Key, ModelEntry, ReportStatus, State }
 
 // Who is asking. The field is private, so that handlers can't read a row themselves.
@@ -46,6 +47,18 @@ pub fn Viewer.open<T>(self, stored: Private<T>) -> read T? {
 // as if it didn't exist.
 pub fn Viewer.with_batch<R: Owned>(self, state: State, id: Str, use: fn(Batch) -> R) -> R {
   error.found(state.batches.read(@key(id), stored => use(error.found(@open(stored)))))
+}
+
+// Returns what `use` makes of a batch's corrections, which are empty until it has had one.
+pub fn Viewer.with_corrections<R: Owned>(
+  self,
+  state: State,
+  id: Str,
+  use: fn(Corrections) -> R,
+) -> R {
+  state.corrections.read(@key(id), stored => {
+    use(@open(stored) else panic("a row under a team's key is that team's"))
+  }) else use(Corrections {})
 }
 
 // Another team's model gets 404 too.

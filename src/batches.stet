@@ -150,6 +150,7 @@ fn delete(caller: SignedIn<Text>, request: Request, id: Str) -> Response {
     key = access.writer_for(tx).key(id)
     if not state.batches.has(key) { fail error.not_found() }
     state.batches.remove(key)
+    state.corrections.remove(key)
     http.empty(204)
   })
 }

@@ -1,6 +1,6 @@
 // The labels that a batch's files have been given since they were uploaded. A model sees just the
 // corrections that were made before it was asked for, so that its report judges the same labels.
-import ./corpus { Label }
+import ./corpus { Label, label_fault }
 
 // `id` comes from `tx.new_id()`, as a model's does, so the one that came first sorts first.
 pub data Correction { id: Text, label: Label }
@@ -52,4 +52,22 @@ fn still_seen(history: [Correction], model_ids: [Text]) -> List<Correction> {
   }
 
   kept
+}
+
+// Says that each label that's been given since `earlier` is one that an upload could have.
+pub fn Corrections.adds_only_fit_labels(self, earlier: Corrections) -> Bool {
+  labels = @changed_files(earlier).filter_map(number => @latest(number))
+  labels.all(label => label_fault(label) is none)
+}
+
+// Says that none of these models can tell the two apart.
+pub fn Corrections.looks_like(self, earlier: Corrections, model_ids: [Text]) -> Bool {
+  @changed_files(earlier).all(number => {
+    model_ids.all(id => @seen_by(id, number) == earlier.seen_by(id, number))
+  })
+}
+
+fn Corrections.changed_files(self, earlier: Corrections) -> Set<Int> {
+  numbers = Set.of(@of_file.keys() + earlier.of_file.keys())
+  numbers.filter(number => @of_file.get(number) != earlier.of_file.get(number))
 }

@@ -5,6 +5,7 @@ import server/saved_state { Tx }
 import server/store
 import ./access
 import ./corpus { has_nul, Label, label_fault }
+import ./corrections { Corrections }
 import ./model { Model }
 import ./report { Report }
 
@@ -17,7 +18,7 @@ pub data File { name: FileName, label: Label, text: Text }
 // Files that were saved under earlier rules may fail this.
 pub fn File.is_fit_to_upload(self) -> Bool { label_fault(@label) is none and not has_nul(@text) }
 
-// The files of one upload.
+// The files of one upload, with the labels that they had then.
 pub data Batch { uploaded_at: Moment, files: List<File> }
 
 pub data BatchIndexes { bytes_of_team: store.Index<Text> }
@@ -27,6 +28,17 @@ pub BatchIndexes is store.Indexes<Key, Private<Batch>> {
     files = stored.read_for_index(@bytes_of_team).files
     bytes = files.sum(file => file.name.size + file.label.size + file.text.size)
     @bytes_of_team.add_amount(key.0, bytes)
+  }
+}
+
+// An index's amounts can't be negative, so it takes two.
+pub data CorrectionIndexes { bytes_added: store.Index<Text>, bytes_freed: store.Index<Text> }
+
+pub CorrectionIndexes is store.Indexes<Key, Private<Corrections>> {
+  fn add_keys(edit self, key: Key, stored: Private<Corrections>) {
+    added = stored.read_for_index(@bytes_added).added_bytes
+    if added > 0 { @bytes_added.add_amount(key.0, added) }
+    if added < 0 { @bytes_freed.add_amount(key.0, -added) }
   }
 }
 
@@ -75,6 +87,10 @@ pub type State {
 
   // A report has its model's key. It's a row of its own, so that saving it leaves the model alone.
   pub reports: store.Table<Key, Private<ReportStatus>> = store.Table(),
+
+  // These have their batch's key. A change writes the whole of a row, and a batch can be 10 MB.
+  pub corrections: store.Table<Key, Private<Corrections>, store.InMemory, CorrectionIndexes> =
+    store.Table(),
 }
 
 pub State is store.Tables
@@ -99,10 +115,22 @@ pub spec fn State.report_at(self, key: Key) -> ReportStatus? {
 
 pub fn State.is_batch_in_use(self, key: Key) -> Bool { @models.count_by(it => it.batch, key) > 0 }
 
+pub fn State.models_using(self, batch: Key) -> List<Text> {
+  @models.all_with_key(it => it.batch, batch).keys().map(key => key.1)
+}
+
+// The size of a team's files, with their names and their latest labels.
+fn State.batch_bytes_of(self, team: Str) -> Int {
+  @batches.sum_by(it => it.bytes_of_team, team)
+    + @corrections.sum_by(it => it.bytes_added, team)
+    - @corrections.sum_by(it => it.bytes_freed, team)
+}
+
 pub fn State.has_room_for(self, team: Str, trained: Trained) -> Bool {
   @models.sum_by(it => it.bytes_of_team, team) + trained.export_bytes <= max_model_bytes_of_team
 }
 
+// A batch and its corrections count as one.
 fn State.rows_of(self, team: Str) -> Int {
   @batches.count_under(team) + @models.count_under(team) + @reports.count_under(team)
 }
@@ -113,6 +141,20 @@ fn State.may_start(self, team: Str, entry: ModelEntry) -> Bool {
     and ids.size >= 1
     and ids.all(id => @batches.has((team, id)))
     and every at in 1..ids.size { ids[at - 1] < ids[at] }
+}
+
+// Tests each batch whose corrections have changed, with those that it had and those that it has.
+fn all_changed_corrections(
+  before: State,
+  after: State,
+  viewer: access.Viewer,
+  rule: fn(Key, Corrections, Corrections) -> Bool,
+) -> Bool {
+  after.corrections.all_changes(before.corrections, (key, _, _) => {
+    viewer.with_corrections(before, key.1, earlier => {
+      viewer.with_corrections(after, key.1, later => rule(key, earlier, later))
+    })
+  })
 }
 
 // Deletes a few of a removed team's rows, and returns false once they're all gone. The library
@@ -133,14 +175,17 @@ pub fn State.remove_some_rows(edit self, edit tx: Tx, _member_id: Str) -> Bool {
   }
 
   // A new table won't compile until it's listed here.
-  State { batches: _, models: _, reports: _ } = self
+  State { batches: _, models: _, reports: _, corrections: _ } = self
 
   // The order matters, since a report needs its model, and a model needs its batches.
   var room = max_removed_at_once
   room -= @reports.remove_range(:under(tx.user_id), room).size
   if room <= 0 { return true }
   room -= @models.remove_range(:under(tx.user_id), room).size
-  room <= 0 or @batches.remove_range(:under(tx.user_id), room).size >= room
+  if room <= 0 { return true }
+  removed = @batches.remove_range(:under(tx.user_id), room)
+  for (key, _) in removed { @corrections.remove(key) }
+  removed.size >= room
 }
 
 pub State is saved_state.Stored {
@@ -150,7 +195,8 @@ pub State is saved_state.Stored {
   // This runs after every change, whichever route or job made it. If a rule is broken, nothing is
   // saved.
   fn rules(before: State, after: State, edit tx: Tx) {
-    State { batches, models, reports } = after  // A new table won't compile until it's listed here.
+    // A new table won't compile until it's listed here.
+    State { batches, models, reports, corrections } = after
     viewer = access.writer_for(tx)
 
     only_own_batches = batches.all_changes(before.batches, ((team, _), _, row) => {
@@ -180,7 +226,7 @@ pub State is saved_state.Stored {
     proved require kept_new_files_are_fit
 
     batches_fit = batches.count_under(tx.user_id) <= max_batches
-      and batches.sum_by(it => it.bytes_of_team, tx.user_id) <= max_batch_bytes_of_team
+      and after.batch_bytes_of(tx.user_id) <= max_batch_bytes_of_team
 
     tx.guard_rule(
       "a team's batches fit its quota",
@@ -197,6 +243,38 @@ pub State is saved_state.Stored {
       batches_in_use_stay,
       message: "A model uses this batch. Delete the model first.",
     )
+
+    only_own_corrections = corrections.all_changes(before.corrections, ((team, _), _, row) => {
+      team == tx.user_id and (row?.owner else team) == team
+    })
+
+    kept_only_own_corrections =
+      tx.keeps_rule("a team can change only its own corrections", only_own_corrections)
+    proved require kept_only_own_corrections
+
+    corrections_stay_with_batches = corrections.all_changes(
+      before.corrections,
+      (key, _, new_row) => (new_row is not none) == batches.has(key),
+    )
+      and batches.all_changes(before.batches, (key, _, new_row) => {
+        new_row is not none or not corrections.has(key)
+      })
+
+    kept_corrections_stay_with_batches =
+      tx.keeps_rule("corrections last just as long as their batch", corrections_stay_with_batches)
+    proved require kept_corrections_stay_with_batches
+
+    new_labels_are_fit = all_changed_corrections(before, after, viewer, (_, earlier, later) => {
+      later.adds_only_fit_labels(earlier)
+    })
+
+    tx.guard_rule("a correction gives no twin label", new_labels_are_fit)
+
+    models_keep_labels = all_changed_corrections(before, after, viewer, (key, earlier, later) => {
+      later.looks_like(earlier, after.models_using(key))
+    })
+
+    tx.guard_rule("a model's files keep the labels that it was asked for with", models_keep_labels)
 
     only_own_models = models.all_changes(before.models, ((team, _), _, row) => {
       team == tx.user_id and (row?.owner else team) == team

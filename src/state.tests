@@ -1,5 +1,6 @@
 // These tests break each rule in `State.rules` on purpose. The routes never do, so nothing else
 // would notice if a rule were weakened or removed.
+import ./corrections { Correction }
 import ./report { Summary }
 
 // Returns whether the rules let `team` make this edit, starting from a State in which Ann has
@@ -155,6 +156,74 @@ test "a team's models fit its quota" {
   )
 }
 
+// Gives the batch's one file these labels in turn, each with its id, and drops no earlier one.
+fn put_corrections(edit state: State, team: Str, labels: [(Str, Str)], batch: Str = "b0") {
+  history = labels.map(((id, label)) => Correction { id, label })
+  added_bytes = (history.last()?.label else "bug").size - "bug".size
+  corrected = Corrections { of_file: Map.of_pairs([(1, history)]), added_bytes }
+  state.corrections.put((team, batch), Private(team, corrected))
+}
+
+test "a team can change only its own corrections" {
+  (team, owner) = each(("ann", "ann"), ("bo", "ann"), ("bo", "bo"))
+  is_added =
+    is_allowed(team, state => state.corrections.put(("ann", "b0"), Private(owner, Corrections {})))
+  expect is_added == (team == "ann")
+}
+
+test "corrections last just as long as their batch" {
+  expect not is_allowed("ann", state => put_corrections(edit state, "ann", [("c", "spam")], "b1"))
+  (drops_batch, drops_corrections) = (each(false, true), each(false, true))
+  is_removed = is_allowed_after(
+    state => put_corrections(edit state, "ann", [("c", "spam")]),
+    "ann",
+    state => {
+      if drops_batch { state.batches.remove(("ann", "b0")) }
+      if drops_corrections { state.corrections.remove(("ann", "b0")) }
+    },
+  )
+
+  expect is_removed == (drops_batch == drops_corrections)
+}
+
+test "a correction gives no twin label" {
+  expect is_allowed("ann", state => put_corrections(edit state, "ann", [("c", "caf\u{e9}")]))
+  for label in ["\u{feff}bug", "bug\u{200b}", "cafe\u{301}"] {
+    expect not is_allowed("ann", state => put_corrections(edit state, "ann", [("c", label)]))
+  }
+}
+
+// The model "m0" was asked for after the correction "c", and before "x".
+fn may_correct_under_a_model(labels: [(Str, Str)]) -> Bool {
+  is_allowed_after(
+    state => {
+      put_corrections(edit state, "ann", [("b", "junk"), ("c", "spam")])
+      put_model(edit state, "ann", each(pending, finished))
+    },
+    "ann",
+    state => put_corrections(edit state, "ann", labels),
+  )
+}
+
+test "a model's files keep the labels that it was asked for with" {
+  expect may_correct_under_a_model([("c", "spam"), ("x", "billing")])
+  expect not may_correct_under_a_model([("x", "billing")])
+  expect not may_correct_under_a_model([("c", "spam"), ("d", "billing")])
+}
+
+test "a corrected file counts toward the quota with its latest label" {
+  label = each("b", "bug", "billing")
+  spare = each(0, -1)
+  text = "x".repeat(64_000_000 - 18 - label.size - spare)
+  fits = is_allowed_after(
+    state => put_batch(edit state, "ann", "b1", text),
+    "ann",
+    state => put_corrections(edit state, "ann", [("c", "a longer label"), ("d", label)]),
+  )
+
+  expect fits == (spare == 0)
+}
+
 fn put_report(edit state: State, team: Str, status: ReportStatus = :pending, id: Str = "m0") {
   state.reports.put((team, id), Private(team, status))
 }
@@ -239,9 +308,14 @@ test "a removed team's rows are deleted, and nobody else's are" {
     put_batch(edit state, team, "b0")
     put_model(edit state, team, pending)
     put_report(edit state, team)
+    put_corrections(edit state, team, [("c", "spam")])
   }
 
-  for i in 1..each(1..12) { put_batch(edit state, "ann", "b{i}") }
+  for i in 1..each(1..12) {
+    put_batch(edit state, "ann", "b{i}")
+    if i % 3 > 0 { put_corrections(edit state, "ann", [("c", "spam")], "b{i}") }
+  }
+
   model_count = each(1..12)
   for i in 1..model_count { put_model(edit state, "ann", pending, "m{i}") }
   for i in 1..each(1..=model_count) { put_report(edit state, "ann", id: "m{i}") }
@@ -256,4 +330,5 @@ test "a removed team's rows are deleted, and nobody else's are" {
   expect state.batches.all().keys() == [("bo", "b0")]
   expect state.models.all().keys() == [("bo", "m0")]
   expect state.reports.all().keys() == [("bo", "m0")]
+  expect state.corrections.all().keys() == [("bo", "b0")]
 }
