@@ -6,9 +6,11 @@ import multipart
 import sha256
 import server/http { Created, Request, Response, SignedIn }
 import server/private_rows { Private }
+import server/saved_state { Tx }
 import server/verbs { Verbs }
 import ./access
 import ./corpus { has_nul, Label, label_fault }
+import ./corrections { Correction }
 import ./paging
 import ./state { Batch, database, File, FileName, State }
 
@@ -21,6 +23,7 @@ pub fn add_routes(edit router: http.Router<Text>) {
 
   router.read("GET /batches", list)
   router.read("GET /batches/:id", show)
+  router.write("PATCH /batches/:id/files/:number", correct)
   router.write("DELETE /batches/:id", delete)
 }
 
@@ -127,7 +130,7 @@ fn list(caller: SignedIn<Text>, request: Request, wanted: paging.Page) -> BatchL
 }
 
 // An auditor can match `sha256` against their own copy of the file.
-pub data FileSummary { name: Text, label: Text, bytes: Int, sha256: Text }
+pub data FileSummary is Json { name: Text, label: Text, bytes: Int, sha256: Text }
 pub data BatchDetail is Json { id: Text, uploaded_at: Moment, files: List<FileSummary> }
 
 fn show(caller: SignedIn<Text>, request: Request, id: Str) -> BatchDetail {
@@ -136,13 +139,61 @@ fn show(caller: SignedIn<Text>, request: Request, id: Str) -> BatchDetail {
 
 pub fn detail(state: State, viewer: access.Viewer, id: Str) -> BatchDetail {
   viewer.with_batch(state, id, batch => {
-    BatchDetail { id, uploaded_at: batch.uploaded_at, files: batch.files.map(file_summary) }
+    files = viewer.with_corrections(state, id, corrected => {
+      List.filled_by(
+        batch.files.size,
+        at => file_summary(batch.files[at], corrected.latest(at + 1)),
+      )
+    })
+
+    BatchDetail { id, uploaded_at: batch.uploaded_at, files }
   })
 }
 
-fn file_summary(file: File) -> FileSummary {
-  digest = codec.hex(sha256.sha256(file.text))
-  FileSummary { name: file.name, label: file.label, bytes: file.text.size, sha256: digest }
+fn file_summary(file: File, corrected: Label?) -> FileSummary {
+  FileSummary {
+    name: file.name,
+    label: corrected else file.label,
+    bytes: file.text.size,
+    sha256: codec.hex(sha256.sha256(file.text)),
+  }
+}
+
+// This isn't a Label, so that a bad one gets the same refusal as in an upload.
+data Relabeling is Json { label: Text }
+
+fn correct(
+  caller: SignedIn<Text>,
+  request: Request,
+  id: Str,
+  number: Int,
+  sent: Relabeling,
+) -> Response {
+  label = new_label(number, sent.label)
+  database.write(request, caller, (state, tx) => {
+    http.json_of(200, relabel(edit state, edit tx, id, number, label))
+  })
+}
+
+fn relabel(edit state: State, edit tx: Tx, id: Str, number: Int, label: Label) -> FileSummary {
+  viewer = access.writer_for(tx)
+  if not (1 <= number <= viewer.with_batch(state, id, batch => batch.files.size)) {
+    fail error.not_found()
+  }
+
+  (uploaded, shown) = viewer.with_batch(state, id, batch => {
+    file = batch.files[number - 1]
+    (copy file.label, file_summary(file, label))
+  })
+
+  var corrected = viewer.with_corrections(state, id, it => copy it)
+  if (corrected.latest(number) else uploaded) != label {
+    key = viewer.key(id)
+    corrected.add(number, uploaded, Correction { id: tx.new_id(), label }, state.models_using(key))
+    state.corrections.put(key, Private(tx.user_id, corrected))
+  }
+
+  shown
 }
 
 fn delete(caller: SignedIn<Text>, request: Request, id: Str) -> Response {

@@ -878,12 +878,143 @@ test "reports and trainings count toward the same 2,000 in the queue" with scena
   })
 }
 
+fn correct(client: TestClient, batch: Str, number: Int, category: Str) -> Reply {
+  client.patch("/batches/{batch}/files/{number}", json.object().put("label", category).finish())
+}
+
+// These are `seven_files`, but with a plain name for the sixth.
+fn upload_seven(client: TestClient) -> Text {
+  upload_named(
+    client,
+    seven_files.map(((name, category, text)) => (name.trim_prefix("="), category, text)),
+  )
+}
+
+fn labels_of(client: TestClient, batch: Str) -> List<Text> {
+  shown = client.get("/batches/{batch}")
+  List.filled_by(shown.int_at("files.size"), at => shown.text_at("files.{at}.label"))
+}
+
+const fingerprint_of_seven = "387e5eb18e7b88383339a5daf1f33def352f9fed7ef0457db2f3948cb8679a79"
+
+const fingerprint_with_six_as_bug =
+  "01ab17162cbd36b512d36d9ce9507f4e8ac64fb31f70c1a145f1f7b65d97ee3a"
+
+test "a corrected label is shown, trained on and reported on" with scenarios {
+  with_server(() => {
+    ann = sign_up("ann")
+    batch = upload_seven(ann)
+    (before, listed) = (ann.get("/batches/{batch}").body, ann.get("/batches").body)
+    reply = correct(ann, batch, 6, "bug")
+    expect reply.status() == 200
+    expect reply.body
+      == `{"name":"6.txt","label":"bug","bytes":9,`
+        + `"sha256":"15ab08bf1d74b48524049a2361fee70c55df9cad65fb80e8460deecaeb6d13ae"}`
+
+    expect ann.get("/batches/{batch}").body
+      == before.replace(`"6.txt","label":"billing"`, `"6.txt","label":"bug"`)
+
+    expect ann.get("/batches").body == listed and ann.get("/models").int_at("models.size") == 0
+
+    shown = train(ann)
+    expect shown.json_at("labels")
+      == `[{"label":"billing","files":2,"tokens":6},`
+        + `{"label":"bug","files":4,"tokens":10},{"label":"spam","files":1,"tokens":2}]`
+
+    expect shown.text_at("fingerprint") == fingerprint_with_six_as_bug
+    expect report_on(ann, shown.text_at("id")).int_at("right") == 6
+    expect mistakes_of(ann, shown.text_at("id")) == ["{batch},7,7.txt,spam,bug,0.693147180560"]
+  })
+}
+
+test "a file can be given a label that no other has" with scenarios {
+  with_server(() => {
+    ann = sign_up("ann")
+    expect correct(ann, upload_seven(ann), 7, "junk").status() == 200
+    shown = train(ann)
+    expect List.filled_by(shown.int_at("labels.size"), at => shown.text_at("labels.{at}.label"))
+      == ["billing", "bug", "junk"]
+
+    expect classify(ann, shown.text_at("id"), "win cash").text_at("label") == "junk"
+    expect shown.text_at("fingerprint")
+      == "02e37bda3f3bd2f6cdee2850a102b3cd5539fe592fc5531f5fb6997c6d280f5d"
+  })
+}
+
+test "a file can be corrected again and again, and its own label changes nothing" with scenarios {
+  with_server(() => {
+    ann = sign_up("ann")
+    batch = upload_seven(ann)
+    for category in ["billing", "bug", "bug", "Bug", "billing"] {
+      (was, rows) = (labels_of(ann, batch)[5], stored_rows("corrections"))
+      reply = correct(ann, batch, 6, category)
+      expect reply.status() == 200 and reply.text_at("label") == category
+      expect labels_of(ann, batch)[5] == category
+      expect (stored_rows("corrections") == rows) == (was == category)
+    }
+
+    expect train(ann).text_at("fingerprint") == fingerprint_of_seven
+  })
+}
+
+test "a correction's label has to be one that an upload would accept" with scenarios {
+  with_server(() => {
+    ann = sign_up("ann")
+    batch = upload_seven(ann)
+    before = ann.get("/batches/{batch}").body
+    long = "a".repeat(101)
+    refused: List<Str> = ["", "bug ", long, "bug\u{200b}", "e\u{301}", "a\u{0}b"]
+    for category in refused {
+      expect is_refusal(correct(ann, batch, 6, category), 400, "bad_label")
+    }
+
+    for body in [`{}`, `{"label": 7}`, `{"label": null}`, ""] {
+      expect ann.patch("/batches/{batch}/files/6", body).status() == 400
+    }
+
+    expect ann.get("/batches/{batch}").body == before
+    expect correct(ann, batch, 6, long[..100]).status() == 200
+  })
+}
+
+test "a file that's missing or another team's can't be corrected" with scenarios {
+  with_server(() => {
+    (ann, bob) = (sign_up("ann"), sign_up("bob"))
+    batch = upload_seven(ann)
+    before = ann.get("/batches/{batch}").body
+    for number in [0, 8, -1, Int.min_value(), Int.max_value()] {
+      expect correct(ann, batch, number, "bug").status() == 404
+    }
+
+    expect ann.patch("/batches/{batch}/files/six", `{"label": "bug"}`).status() == 404
+    refusal = correct(bob, batch, 6, "bug")
+    expect refusal.status() == 404 and refusal.body == correct(bob, "0".repeat(32), 6, "bug").body
+    expect correct(anonymous(), batch, 6, "bug").status() == 401
+    expect ann.get("/batches/{batch}").body == before and stored_rows("corrections").is_empty()
+  })
+}
+
+test "a correction leaves alone a file with the same name and text" with scenarios {
+  with_server(() => {
+    ann = sign_up("ann")
+    twins = List.filled(2, ("a.txt"[..], "bug"[..], "free cash"[..]))
+    (batch, other) = (upload_named(ann, twins), upload_named(ann, twins))
+    expect correct(ann, batch, 2, "spam").status() == 200
+    expect labels_of(ann, batch) == ["bug", "spam"] and labels_of(ann, other) == ["bug", "bug"]
+  })
+}
+
 // The next two tests find each route by themselves. If one of them can't make a request work, send
 // that route one here.
 fn set_up_customer(name: Str) -> Customer {
   (owner, spare) = (sign_up(name), log_in(name))
   _ = upload(owner, [("{name} bug", "{name} crashed")])
-  _ = upload(owner, [("{name} billing", "{name} paid")])
+  _ = correct(
+    owner,
+    upload(owner, [("{name} praise", "{name} paid")]).text_at("id"),
+    1,
+    "{name} billing",
+  )
   _ = report_on(owner, train(owner).text_at("id"))
   _ = upload(owner, [("{name} spam", "{name} won")])  // No model uses this, so it can be deleted.
   Customer { people: [owner], leavers: [(spare, spare.new_request("POST", "/logout", ""))] }
@@ -898,11 +1029,12 @@ test "no sequence of requests breaks a rule" (seed: request_search.Seed) with sc
   request_search.run(with_server, seed, set_up_customer)
 }
 
-test "nobody else can tell what Ann has uploaded, trained or had reported on" with scenarios {
+test "nobody else can tell what Ann has uploaded, corrected, trained or had reported on"
+    with scenarios {
   two_worlds.run(with_server, worlds => {
     (ann, bo) = (set_up_customer("ann").people[0], set_up_customer("bo").people[0])
     _ = worlds.secretly(owner: ann, outsiders: [bo, anonymous()], () => {
-      _ = upload(ann, [("billing", "refund")])
+      _ = correct(ann, upload(ann, [("billing", "refund")]).text_at("id"), 1, "refunds")
       report_on(ann, train(ann).text_at("id"))
     })
   })

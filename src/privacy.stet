@@ -4,6 +4,7 @@ import error
 import server/private_rows { Private }
 import ./access { Viewer }
 import ./batches { BatchDetail }
+import ./corrections { Corrections }
 import ./mistakes
 import ./model { Model }
 import ./models { ModelDetail }
@@ -31,7 +32,7 @@ fn outcome_of(state: State, viewer: Viewer, asked: Read, id: Str) -> Outcome {
       :show_model => Outcome.model(models.detail(state, viewer, id))
       :use_model => Outcome.counts(results.ready_model(state, viewer, id))
       :show_report => Outcome.report(reports.status_of(state, viewer, id))
-      :show_mistake(mistake) => Outcome.mistake(reports.row_for(state, viewer, mistake))
+      :show_mistake(mistake) => Outcome.mistake(reports.row_for(state, viewer, id, mistake))
     }
   } catch refusal {
     :refused(refusal)
@@ -48,6 +49,7 @@ pub fn other_teams_change_no_reply(
   batch: Private<Batch>?,
   entry: Private<ModelEntry>?,
   status: Private<ReportStatus>?,
+  corrected: Private<Corrections>?,
 ) -> ProofOnly<Bool> fails nothing {
   claim result
 
@@ -56,6 +58,12 @@ pub fn other_teams_change_no_reply(
   if batch is some(row) { state.batches.put(other, row) } else { state.batches.remove(other) }
   if entry is some(row) { state.models.put(other, row) } else { state.models.remove(other) }
   if status is some(row) { state.reports.put(other, row) } else { state.reports.remove(other) }
+  if corrected is some(row) {
+    state.corrections.put(other, row)
+  } else {
+    state.corrections.remove(other)
+  }
+
   after = outcome_of(state, viewer, asked, id)
   proof_only(identical(before, after))
 }

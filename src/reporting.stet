@@ -52,7 +52,7 @@ fn inputs_of(state: State, viewer: access.Viewer, id: Str) -> Inputs? {
       some(inputs) => state.model_at(viewer.key(id)) is some(entry)
         and entry.status is :ready(trained)
         and identical(inputs.model, trained.model)
-        and inputs.files == files_in(state, viewer.team(), entry.batches)
+        and inputs.files == files_in(state, viewer.key(id), entry.batches)
     }
   }
 

@@ -73,12 +73,15 @@ fn mistakes_of(state: State, viewer: access.Viewer, id: Str) -> List<mistakes.Ro
     :failed(_) => fail error.conflict("This model's report failed.", code: "report_failed")
   }
 
-  ready.mistakes.map(mistake => row_for(state, viewer, mistake))
+  ready.mistakes.map(mistake => row_for(state, viewer, id, mistake))
 }
 
-pub fn row_for(state: State, viewer: access.Viewer, mistake: Mistake) -> mistakes.Row {
-  viewer.with_batch(state, mistake.place.batch, batch => {
-    file = batch.files[mistake.place.file - 1]
-    mistakes.Row { mistake, name: file.name, label: file.label }
+// The row has the label that the model was trained on, even if it's been corrected since.
+pub fn row_for(state: State, viewer: access.Viewer, id: Str, mistake: Mistake) -> mistakes.Row {
+  place = mistake.place
+  corrected = viewer.with_corrections(state, place.batch, it => it.seen_by(id, place.file))
+  viewer.with_batch(state, place.batch, batch => {
+    file = batch.files[place.file - 1]
+    mistakes.Row { mistake, name: file.name, label: corrected else file.label }
   })
 }

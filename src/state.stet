@@ -103,6 +103,11 @@ pub spec fn State.batch_at(self, key: Key) -> Batch? {
   stored.read(private_rows.read_as(stored.owner))
 }
 
+pub spec fn State.corrections_at(self, key: Key) -> Corrections {
+  stored = @corrections.row(key) else return Corrections {}
+  stored.read(private_rows.read_as(stored.owner)) else Corrections {}
+}
+
 pub spec fn State.model_at(self, key: Key) -> ModelEntry? {
   stored = try @models.row(key)
   stored.read(private_rows.read_as(stored.owner))

@@ -12,9 +12,10 @@ import server/saved_state { Operator, Tx }
 import ./access
 import ./audit
 import ./corpus { LabeledText }
+import ./corrections { Corrections }
 import ./model { is_model_of, order_makes_no_difference, train }
 import ./reporting
-import ./state { Batch, database, ReportStatus, State, Status, Trained }
+import ./state { Batch, database, Key, ReportStatus, State, Status, Trained }
 
 // Two jobs at once would share the server's memory, so one team's could make another's fail.
 const options = jobs.Options {
@@ -117,21 +118,30 @@ fn run(operator: Operator, job: Job, earlier_tries: Int) -> Status? {
   cores.compute(() => build(files, Limits {})) else fail jobs.again_in(1s)
 }
 
-spec fn texts_in(batch: Batch?) -> [LabeledText] {
+spec fn texts_in(batch: Batch?, corrected: Corrections, model_id: Text) -> [LabeledText] {
   files = batch?.files else return []
-  files.map(file => LabeledText { label: file.label, text: file.text })
+  range_list(0, files.size).map(at => {
+    LabeledText {
+      label: corrected.seen_by(model_id, at + 1) else files[at].label,
+      text: files[at].text,
+    }
+  })
 }
 
-pub spec fn files_in(state: State, team: Text, batch_ids: [Text]) -> [LabeledText] {
-  batch_ids.flat_map(id => texts_in(state.batch_at((team, id))))
+pub spec fn files_in(state: State, model: Key, batch_ids: [Text]) -> [LabeledText] {
+  (team, model_id) = model
+  batch_ids.flat_map(
+    id => texts_in(state.batch_at((team, id)), state.corrections_at((team, id)), model_id)
+  )
 }
 
-// Returns every file of each of the model's batches, and no others.
+// Returns every file of each of the model's batches, and no others, with the labels that they had
+// when it was asked for.
 pub fn files_of(state: State, viewer: access.Viewer, id: Str) -> List<LabeledText>? {
   claim if succeeds {
     match state.model_at(viewer.key(id)) {
       some(entry) =>
-        result is some(files) and files == files_in(state, viewer.team(), entry.batches)
+        result is some(files) and files == files_in(state, viewer.key(id), entry.batches)
       none => result is none
     }
   }
@@ -140,14 +150,21 @@ pub fn files_of(state: State, viewer: access.Viewer, id: Str) -> List<LabeledTex
   entry = viewer.open(stored) else panic("a row under a team's key is that team's")
   var files = List<LabeledText>()
   for at, batch_id in entry.batches {
-    invariant files == files_in(state, viewer.team(), entry.batches[..at])
+    invariant files == files_in(state, viewer.key(id), entry.batches[..at])
 
     files.append(viewer.with_batch(state, batch_id, batch => {
-      batch.files.map(file => LabeledText { label: file.label, text: file.text })
+      viewer.with_corrections(state, batch_id, corrected => labeled_for(id, batch, corrected))
     }))
   }
 
   files
+}
+
+fn labeled_for(model_id: Str, batch: Batch, corrected: Corrections) -> List<LabeledText> {
+  List.filled_by(batch.files.size, at => {
+    file = batch.files[at]
+    LabeledText { label: corrected.seen_by(model_id, at + 1) else file.label, text: file.text }
+  })
 }
 
 // Says that the training has ended, and that a model from it has the counts of `files`, and the
