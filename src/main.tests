@@ -8,7 +8,7 @@ import server/access_test { Customer }
 import server/request_search
 import server/scenarios {
   Reply, TestClient, anonymous, as_user, becomes_true, checkpoint, count_writes_containing, day,
-  kill, power_loss, send_sigterm, set_disk_fault, start, stored_rows, wait,
+  kill, move_clock, power_loss, send_sigterm, set_disk_fault, start, stored_rows, wait,
 }
 import server/two_worlds
 
@@ -1001,6 +1001,135 @@ test "a correction leaves alone a file with the same name and text" with scenari
     (batch, other) = (upload_named(ann, twins), upload_named(ann, twins))
     expect correct(ann, batch, 2, "spam").status() == 200
     expect labels_of(ann, batch) == ["bug", "spam"] and labels_of(ann, other) == ["bug", "bug"]
+  })
+}
+
+fn all_shown_of(client: TestClient, id: Str) -> List<Text> {
+  paths = ["", "/export", "/top-tokens.csv", "/report", "/mistakes.csv"]
+  paths.map(path => client.get("/models/{id}{path}").body)
+}
+
+test "a correction leaves earlier models and their reports as they were" with scenarios {
+  with_server(() => {
+    ann = sign_up("ann")
+    batch = upload_seven(ann)
+    (reported, unreported) = (train(ann).text_at("id"), train(ann).text_at("id"))
+    _ = report_on(ann, reported)
+    before = all_shown_of(ann, reported)
+
+    _ = correct(ann, batch, 6, "bug")
+    between = train(ann).text_at("id")
+    for number in 1..=7 { expect correct(ann, batch, number, "junk").status() == 200 }
+    expect all_shown_of(ann, reported) == before
+    expect report_on(ann, unreported).body == report_of_seven
+    expect mistakes_of(ann, unreported) == mistakes_of(ann, reported)
+    expect report_on(ann, between).int_at("right") == 6
+    expect mistakes_of(ann, between) == ["{batch},7,7.txt,spam,bug,0.693147180560"]
+  })
+}
+
+test "a pending model or report keeps the labels that it was asked for with" with scenarios {
+  with_server(() => {
+    ann = sign_up("ann")
+    batch = upload_seven(ann)
+    trained = train(ann).text_at("id")
+    make_backlog(ann)
+    start_report(ann, trained)
+    earlier = start_training(ann)
+    _ = correct(ann, batch, 6, "bug")
+    later = start_training(ann)
+    _ = correct(ann, batch, 6, "junk")
+    expect ann.get("/models/{trained}/report").text_at("status") == "pending"
+
+    expect when_reported(ann, trained).body == report_of_seven
+    expect when_finished(ann, earlier).text_at("fingerprint") == fingerprint_of_seven
+    expect when_finished(ann, later).text_at("fingerprint") == fingerprint_with_six_as_bug
+  })
+}
+
+test "a correction outlasts a kill, even if the clock then goes back" with scenarios {
+  with_server(() => {
+    ann = sign_up("ann")
+    batch = upload_seven(ann)
+    expect correct(ann, batch, 6, "bug").status() == 200
+    if each(false, true) { power_loss() } else { kill() }
+    move_clock(each(0s, 0s - 1h))
+    start([])
+    expect labels_of(ann, batch)[5] == "bug"
+    shown = train(ann)
+    expect shown.text_at("fingerprint") == fingerprint_with_six_as_bug
+
+    move_clock(0s - 1h)
+    expect correct(ann, batch, 6, "billing").status() == 200
+    expect report_on(ann, shown.text_at("id")).int_at("right") == 6
+    expect train(ann).text_at("fingerprint") == fingerprint_of_seven
+  })
+}
+
+test "whatever fails, a correction that got 200 is kept" with scenarios {
+  with_server(() => {
+    ann = sign_up("ann")
+    batch = upload_seven(ann)
+    before = labels_of(ann, batch)
+
+    // One of the two for file 6 finds that the other has already given it that label.
+    numbers = [6, 6, 7]
+    replies = simulate(() => tasks.map(numbers, number => correct(ann, batch, number, "bug")))
+    after = labels_of(ann, batch)
+    expect after[..5] == before[..5]
+    for at, number in numbers {
+      expect after[number - 1] == "bug"
+        or (replies[at].end is not :status(200) and after[number - 1] == before[number - 1])
+    }
+  })
+}
+
+test "of corrections and a training at once, none is lost or half seen" with scenarios {
+  with_server(() => {
+    ann = sign_up("ann")
+    batch = upload_seven(ann)
+    _ = correct(ann, batch, 7, "junk")
+    (id, _, _) = simulate(
+      only: [],
+      () => tasks.all(
+        () => start_training(ann),
+        () => correct(ann, batch, 6, "bug"),
+        () => correct(ann, batch, 7, "spam"),
+      ),
+    )
+
+    expect labels_of(ann, batch)[5..] == ["bug", "spam"]
+    expect train(ann).text_at("fingerprint") == fingerprint_with_six_as_bug
+
+    // Whichever labels the first model has, its report judges those.
+    (shown, judged) = (when_finished(ann, id), report_on(ann, id))
+    for at in 0..3 {
+      for field in ["label", "files"] {
+        expect judged.json_at("labels.{at}.{field}") == shown.json_at("labels.{at}.{field}")
+      }
+    }
+  })
+}
+
+test "corrections go with their batch or their team" with scenarios {
+  with_server(() => {
+    ann = sign_up("ann")
+    ids = List.filled_by(12, _ => upload_seven(ann))
+    for id in ids { _ = correct(ann, id, 6, "bug") }
+    (corrected, deleted) = simulate(
+      only: [],
+      () => tasks.all(() => correct(ann, ids[0], 7, "junk"), () => ann.delete("/batches/{ids[0]}")),
+    )
+
+    expect (corrected.status(), deleted.status()) is (200, 204) | (404, 204)
+    expect stored_rows("corrections").size == 11
+
+    _ = train(ann)
+    since = checkpoint()
+    expect ann.delete("/me").status() == 204
+    wait(1m)
+    expect ["corrections", "batches"].all(table => stored_rows(table).is_empty())
+    expect not since.was_logged("error")
   })
 }
 
