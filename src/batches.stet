@@ -170,30 +170,39 @@ fn correct(
   sent: Relabeling,
 ) -> Response {
   label = new_label(number, sent.label)
+
+  // Other writers would wait while a large file was hashed, and its text never changes.
+  shown = database.read(request, state => {
+    with_file(state, access.viewer_for(caller), id, number, file => file_summary(file, label))
+  })
+
   database.write(request, caller, (state, tx) => {
-    http.json_of(200, relabel(edit state, edit tx, id, number, label))
+    relabel(edit state, edit tx, id, number, label)
+    http.json_of(200, shown)
   })
 }
 
-fn relabel(edit state: State, edit tx: Tx, id: Str, number: Int, label: Label) -> FileSummary {
+fn with_file<R: Owned>(
+  state: State,
+  viewer: access.Viewer,
+  id: Str,
+  number: Int,
+  use: fn(File) -> R,
+) -> R {
+  error.found(viewer.with_batch(state, id, batch => {
+    if 1 <= number <= batch.files.size { some(use(batch.files[number - 1])) } else { none }
+  }))
+}
+
+fn relabel(edit state: State, edit tx: Tx, id: Str, number: Int, label: Label) {
   viewer = access.writer_for(tx)
-  if not (1 <= number <= viewer.with_batch(state, id, batch => batch.files.size)) {
-    fail error.not_found()
-  }
-
-  (uploaded, shown) = viewer.with_batch(state, id, batch => {
-    file = batch.files[number - 1]
-    (copy file.label, file_summary(file, label))
-  })
-
+  uploaded = with_file(state, viewer, id, number, file => copy file.label)
   var corrected = viewer.with_corrections(state, id, it => copy it)
-  if (corrected.latest(number) else uploaded) != label {
-    key = viewer.key(id)
-    corrected.add(number, uploaded, Correction { id: tx.new_id(), label }, state.models_using(key))
-    state.corrections.put(key, Private(tx.user_id, corrected))
-  }
+  if (corrected.latest(number) else uploaded) == label { return }
 
-  shown
+  key = viewer.key(id)
+  corrected.add(number, uploaded, Correction { id: tx.new_id(), label }, state.models_using(key))
+  state.corrections.put(key, Private(tx.user_id, corrected))
 }
 
 fn delete(caller: SignedIn<Text>, request: Request, id: Str) -> Response {

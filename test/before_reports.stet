@@ -2,7 +2,7 @@
 // had saved when it was killed: a batch of seven files, and nine models of it, the last of which
 // was still in the queue. Today's program can't write it again.
 import io
-import ./service { mistakes_of, shut_down, start, start_report, when_ready, when_reported }
+import ./service { correct, mistakes_of, shut_down, start, start_report, when_ready, when_reported }
 
 const old_store = embed "store_before_reports/"
 const batch_id = "06647b9d0a12b01620d99e9ab421fb1a"
@@ -28,6 +28,9 @@ fn main() {
   if not (when_ready(api, queued_id).finished_at is some(at) and at >= started_at) {
     panic("no training was left in the queue")
   }
+
+  // These models came first, so their reports don't see this.
+  if correct(api, batch_id, 6, "bug") != 200 { panic("an old file wasn't corrected") }
 
   for id in [trained_id, queued_id] {
     start_report(api, id)

@@ -3,15 +3,16 @@
 import tasks
 import web
 import ./service {
-  model_count, naming, Report, shut_down, start, start_report, start_training, upload_labels,
-  when_ready, when_reported,
+  correct, model_count, naming, Report, shut_down, start, start_report, start_training,
+  upload_labels, when_ready, when_reported,
 }
 
 fn delete(api: web.Client, path: Url) { _ = api.request(path, web.Request { method: "DELETE" }) }
 
-// Uploads a batch, trains and reports on it, and deletes them all.
+// Uploads and corrects a batch, trains and reports on it, and deletes them all.
 fn write_each_kind(api: web.Client, label_count: Int) {
   batch = upload_labels(api, 0, label_count)
+  if correct(api, batch, 1, "label 1") != 200 { panic("a correction failed") }
   id = when_ready(api, start_training(api, naming([batch]))).id
   start_report(api, id)
   if when_reported(api, id).files != label_count { panic("a report failed") }

@@ -5,7 +5,7 @@
 import io
 import json { Json }
 import web
-import ./service { Model, shut_down, start, start_training, when_ready }
+import ./service { correct, labels_of, Model, shut_down, start, start_training, when_ready }
 
 const old_store = embed "old_store/"
 const batch_id = "06647a962a8a70e0121c198e235fc82a"
@@ -13,7 +13,6 @@ const model_id = "06647a962ac1204e586ba9fd72d71446"
 const fingerprint = "c2c745312eb791b052d5c2aa92e47dc39d1b5a209c344d648d6ef5ce6fcd7825"
 
 data Labeled is Json { label: Text }
-data Batch is Json { files: List<Labeled> }
 
 fn check_model(api: web.Client, id: Str) {
   if when_ready(api, id).fingerprint != fingerprint { panic("the fingerprint has changed") }
@@ -33,10 +32,19 @@ fn main() {
   server = start()
   api = service.log_in()
 
-  labels = api.get_json<Batch>("/batches/{batch_id}").files.map(file => file.label)
-  if labels != ["\u{feff}bug", "cafe\u{301}"] { panic("the labels have changed") }
+  if labels_of(api, batch_id) != ["\u{feff}bug", "cafe\u{301}"] { panic("the labels have changed") }
   check_model(api, model_id)
   check_model(api, start_training(api))
+
+  // Its labels can be put right one at a time, even on the file with a NUL, but can't be given
+  // again.
+  if correct(api, batch_id, 2, "cafe\u{301}") != 400 { panic("a twin label was accepted") }
+  if correct(api, batch_id, 2, "caf\u{e9}") != 200 { panic("an old file wasn't corrected") }
+  if labels_of(api, batch_id) != ["\u{feff}bug", "caf\u{e9}"] { panic("the labels are wrong") }
+  check_model(api, model_id)
+  if when_ready(api, start_training(api)).fingerprint == fingerprint {
+    panic("the correction was ignored")
+  }
 
   // The old batch doesn't get in the way of the team's next upload.
   _ = service.upload_labels(api, 0, 1)

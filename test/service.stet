@@ -9,7 +9,8 @@ import web
 
 data Login is Json { name: Text, password: Text }
 data Joined is Json { token: Text }
-data Batch is Json { id: Text }
+data Labeled { label: Text }
+data Batch is Json { id: Text, files: List<Labeled> = [] }
 pub data LabelSummary { tokens: Int }
 
 pub data Model is Json {
@@ -100,6 +101,18 @@ pub fn upload_labels(api: web.Client, first: Int, end: Int) -> Text {
 // Each batch has 9 MB of files, with 500 labels and a million counts.
 pub fn upload(api: web.Client, batch_count: Int) {
   for _ in 0..batch_count { _ = upload_labels(api, 0, label_count) }
+}
+
+pub fn labels_of(api: web.Client, batch: Str) -> List<Text> {
+  api.get_json<Batch>("/batches/{batch}").files.map(file => file.label)
+}
+
+// Returns the reply's status.
+pub fn correct(api: web.Client, batch: Str, number: Int, label: Str) -> Int {
+  call = web.Request { method: "PATCH", body: :json(json.object().put("label", label).finish()) }
+  :response(response) =
+    api.send("/batches/{batch}/files/{number}", call) else panic("there was no reply")
+  response.status
 }
 
 pub fn naming(batches: [Text]) -> Text { json.object().put("batches", batches).finish() }
