@@ -195,14 +195,33 @@ fn with_file<R: Owned>(
 }
 
 fn relabel(edit state: State, edit tx: Tx, id: Str, number: Int, label: Label) {
+  spec key = ((old tx).user_id, id)
+  claim identical(state, State { ..old state, corrections: state.corrections })
+  claim state.corrections.differs_only_at(old state.corrections, key)
+  claim if fails { identical(state, old state) }
+  claim succeeds
+    == (state.batches.row(key)?.owner == key.0
+      and state.batch_at(key) is some(batch)
+      and 1 <= number <= batch.files.size)
+  claim if succeeds and state.batch_at(key) is some(batch) {
+    every at, file in batch.files {
+      (state.corrections_at(key).latest(at + 1) else file.label)
+        == if at + 1 == number {
+          label
+        } else {
+          (old state).corrections_at(key).latest(at + 1) else file.label
+        }
+    }
+  }
+
   viewer = access.writer_for(tx)
   uploaded = with_file(state, viewer, id, number, file => copy file.label)
   var corrected = viewer.with_corrections(state, id, it => copy it)
   if (corrected.latest(number) else uploaded) == label { return }
 
-  key = viewer.key(id)
-  corrected.add(number, uploaded, Correction { id: tx.new_id(), label }, state.models_using(key))
-  state.corrections.put(key, Private(tx.user_id, corrected))
+  model_ids = state.models_using(viewer.key(id))
+  corrected.add(number, uploaded, Correction { id: tx.new_id(), label }, model_ids)
+  state.corrections.put(viewer.key(id), Private(tx.user_id, corrected))
 }
 
 fn delete(caller: SignedIn<Text>, request: Request, id: Str) -> Response {

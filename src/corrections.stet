@@ -21,11 +21,25 @@ pub fn Corrections.latest(self, number: Int) -> Label? {
 
 // Returns what `latest` did when the model was asked for.
 pub fn Corrections.seen_by(self, model_id: Str, number: Int) -> Label? {
+  claim if @are_before(model_id) { result == @latest(number) }
+
   history = try @of_file.get(number)
   history[try last_before(history, model_id)].label
 }
 
+pub spec fn Corrections.are_before(self, model_id: Str) -> Bool {
+  every _, history in @of_file {
+    every correction in history { correction.id < model_id }
+  }
+}
+
 fn last_before(history: [Correction], model_id: Str) -> Int? {
+  claim (result is none) == every correction in history { correction.id >= model_id }
+  claim if result is some(at) {
+    history[at].id < model_id
+      and every later in at + 1..history.size { history[later].id >= model_id }
+  }
+
   history.find_last_where(correction => correction.id < model_id)
 }
 
@@ -37,17 +51,42 @@ pub fn Corrections.add(
   take correction: Correction,
   model_ids: [Text],
 ) {
+  claim @latest(number) == correction.label
+  claim every other: Int {
+    if other != number { @of_file.get(other) == (old @of_file).get(other) }
+  }
+
+  claim @added_bytes - old @added_bytes
+    == correction.label.size - ((old self).latest(number) else uploaded).size
+
+  // A model that came first is still trained, and reported on, with the label that it had.
+  claim every id in model_ids {
+    if id < correction.id { @seen_by(id, number) == (old self).seen_by(id, number) }
+  }
+
   @added_bytes += correction.label.size - (@latest(number) else uploaded).size
   var history = still_seen(@of_file.get(number) else [], model_ids)
   history.push(correction)
   @of_file[number] = history
 }
 
+spec fn label_before(history: [Correction], model_id: Str) -> Label? {
+  history[try history.find_last_where(correction => correction.id < model_id)].label
+}
+
 // Dropping the rest keeps a file's history short, however often it's corrected.
 fn still_seen(history: [Correction], model_ids: [Text]) -> List<Correction> {
+  claim every id in model_ids { label_before(result, id) == label_before(history, id) }
+
   seen = Set.of(model_ids.filter_map(id => last_before(history, id)))
   var kept = List<Correction>()
   for at, correction in history {
+    invariant every id in model_ids {
+      if (last_before(history, id) else -1) < at {
+        label_before(kept, id) == label_before(history, id)
+      }
+    }
+
     if seen.has(at) { kept.push(correction) }
   }
 

@@ -148,17 +148,17 @@ fn State.may_start(self, team: Str, entry: ModelEntry) -> Bool {
     and every at in 1..ids.size { ids[at - 1] < ids[at] }
 }
 
-// Tests each batch whose corrections have changed, with those that it had and those that it has.
+// Tests each batch that has been corrected, with the corrections that it had and those that it has.
 fn all_changed_corrections(
   before: State,
   after: State,
   viewer: access.Viewer,
   rule: fn(Key, Corrections, Corrections) -> Bool,
 ) -> Bool {
-  after.corrections.all_changes(before.corrections, (key, _, _) => {
-    viewer.with_corrections(before, key.1, earlier => {
-      viewer.with_corrections(after, key.1, later => rule(key, earlier, later))
-    })
+  after.corrections.all_changes(before.corrections, (key, _, new_row) => {
+    saved = new_row else return true
+    viewer.open(saved) is some(later)
+      and viewer.with_corrections(before, key.1, earlier => rule(key, earlier, later))
   })
 }
 
@@ -179,6 +179,14 @@ pub fn State.remove_some_rows(edit self, edit tx: Tx, _member_id: Str) -> Bool {
     }
   }
 
+  claim every key: Key {
+    if @batches.row(key) is none and (old @batches).row(key) is not none {
+      @corrections.row(key) is none
+    } else {
+      identical(@corrections.row(key), (old @corrections).row(key))
+    }
+  }
+
   // A new table won't compile until it's listed here.
   State { batches: _, models: _, reports: _, corrections: _ } = self
 
@@ -188,9 +196,13 @@ pub fn State.remove_some_rows(edit self, edit tx: Tx, _member_id: Str) -> Bool {
   if room <= 0 { return true }
   room -= @models.remove_range(:under(tx.user_id), room).size
   if room <= 0 { return true }
-  removed = @batches.remove_range(:under(tx.user_id), room)
-  for (key, _) in removed { @corrections.remove(key) }
-  removed.size >= room
+  left = @batches.keys_in(:under(tx.user_id))
+  for key in left.first_items(room) {
+    @batches.remove(key)
+    @corrections.remove(key)
+  }
+
+  left.size >= room
 }
 
 pub State is saved_state.Stored {

@@ -165,10 +165,10 @@ fn put_corrections(edit state: State, team: Str, labels: [(Str, Str)], batch: St
 }
 
 test "a team can change only its own corrections" {
-  (team, owner) = each(("ann", "ann"), ("bo", "ann"), ("bo", "bo"))
+  (team, owner) = each(("ann", "ann"), ("ann", "bo"), ("bo", "ann"), ("bo", "bo"))
   is_added =
     is_allowed(team, state => state.corrections.put(("ann", "b0"), Private(owner, Corrections {})))
-  expect is_added == (team == "ann")
+  expect is_added == (team == "ann" and owner == "ann")
 }
 
 test "corrections last just as long as their batch" {

@@ -167,6 +167,23 @@ fn labeled_for(model_id: Str, batch: Batch, corrected: Corrections) -> List<Labe
   })
 }
 
+// `relabeled` is the batch as it would be if it had been uploaded with its latest labels. A model
+// that's asked for afterward reads the same files from either, and `build` depends on nothing else.
+pub proof fn correcting_is_like_uploading(
+  batch: Batch,
+  corrected: Corrections,
+  relabeled: Batch,
+  model_id: Text,
+) {
+  require corrected.are_before(model_id), relabeled.files.size == batch.files.size
+  require every at, file in batch.files {
+    relabeled.files[at].text == file.text
+      and relabeled.files[at].label == (corrected.latest(at + 1) else file.label)
+  }
+
+  claim texts_in(batch, corrected, model_id) == texts_in(relabeled, Corrections {}, model_id)
+}
+
 // Says that the training has ended, and that a model from it has the counts of `files`, and the
 // fingerprint and size of its own export.
 spec fn is_outcome_of(status: Status, files: [LabeledText]) -> Bool {
