@@ -73,6 +73,19 @@ For a model of seven files, that might be:
 A model has one report, which never changes once it's ready. If all of its files have one text, the
 report fails with `too_few_texts`. A report that has failed can be asked for again.
 
+## Correcting a label
+
+Name the file by its batch and its number, as the table of mistakes does. Then train again:
+
+    BATCH=$(api $URL/batches -F label=spam -F file=@crash.txt | field id)
+    api -X PATCH $URL/batches/$BATCH/files/1 --json '{"label": "bug"}'    # "label": "bug"
+    MODEL=$URL/models/$(api $URL/models --json '{}' | field id)
+    sleep 1; api $MODEL                # the fingerprint that uploading it as bug would give
+
+A correction starts no training, and only reaches the models that you ask for afterward. An earlier
+model keeps the labels that it was asked for with, even if it's still pending, and so do its report and
+its table of mistakes.
+
 ## Routes
 
 | Route | What it does |
@@ -81,6 +94,7 @@ report fails with `too_few_texts`. A report that has failed can be asked for aga
 | `POST /logout`, `DELETE /me` | End the session, or delete the team and all that it has |
 | `POST /batches` | Saves a multipart form of UTF-8 files. The nth `label` field goes with the nth file |
 | `GET /batches/:id` | Lists a batch's files, with their labels and SHA-256 hashes |
+| `PATCH /batches/:id/files/:number` | Takes `{"label": …}`, gives it to the file with that number, from 1, and returns the file |
 | `DELETE /batches/:id` | Deletes a batch, or gets 409 while a model uses it |
 | `POST /models` | Starts training on `{"batches": [ids]}`, or on all of the team's for `{}` |
 | `GET /models/:id` | Shows its `status` (`pending`, `ready` or `failed`), fingerprint and labels' totals |
@@ -117,6 +131,8 @@ takes a few hundred MB more, and from one second for ASCII text to six for the c
 Making a report takes about as much memory. It takes under ten seconds for 50,000 files of 200 tokens
 under 20 labels, and about half a minute for 500,000 files under 500 labels. Other jobs wait meanwhile.
 A saved report takes up to about 300 KB, which no quota counts, so 1,000 could add 300 MB to a team.
+A corrected file counts toward the 64 MB with its latest label. No quota counts the earlier ones that
+are kept for its models. It has at most one for each model that there was when it was last corrected.
 
 Leave room for that. While a job or a burst of downloads has filled the memory, any team's
 request may be refused, or stopped with 500. A write that's stopped may have been saved, so give each
@@ -171,10 +187,19 @@ The CSVs don't protect cells that look like dates, so a spreadsheet may show `ma
   when they all have one text. That the job queue passes the outcome on to be saved is only tested.
 - Saving a report changes no model, no batch and no other report.
 
+**Proved, of corrections,** taking it on trust that the store's later ids sort after its earlier ones:
+- A correction gives its file the new label, and changes no other file, model or report. One for a file
+  that the team doesn't have is refused. That the route saves this, and the batch then shows it, is only
+  tested.
+- A model that's asked for afterward is trained on the same labels and texts as if the files had been
+  uploaded with their latest labels, and so has the same fingerprint.
+- Each earlier model of the batch keeps the label that it had. Finding those models is only tested.
+
 **Proved, of the stored data,** taking the store's own code on trust:
-- No route or job changes another team's rows, edits a batch or a finished model, or changes which
-  batches a model uses. A new model is pending, and lists each of its batches once. These are also
-  checked at every change.
+- No route or job changes another team's rows, edits what was uploaded or a finished model, or changes
+  which batches a model uses. A new model is pending, and lists each of its batches once. A batch's
+  corrections are stored beside it, and are deleted just when it is. These are also checked at every
+  change.
 - No route or job edits a ready report, or leaves a report without its model. That's checked too.
 - No route or job saves a new batch unless its files and labels pass the checks for NUL bytes,
   invisible characters and NFC. That's also checked at every change. What they refuse is only tested.
@@ -188,7 +213,9 @@ The CSVs don't protect cells that look like dates, so a spreadsheet may show `ma
 
 **Checked as it runs:**
 - A change is refused if it deletes a batch that a model uses, or takes a team past a quota, or
-  leaves it over five rows fewer, which could keep other teams waiting.
+  leaves it over five batches, models and reports fewer, which could keep other teams waiting.
+- A correction is refused if its label is one that an upload couldn't have, or if it would change the
+  labels of a model that has already been asked for.
 - A model has at most a billion files, and no smoothed probability has a denominator over a billion.
   That's checked when it's trained or loaded, and the quotas keep it far below.
 - A model that classifies has a label, and the message has at most 400,000 tokens. A request can't
@@ -201,7 +228,9 @@ The CSVs don't protect cells that look like dates, so a spreadsheet may show `ma
 - Valid requests are accepted, and a training or a report that's within the limits gets its result.
   The proofs would allow a refusal or a panic. Replies and the CSVs show what the proved functions return.
 - A batch that was saved with a label or a file that's now refused still opens, and trains as it did.
-- A model that was saved before there were reports can have one.
+- A model that was saved before there were reports can have one, and old batches can be corrected.
+- A correction that got 200 survives crashes, power failures and disk faults. The quota counts each
+  file's latest label, and the table of mistakes shows the one that its model was trained on.
 - Accepted uploads and trainings survive crashes, power failures, a full disk and an orderly shutdown.
   Accepted reports survive crashes and disk faults, and one that runs out of memory ends as `stopped`.
 - A training that runs out of memory, as it's built or saved, ends as `stopped`, and the server
