@@ -155,7 +155,7 @@ The CSVs don't protect cells that look like dates, so a spreadsheet may show `ma
 - A label's token count is the total number of tokens in its files. Its count of each token, its
   count of files and the vocabulary's size are exact too. Splitting a text into tokens is only tested.
 - The same files in any order give an identical model, with the same fingerprint, or else break the
-  same limit. That takes it that the server's memory doesn't run out.
+  same limit. That assumes that the server's memory doesn't run out.
 - An upload is read as all of its files, each with its own label. A request for a model chooses just
   the batches that it names, or all of the team's. That the routes save these is only tested.
 - A training reads every file of the model's batches once, and no others. If it gives a model, that
@@ -168,26 +168,31 @@ The CSVs don't protect cells that look like dates, so a spreadsheet may show `ma
 
 **Proved, of classifying:**
 - Every smoothed log probability is finite and at most zero, and working one out can't fail.
-- Each logarithm is within about 2e-11 of the true one, and rounding never changes which of two is
-  larger. That takes the constant for ln 2 on trust, and tests check it.
+- The logarithm of each count is within about 2e-11 of the true one, and a larger count always has a
+  larger logarithm. That takes the constant for ln 2 on trust, and tests check it.
 - Each label is scored once. Its score is ln(its share of the files), plus the smoothed log
   probability of each of the message's tokens that the model has seen.
-- The label that's chosen has the highest score, and of those that tie, the first name. A score is
-  a sum of rounded logarithms, so if two labels are very nearly tied, the less likely may win.
+- The label that's chosen has the highest score, and a tie goes to the name that sorts first. A score
+  adds up rounded logarithms, so its error grows with the message's length, and its last places may be
+  wrong. If two labels are very nearly tied, the less likely may win.
 - Scoring can't overflow or panic, if the model has a label and the message has at most 400,000 tokens.
 
-**Proved, of reports,** for a model that has its files' counts, as training is proved to give:
+**Proved, of reports,** provided that a model's files keep the labels that it was trained on (see
+corrections, below):
 - A file's chosen label and lead are those that a model trained without its text would give, however
   long it is. If it's short enough to be a message, they're just what classifying it returns.
 - Each file is counted once: the labels' `files`, and their `chosen`, add up to the number of files.
-  Every count in `right`, `labels`, `confusions` and `leads` is exact. Which confusions are shown, and
-  which rows the CSV has and in what order, are only tested.
-- The same files in any order give the same results. Writing those as JSON is only tested.
-- A report is made from its model and every file of that model's batches. Those give no results just
-  when they all have one text. That the job queue passes the outcome on to be saved is only tested.
-- Saving a report changes no model, no batch and no other report.
+  Every count in `right`, `labels`, `confusions` and `leads` is exact. Which confusions are shown is
+  only tested.
+- The same files in any order give the same counts and confusions. Writing those as JSON is only tested.
+- A report is made from its model and every file of that model's batches. It fails with `too_few_texts`
+  if they all have one text, and not otherwise. That the job queue passes the outcome on to be saved is
+  only tested.
+- Saving a report changes no model, no uploaded file and no other report.
 
-**Proved, of corrections,** taking it on trust that the store's later ids sort after its earlier ones:
+The table of mistakes is only tested: its rows, their order, and the batch and number that each one gives.
+
+**Proved, of corrections:**
 - A correction gives its file the new label, and changes no other file, model or report. One for a file
   that the team doesn't have is refused. That the route saves this, and the batch then shows it, is only
   tested.
@@ -195,25 +200,32 @@ The CSVs don't protect cells that look like dates, so a spreadsheet may show `ma
   uploaded with their latest labels, and so has the same fingerprint.
 - Each earlier model of the batch keeps the label that it had. Finding those models is only tested.
 
+The service tells whether a model or a correction came first by their ids. That the ids are in the right
+order is only tested.
+
 **Proved, of the stored data,** taking the store's own code on trust:
-- No route or job changes another team's rows, edits what was uploaded or a finished model, or changes
-  which batches a model uses. A new model is pending, and lists each of its batches once. A batch's
-  corrections are stored beside it, and are deleted just when it is. These are also checked at every
-  change.
-- No route or job edits a ready report, or leaves a report without its model. That's checked too.
-- No route or job saves a new batch unless its files and labels pass the checks for NUL bytes,
-  invisible characters and NFC. That's also checked at every change. What they refuse is only tested.
+- No route or job changes another team's batches, corrections, models or reports.
+- None edits an uploaded file's name or text, a finished model or a ready report, or changes which
+  batches a model uses.
+- A new model is pending, and lists each of its batches once.
+- Deleting a batch deletes its corrections, and deleting a model deletes its report.
+- A new batch is saved only if its files and labels pass the checks for NUL bytes, invisible characters
+  and NFC. That those checks refuse the right things is only tested.
 - What a team is told when it reads a batch, a model or a report by its id, even in a refusal, doesn't
-  depend on another team's rows. That trusts sign-in, and each handler to pass the real caller. It says
+  depend on another team's data. That trusts sign-in, and each route to pass on the real caller. It says
   nothing of timing, and the lists and the replies to writes are only tested.
+
+All but the last are also checked at every change. That a batch, a correction, a model or a report stays
+until its team deletes or replaces it is only tested.
 
 **Proved, of signing up:**
 - While the server has a join code, a team is created only by a request whose `code` equals it. That
   takes the library's reading of the field on trust. That `JOIN_CODE` becomes that code is only tested.
 
 **Checked as it runs:**
-- A change is refused if it deletes a batch that a model uses, or takes a team past a quota, or
-  leaves it over five batches, models and reports fewer, which could keep other teams waiting.
+- A change is refused if it deletes a batch that a model uses, or takes a team past 1,000 batches, 64 MB
+  of files or 1,000 models. So is one that removes more than five batches, models and reports at once,
+  which could keep other teams waiting.
 - A correction is refused if its label is one that an upload couldn't have, or if it would change the
   labels of a model that has already been asked for.
 - A model has at most a billion files, and no smoothed probability has a denominator over a billion.
