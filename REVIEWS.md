@@ -60,3 +60,63 @@ I saw each of these. None breaks a stated rule, but each could hurt a user.
 - The largest inputs: a million counts, a 31 MB export, 10 MB tokens, 4.8 million accents on one letter,
   and 40 exports at once. The slowest job was a report on 500,000 files under 500 long labels, at 43 s.
 - README.md's examples, as they're written.
+
+## 2027-01-07, a second look, at 7b19e2c
+
+I looked where the review above didn't, and found one more bug, in a server of the size that README.md
+asks for. I saw no wrong label or count, no lost data and no leak between teams. The code hasn't changed
+since that review, so its bug is still open.
+
+### Bug: a server that was running well won't start again on its own data
+
+**Input.** Start the server with `STET_MEMORY=2G`, and sign up `ann` and `bob`. `ann` uploads one batch
+of 20 files under the labels `L0` to `L19`. Each has the 4,400 Chinese characters from U+4E00 on. She
+sends `POST /models` with `{}` 180 times, and waits for each. All become `ready`, and their exports come
+to 127 MB, within her quota. `bob` can upload, train and log in, and no request has been refused. Then
+stop the server with SIGTERM, and start it with the same settings.
+
+**Right answer.** It starts, and serves as before. README.md says that a team at its quotas takes about
+1 GB, and a training a few hundred MB more. So 2G has room to spare, and `bob` has only two tiny files.
+
+**What it did.** It exited with code 2, on each of three tries: `the loaded data leaves no room to serve
+requests within the 2048 MiB memory limit. Raise STET_MEMORY or the machine's limit to at least 2496
+MiB`. Every team is shut out, and nobody can delete anything, until the operator finds more memory. The
+process took 1.5 GB before the restart. With `4G` it started, took 1.7 GB, and had all 180 models.
+
+- **With less data it starts, but refuses other teams.** Use `1500M`, files of the words `w0000` to
+  `w4399`, and 120 models (106 MB of exports). All was well before the restart. After it, `bob` got 507
+  for a two-word upload and for a training, and 503 for a login, while `/healthz` said 200. That was
+  still so a minute later, and his uploads worked only once `ann` had deleted 16 models.
+- **It depends on the vocabulary's size.** With 4,200 characters it didn't start either, nor with 2,500
+  messages of 400 random Chinese characters, some far commoner than others. With 4,000 it was fine.
+
+### For the owner to decide
+
+I saw each of these but the last, which is plain from the routes.
+
+- **`DELETE /me` with a wrong password gets 204, and deletes the team,** in the first ten minutes after a
+  login. The password isn't needed then, but one that's sent isn't checked. Neither README.md nor
+  NOTES.md says when it's needed.
+- **Some ordinary spellings of a word are different tokens.** A model that knew `iptal`, `エラー` and
+  `refund` knew none of Turkish `İptal`, half-width `ｴﾗｰ` and full-width `ｒｅｆｕｎｄ`, and so sent each
+  to the wrong label. README.md speaks only of disguised words, and rule 9 keeps tokens as they are.
+- **A repeated upload isn't told its batch's id.** README.md says to repeat a write with its key, but the
+  409 `already_done` has no id. A script has to guess which of the team's batches is its own.
+- **A team can't change its password, or end its other logins.** All of its people and auditors share
+  the password, so the only way to shut out one who has left is to delete the team.
+
+### What I tried, on the built server
+
+- Filling servers of 1G to 2G with models, and then reading, logging in, deleting and restarting.
+- A team with 1,000 batches, 500,000 files and 1,000 models on all of them: paging, correcting, a
+  restart and leaving. Another team's trainings took under a second throughout.
+- 13 kills while the log was being rewritten, and a limit on file size as a full disk, with trainings
+  pending. Nothing that had been accepted was lost.
+- Sixteen writes racing with one key, and a correction repeated with its key after a later one and a kill.
+- Leaving during uploads and trainings, and joining again under the same name.
+- 64 callers classifying the longest messages under 500 labels, which didn't hold up another team.
+- Odd file names, team names and queries, 28 awkward labels in the CSV, chunked and gzipped uploads,
+  10 MB of near boundaries, and millions of accents out of order.
+- README.md's time for a report on 50,000 files, which took 5 seconds.
+- In tests that I didn't commit: the clock going back five days between a correction and a training,
+  and an hour with trainings pending, each across a restart.
