@@ -1178,6 +1178,19 @@ test "an old session needs the password to delete the account" with scenarios {
   })
 }
 
+test "a wrong password deletes nothing, even just after a login" with scenarios {
+  with_server(() => {
+    (ann, bob) = (sign_up("ann"), sign_up("bob"))
+    batch = upload_seven(ann)
+    refusal = ann.call("DELETE", "/me", `{"password": "not the password"}`)
+    expect is_refusal(refusal, 403, "bad_password")
+    expect ann.get("/batches/{batch}").status() == 200
+    expect ann.call("DELETE", "/me", `{"password": "ann password"}`).status() == 204
+    expect bob.delete("/me").status() == 204
+    for team in [ann, bob] { expect team.get("/batches").status() == 401 }
+  })
+}
+
 const right_code = "correct-horse-battery"
 
 fn with_join_code(scenario: fn()) {
