@@ -23,9 +23,13 @@ fn log_in(name: Str) -> TestClient {
     .with_login(anonymous().post("/login", "name={name}&password={name}+password", :form))
 }
 
-fn post_form(client: TestClient, parts: [multipart.Part], path: Str = "/batches") -> Reply {
+fn send_form(client: TestClient, method: Str, path: Str, parts: [multipart.Part]) -> Reply {
   form = multipart.encode(parts) catch _ { panic("a test's form is well formed") }
-  client.with_header("content-type", form.content_type).call_with_bytes("POST", path, form.body)
+  client.with_header("content-type", form.content_type).call_with_bytes(method, path, form.body)
+}
+
+fn post_form(client: TestClient, parts: [multipart.Part]) -> Reply {
+  send_form(client, "POST", "/batches", parts)
 }
 
 fn label(name: Str) -> multipart.Part { :field("label", name) }
@@ -1241,23 +1245,33 @@ test "teams log in as before when the join code is set, changed or unset" with s
 
 type Encoding = json | form | multipart
 
-// Sends these fields to /join, in one of the ways that it reads them.
-fn send_join(encoding: Encoding, fields: [(Text, Text)]) -> Reply {
+// Sends these fields in one of the ways that the accounts' routes read them.
+fn send_fields(
+  client: TestClient,
+  method: Str,
+  path: Str,
+  encoding: Encoding,
+  fields: [(Text, Text)],
+) -> Reply {
   match encoding {
     :json => {
       members_json = fields.map(((name, value)) => "{json.quote(name)}:{json.quote(value)}")
-      anonymous().post("/join", "\{{members_json.join(",")}}")
+      client.call(method, path, "\{{members_json.join(",")}}")
     }
     :form => {
       pairs = fields.map(((name, value)) => "{name}={value.percent_encode()}")
-      anonymous().post("/join", pairs.join("&"), :form)
+      client.call(method, path, pairs.join("&"), :form)
     }
     :multipart => {
       var parts = List<multipart.Part>()
       for (name, value) in fields { parts.push(:field(name, value)) }
-      post_form(anonymous(), parts, "/join")
+      send_form(client, method, path, parts)
     }
   }
+}
+
+fn send_join(encoding: Encoding, fields: [(Text, Text)]) -> Reply {
+  send_fields(anonymous(), "POST", "/join", encoding, fields)
 }
 
 test "without the exact join code, nothing is created and the answer is always the same" (
@@ -1314,5 +1328,40 @@ test "of callers who sign up at once, only one with the join code gets the name"
     codes: List<Str?> = [none, right_code, "a guess", right_code]
     statuses = simulate(only: [], () => tasks.map(codes, code => join("ann", code).status()))
     expect statuses is [403, 200, 403, 409] | [403, 409, 403, 200]
+  })
+}
+
+type Farewell = no_password | right(Encoding) | wrong(Encoding, Text) | not_text(OtherValue)
+type OtherValue = number | boolean | list | object | file
+
+fn ask_to_leave(ann: TestClient, farewell: Farewell) -> Reply {
+  match farewell {
+    :no_password => ann.call("DELETE", "/me", each("", `{}`, `{"password": null}`))
+    :right(encoding) => send_fields(ann, "DELETE", "/me", encoding, [("password", "ann password")])
+    :wrong(encoding, guess) => send_fields(ann, "DELETE", "/me", encoding, [("password", guess)])
+    :not_text(:number) => ann.call("DELETE", "/me", `{"password": 12345678}`)
+    :not_text(:boolean) => ann.call("DELETE", "/me", `{"password": false}`)
+    :not_text(:list) => ann.call("DELETE", "/me", `{"password": ["a guess"]}`)
+    :not_text(:object) => ann.call("DELETE", "/me", `{"password": {}}`)
+    :not_text(:file) =>
+      send_form(ann, "DELETE", "/me", [:file("password", "a.txt", "text/plain", "a guess")])
+  }
+}
+
+test "a team is deleted only with its password, or with none just after a login" (
+  farewell: Farewell,
+  is_fresh: Bool,
+) with scenarios {
+  if farewell is :wrong(_, "ann password") { return }
+  with_server(() => {
+    ann = sign_up("ann")
+    _ = upload(ann, examples)
+    wait(if is_fresh { 590s } else { 610s })
+    reply = ask_to_leave(ann, farewell)
+    may_leave = farewell is :right(_) or (farewell is :no_password and is_fresh)
+    expect if may_leave { reply.status() == 204 } else { is_refusal(reply, 403, "bad_password") }
+    wait(1m)
+    expect ann.get("/batches").status() == if may_leave { 401 } else { 200 }
+    expect stored_rows("batches").is_empty() == may_leave
   })
 }
