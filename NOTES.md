@@ -28,6 +28,7 @@
 17. A model that's asked for after a correction has the same fingerprint as if the file had been
     uploaded with its new label.
 18. A correction changes one file's label, and nothing else that a team can see.
+19. A request that sends a wrong password deletes nothing.
 
 ## Other rules
 - A team is one account, which its people and scripts all log in to. There are no roles, so an auditor
@@ -62,6 +63,7 @@
 - A label's top tokens are its most frequent, and those with the same count are in sorted order.
 - In either CSV, a cell that a spreadsheet would run, or change as a number, such as `007`, has a `'`
   before it. One that looks like a date doesn't.
+- In `DELETE /me`, a `password` of `null` counts as none. One that's empty, or isn't text, is wrong.
 - A team that's deleted loses access at once, and all that it has is removed in the background.
 - A training or a report that a restart interrupts is run again. One that runs out of memory gets four
   tries, and is `stopped` after about 15 seconds.

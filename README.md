@@ -91,7 +91,8 @@ its table of mistakes.
 | Route | What it does |
 |-|-|
 | `POST /join`, `POST /login` | Take a team's `name` and `password`, and return a `token`. Joining also takes the `code`, if one is set |
-| `POST /logout`, `DELETE /me` | End the session, or delete the team and all that it has |
+| `POST /logout` | Ends the session |
+| `DELETE /me` | Takes the team's `password`, and deletes the team and all that it has. For ten minutes after a login, the password may be left out. One that's sent has to be right, or it gets 403 `bad_password` |
 | `POST /batches` | Saves a multipart form of UTF-8 files. The nth `label` field goes with the nth file |
 | `GET /batches/:id` | Lists a batch's files, with their labels and SHA-256 hashes |
 | `PATCH /batches/:id/files/:number` | Takes `{"label": …}`, gives it to the file with that number, from 1, and returns the file |
@@ -253,4 +254,5 @@ until its team deletes or replaces it is only tested.
 - A write that's stopped for want of memory, and repeated with its key, is done exactly once.
 - A missing or wrong join code gets the same answer whatever the name and password are, and the code
   appears in no reply, log or saved file.
+- A team is deleted only with its own password, or with none in the ten minutes after a login.
 - Teams take turns at trainings and reports, and no route shows one team's data to another.

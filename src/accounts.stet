@@ -1,6 +1,9 @@
 // Signing up, logging in and leaving. Each account is a team.
+import error
+import json
+import multipart
 import server/account
-import server/http { Anyone, NoLimit, Request, Response, SignedIn }
+import server/http { Anyone, Later, NoLimit, Request, Response, SignedIn }
 import server/members
 import server/verbs { Verbs }
 import ./join_code
@@ -36,8 +39,29 @@ fn log_out(caller: SignedIn<Text>, request: Request) -> Response {
   members.log_out(request, caller, database)
 }
 
-// Ten minutes after logging in, a member has to send their password to do this.
-fn leave(caller: SignedIn<Text>, request: Request) -> Response {
+// A password that's sent has to be right. For ten minutes after a login, none is needed.
+fn leave(
+  caller: SignedIn<Text>,
+  request: Request,
+  form: Later<multipart.Form>,
+  body: Later<json.Doc>,
+) -> Response {
   password = account.password_if_sent(request)
-  members.delete_account(request, caller, password, database, password_grace: 600s)
+
+  // The library overlooks a password that isn't text, such as a file or a number.
+  if password is none and (is_in_files(form) or is_in_json(body)) {
+    fail error.forbidden("Send the password as text.", code: "bad_password")
+  }
+
+  password_grace = if password is none { 600s } else { 0s }
+  members.delete_account(request, caller, password, database, password_grace)
+}
+
+// In these two, a body that can't be read is empty or of another kind.
+fn is_in_files(form: Later<multipart.Form>) -> Bool {
+  form.read().files.any(file => file.header.field_name == "password") catch _ { false }
+}
+
+fn is_in_json(body: Later<json.Doc>) -> Bool {
+  body.read().at("password").has_value() catch _ { false }
 }

@@ -1339,7 +1339,7 @@ fn ask_to_leave(ann: TestClient, farewell: Farewell) -> Reply {
     :no_password => ann.call("DELETE", "/me", each("", `{}`, `{"password": null}`))
     :right(encoding) => send_fields(ann, "DELETE", "/me", encoding, [("password", "ann password")])
     :wrong(encoding, guess) => send_fields(ann, "DELETE", "/me", encoding, [("password", guess)])
-    :not_text(:number) => ann.call("DELETE", "/me", `{"password": 12345678}`)
+    :not_text(:number) => ann.call("DELETE", "/me", `{"password": 12345678}`, each(:json, :form))
     :not_text(:boolean) => ann.call("DELETE", "/me", `{"password": false}`)
     :not_text(:list) => ann.call("DELETE", "/me", `{"password": ["a guess"]}`)
     :not_text(:object) => ann.call("DELETE", "/me", `{"password": {}}`)
