@@ -894,9 +894,12 @@ fn upload_seven(client: TestClient) -> Text {
   )
 }
 
-fn labels_of(client: TestClient, batch: Str) -> List<Text> {
-  shown = client.get("/batches/{batch}")
+fn labels_in(shown: Reply) -> List<Text> {
   List.filled_by(shown.int_at("files.size"), at => shown.text_at("files.{at}.label"))
+}
+
+fn labels_of(client: TestClient, batch: Str) -> List<Text> {
+  labels_in(client.get("/batches/{batch}"))
 }
 
 const fingerprint_of_seven = "387e5eb18e7b88383339a5daf1f33def352f9fed7ef0457db2f3948cb8679a79"
@@ -1134,6 +1137,84 @@ test "corrections go with their batch or their team" with scenarios {
     wait(1m)
     expect ["corrections", "batches"].all(table => stored_rows(table).is_empty())
     expect not since.was_logged("error")
+  })
+}
+
+fn show_for(client: TestClient, batch: Str, model: Str) -> Reply {
+  client.get("/batches/{batch}?model={model}")
+}
+
+// Trains a model with file 6 under each of three labels, and then gives it a fourth.
+fn train_between_corrections(client: TestClient, batch: Str) -> List<Text> {
+  ["bug", "spam", "junk"].map(next => {
+    id = train(client).text_at("id")
+    expect correct(client, batch, 6, next).status() == 200
+    id
+  })
+}
+
+test "a batch is shown with the labels that a model was asked for with" with scenarios {
+  with_server(() => {
+    ann = sign_up("ann")
+    batch = upload_seven(ann)
+    ids = train_between_corrections(ann, batch)
+    if each(false, true) {
+      kill()
+      start([])
+    }
+
+    latest = ann.get("/batches/{batch}")
+    expect labels_in(latest)[5] == "junk"
+    for at, category in ["billing", "bug", "spam"] {
+      expect show_for(ann, batch, ids[at]).body == latest.body.replace("junk", category)
+    }
+
+    expect ids.map(id => ann.get("/models/{id}").text_at("fingerprint")) == [
+      fingerprint_of_seven,
+      fingerprint_with_six_as_bug,
+      "314acde77db32151fb241583153359bc67c5c5ad2186567f62e22b0cff1ec451",
+    ]
+  })
+}
+
+test "a batch isn't shown for a model that's missing, another team's or doesn't use it"
+    with scenarios {
+  with_server(() => {
+    (ann, bob) = (sign_up("ann"), sign_up("bob"))
+    batch = upload_seven(ann)
+    ids = train_between_corrections(ann, batch)
+    expect ann.delete("/models/{ids[1]}").status() == 204
+    refusal = show_for(ann, batch, ids[1])
+    expect refusal.status() == 404
+
+    // An empty id is what a script sends if it has lost the model's.
+    for id in [model_of_seven(ann), model_of_seven(bob), ""] {
+      reply = show_for(ann, batch, id)
+      expect reply.status() == 404 and reply.body == refusal.body
+    }
+
+    expect labels_in(show_for(ann, batch, ids[0]))[5] == "billing"
+    expect labels_in(show_for(ann, batch, ids[2]))[5] == "spam"
+    expect show_for(bob, batch, ids[0]).status() == 404
+  })
+}
+
+test "a batch is shown for a model that's pending or has failed" with scenarios {
+  with_server(() => {
+    ann = sign_up("ann")
+    batch = upload_seven(ann)
+    names = List.filled_by(500, at => "label {at}")
+    _ = upload(ann, names.map(name => (name[..], "word"[..])))
+    failed = train(ann).text_at("id")
+    _ = correct(ann, batch, 6, "bug")
+    make_backlog(ann)
+    pending = start_training(ann, naming([batch]))
+    _ = correct(ann, batch, 6, "junk")
+
+    for (id, status, category) in [(failed, "failed", "billing"), (pending, "pending", "bug")] {
+      expect labels_in(show_for(ann, batch, id))[5] == category
+      expect ann.get("/models/{id}").text_at("status") == status
+    }
   })
 }
 
