@@ -1218,6 +1218,39 @@ test "a batch is shown for a model that's pending or has failed" with scenarios 
   })
 }
 
+type Category = bug | spam | junk
+type Small = Int where 0 <= it <= 1
+type Revision = correct(Small, Small, Category) | train | delete_model(Small) | restart
+type Revisions = List<Revision> where it.size <= 12
+
+test "the labels that are shown for a model recount to its fingerprint" (revisions: Revisions)
+    with scenarios {
+  with_server(() => {
+    (ann, auditor) = (sign_up("ann"), sign_up("auditor"))
+    parts = examples.chunks(2).list()
+    ids = parts.map(part => upload(ann, part).text_at("id"))
+    var trained = [start_training(ann)] + List<Text>()
+    for revision in revisions {
+      match revision {
+        :correct(batch, at, category) => _ = correct(ann, ids[batch], at + 1, category.name)
+        :train => trained.push(start_training(ann))
+        :delete_model(at) => if at < trained.size { _ = ann.delete("/models/{trained.remove(at)}") }
+        :restart => start([])
+      }
+    }
+
+    for id in trained {
+      copies = List.filled_by(parts.size, batch => {
+        shown = labels_in(show_for(ann, ids[batch], id))
+        upload(auditor, List.filled_by(2, at => (shown[at][..], parts[batch][at].1))).text_at("id")
+      })
+
+      expect train(auditor, naming(copies)).text_at("fingerprint")
+        == when_finished(ann, id).text_at("fingerprint")
+    }
+  })
+}
+
 // The next two tests find each route by themselves. If one of them can't make a request work, send
 // that route one here.
 fn set_up_customer(name: Str) -> Customer {
