@@ -29,6 +29,7 @@
     uploaded with its new label.
 18. A correction changes one file's label, and nothing else that a team can see.
 19. A request that sends a wrong password deletes nothing.
+20. The labels that are shown for a ready model's files recount to its fingerprint.
 
 ## Other rules
 - A team is one account, which its people and scripts all log in to. There are no roles, so an auditor
@@ -57,6 +58,7 @@
   probabilities differ by less than about one part in 10^10 for each token of the message.
 - A model's batches, and their files' labels, are fixed when it's asked for. A later correction doesn't
   reach it, even while it's pending, or its report or table of mistakes, whenever those are made.
+- In `GET /batches/:id`, an empty `?model=` gets 404, and doesn't show the latest labels.
 - A batch that's named twice for a model is used once.
 - Trainings and reports share one queue. One job runs at a time, so that it needn't share memory with
   another, and teams take turns.

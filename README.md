@@ -84,7 +84,9 @@ Name the file by its batch and its number, as the table of mistakes does. Then t
 
 A correction starts no training, and only reaches the models that you ask for afterward. An earlier
 model keeps the labels that it was asked for with, even if it's still pending, and so do its report and
-its table of mistakes.
+its table of mistakes. To recount a model, ask for each of its batches with those labels:
+
+    api "$URL/batches/$BATCH?model=${MODEL##*/}"
 
 ## Routes
 
@@ -94,7 +96,7 @@ its table of mistakes.
 | `POST /logout` | Ends the session |
 | `DELETE /me` | Takes the team's `password`, and deletes the team and all that it has. For ten minutes after a login, the password may be left out. One that's sent has to be right, or it gets 403 `bad_password` |
 | `POST /batches` | Saves a multipart form of UTF-8 files. The nth `label` field goes with the nth file |
-| `GET /batches/:id` | Lists a batch's files, with their labels and SHA-256 hashes |
+| `GET /batches/:id` | Lists a batch's files, with their latest labels and SHA-256 hashes. With `?model=`, it has the labels that that model was asked for with, or gets 404 unless the team has that model and it uses the batch |
 | `PATCH /batches/:id/files/:number` | Takes `{"label": …}`, gives it to the file with that number, from 1, and returns the file |
 | `DELETE /batches/:id` | Deletes a batch, or gets 409 while a model uses it |
 | `POST /models` | Starts training on `{"batches": [ids]}`, or on all of the team's for `{}` |
@@ -200,6 +202,8 @@ The table of mistakes is only tested: its rows, their order, and the batch and n
 - A model that's asked for afterward is trained on the same labels and texts as if the files had been
   uploaded with their latest labels, and so has the same fingerprint.
 - Each earlier model of the batch keeps the label that it had. Finding those models is only tested.
+- A batch is shown for a model only if that uses it, and then with just the labels that the model's
+  training reads. That the route passes on `?model=`, and that a recount gives the fingerprint, is only tested.
 
 The service tells whether a model or a correction came first by their ids. That the ids are in the right
 order is only tested.

@@ -13,6 +13,7 @@ import ./corpus { has_nul, Label, label_fault }
 import ./corrections { Correction }
 import ./paging
 import ./state { Batch, database, File, FileName, State }
+import ./training
 
 const max_upload_bytes = 10_000_000
 
@@ -133,17 +134,40 @@ fn list(caller: SignedIn<Text>, request: Request, wanted: paging.Page) -> BatchL
 pub data FileSummary is Json { name: Text, label: Text, bytes: Int, sha256: Text }
 pub data BatchDetail is Json { id: Text, uploaded_at: Moment, files: List<FileSummary> }
 
-fn show(caller: SignedIn<Text>, request: Request, id: Str) -> BatchDetail {
-  database.read(request, state => detail(state, access.viewer_for(caller), id))
+// An empty `model` is an id that no model has, so that it can't show the latest labels by mistake.
+data Labeling { model: Text? }
+Labeling is http.Query { null_is_none = false }
+
+fn show(caller: SignedIn<Text>, request: Request, id: Str, wanted: Labeling) -> BatchDetail {
+  database.read(request, state => detail(state, access.viewer_for(caller), id, wanted.model))
 }
 
-pub fn detail(state: State, viewer: access.Viewer, id: Str) -> BatchDetail {
+// Shows the labels that this model was asked for with, or else the latest.
+pub fn detail(state: State, viewer: access.Viewer, id: Str, model_id: Str?) -> BatchDetail {
+  claim if succeeds and model_id is some(model) {
+    trained_on =
+      training.texts_in(state.batch_at(viewer.key(id)), state.corrections_at(viewer.key(id)), model)
+
+    state.model_at(viewer.key(model)) is some(entry)
+      and entry.batches.has(id)
+      and result.files.size == trained_on.size
+      and every at, file in result.files { file.label == trained_on[at].label }
+  }
+
+  if model_id is some(model) and not viewer.model(state, model).batches.has(id) {
+    fail error.not_found()
+  }
+
   viewer.with_batch(state, id, batch => {
     files = viewer.with_corrections(state, id, corrected => {
-      List.filled_by(
-        batch.files.size,
-        at => file_summary(batch.files[at], corrected.latest(at + 1)),
-      )
+      List.filled_by(batch.files.size, at => {
+        label = match model_id {
+          some(model) => corrected.seen_by(model, at + 1)
+          none => corrected.latest(at + 1)
+        }
+
+        file_summary(batch.files[at], label)
+      })
     })
 
     BatchDetail { id, uploaded_at: batch.uploaded_at, files }

@@ -15,7 +15,12 @@ import ./state { Batch, Key, ModelEntry, ReportStatus, State }
 
 // `use_model` is all that classifying, the export and the top tokens read. The table of mistakes
 // reads a report, and then the file of each mistake.
-pub type Read = show_batch | show_model | use_model | show_report | show_mistake(Mistake)
+pub type Read =
+  | show_batch(model_id: Text?)
+  | show_model
+  | use_model
+  | show_report
+  | show_mistake(Mistake)
 
 type Outcome =
   | batch(BatchDetail)
@@ -28,7 +33,7 @@ type Outcome =
 fn outcome_of(state: State, viewer: Viewer, asked: Read, id: Str) -> Outcome {
   {
     match asked {
-      :show_batch => Outcome.batch(batches.detail(state, viewer, id))
+      :show_batch(model_id) => Outcome.batch(batches.detail(state, viewer, id, model_id))
       :show_model => Outcome.model(models.detail(state, viewer, id))
       :use_model => Outcome.counts(results.ready_model(state, viewer, id))
       :show_report => Outcome.report(reports.status_of(state, viewer, id))

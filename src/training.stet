@@ -118,7 +118,7 @@ fn run(operator: Operator, job: Job, earlier_tries: Int) -> Status? {
   cores.compute(() => build(files, Limits {})) else fail jobs.again_in(1s)
 }
 
-spec fn texts_in(batch: Batch?, corrected: Corrections, model_id: Text) -> [LabeledText] {
+pub spec fn texts_in(batch: Batch?, corrected: Corrections, model_id: Text) -> [LabeledText] {
   files = batch?.files else return []
   range_list(0, files.size).map(at => {
     LabeledText {

@@ -107,6 +107,10 @@ pub fn labels_of(api: web.Client, batch: Str) -> List<Text> {
   api.get_json<Batch>("/batches/{batch}").files.map(file => file.label)
 }
 
+pub fn labels_for(api: web.Client, batch: Str, model: Str) -> List<Text> {
+  api.get_json<Batch>("/batches/{batch}?model={model}").files.map(file => file.label)
+}
+
 // Returns the reply's status.
 pub fn correct(api: web.Client, batch: Str, number: Int, label: Str) -> Int {
   call = web.Request { method: "PATCH", body: :json(json.object().put("label", label).finish()) }

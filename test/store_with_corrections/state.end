@@ -1,0 +1,2 @@
+
+340546375 11415 18 2 4840

@@ -1,0 +1,1 @@
+ÝôËåsbÓ;49k( £Øx÷ÓÍàœ©övóWjŽ&
