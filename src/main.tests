@@ -209,12 +209,84 @@ test "whatever fails, an accepted upload is kept and a retry doesn't save it twi
       if reply.end is :status(201) { expect saved.contains(reply.text_at("id")) }
     }
 
-    // The library doesn't keep the response to a form, so a repeat is told that it's already done.
     retries = tasks.map_index(2, i => upload_once(ann, i))
-    repeats = retries.count(reply => reply.status() == 409 and reply.contains("already_done"))
-    expect repeats == saved.int_at("batches.size")
-    expect retries.count(reply => reply.status() == 201) == 2 - repeats
+    for at, retry in retries {
+      expect retry.status() == 201
+      if replies[at].end is :status(201) { expect retry.body == replies[at].body }
+    }
+
+    expect retries.count(retry => saved.contains(retry.text_at("id")))
+      == saved.int_at("batches.size")
+
     expect ann.get("/batches").int_at("batches.size") == 2
+  })
+}
+
+// Each file is a name, a label and a text. Each form gets a boundary of its own.
+fn post_named(client: TestClient, files: [(Str, Str, Str)]) -> Reply {
+  var parts = List<multipart.Part>()
+  for (name, category, text) in files {
+    parts.extend([label(category), :file("file", name, "text/plain", text)])
+  }
+
+  post_form(client, parts)
+}
+
+fn with_key(client: TestClient, key: Str) -> TestClient {
+  client.with_header("idempotency-key", key)
+}
+
+fn batch_count(client: TestClient) -> Int { client.get("/batches").int_at("batches.size") }
+
+const crash_report: (Str, Str, Str) = ("a.txt", "bug", "app crash")
+
+fn expect_same_reply(script: TestClient, first: Reply) {
+  again = post_named(script, [crash_report])
+  expect again.status() == 201 and again.body == first.body
+}
+
+test "an upload that's repeated with its key gets the first reply, and saves nothing"
+    with scenarios {
+  with_server(() => {
+    ann = sign_up("ann")
+    script = with_key(ann, "k1")
+    first = post_named(script, [crash_report])
+    expect first.status() == 201
+    expect_same_reply(script, first)
+
+    kill()
+    start([])
+    expect_same_reply(script, first)
+    expect correct(ann, first.text_at("id"), 1, "spam").status() == 200
+    expect_same_reply(script, first)
+    expect batch_count(ann) == 1
+
+    expect ann.delete("/batches/{first.text_at("id")}").status() == 204
+    expect_same_reply(script, first)
+    expect batch_count(ann) == 0
+  })
+}
+
+test "another upload under a used key is refused, and a refusal uses up no key" with scenarios {
+  with_server(() => {
+    (ann, bob) = (sign_up("ann"), sign_up("bob"))
+    first = post_named(with_key(ann, "k1"), [crash_report])
+    others: List<List<(Str, Str, Str)>> = [
+      [("a.txt", "bug", "win cash")],
+      [("a.txt", "spam", "app crash")],
+      [("b.txt", "bug", "app crash")],
+      [crash_report, crash_report],
+    ]
+
+    for files in others {
+      expect is_refusal(post_named(with_key(ann, "k1"), files), 409, "key_reused")
+    }
+
+    expect batch_count(ann) == 1
+    own = post_named(with_key(bob, "k1"), [crash_report])
+    expect own.status() == 201 and own.text_at("id") != first.text_at("id")
+    expect post_named(with_key(ann, "k2"), [("a.txt", "", "app crash")]).status() == 400
+    expect post_named(with_key(ann, "k2"), [crash_report]).status() == 201
   })
 }
 
@@ -562,12 +634,7 @@ const report_of_seven = `{"status":"ready","files":7,"right":5,`
 
 // Returns the batch's id.
 fn upload_named(client: TestClient, files: [(Str, Str, Str)]) -> Text {
-  var parts = List<multipart.Part>()
-  for (name, category, text) in files {
-    parts.extend([label(category), :file("file", name, "text/plain", text)])
-  }
-
-  post_form(client, parts).text_at("id")
+  post_named(client, files).text_at("id")
 }
 
 fn model_of_seven(client: TestClient) -> Text {
