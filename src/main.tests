@@ -290,6 +290,130 @@ test "another upload under a used key is refused, and a refusal uses up no key" 
   })
 }
 
+// Several of these would look alike if their parts were sorted, or joined with nothing between.
+const similar_uploads: List<List<(Text, Text, Text)>> = [
+  [("a", "bc", "d")],
+  [("ab", "c", "d")],
+  [("a", "b", "cd")],
+  [("a", "bc", "D")],
+  [("a", "bc", "d"), ("a", "b", "cd")],
+  [("a", "b", "cd"), ("a", "bc", "d")],
+  [("a", "", "refused")],
+]
+
+type Small = Int where 0 <= it <= 1
+type Similar = Int where 0 <= it <= 6
+type Sending = send(team: Small, key: Small, Similar) | delete_batches(Small) | restart | wait
+type Sendings = List<Sending> where it.size <= 16
+data FirstUse { upload: Int, reply: Text, hours_ago: Int = 0 }
+
+fn batch_ids(client: TestClient) -> List<Text> {
+  listed = client.get("/batches")
+  List.filled_by(listed.int_at("batches.size"), at => listed.text_at("batches.{at}.id"))
+}
+
+test "an upload is told that it succeeded only if those files were saved, once" (sendings: Sendings)
+    with scenarios {
+  with_server(() => {
+    teams = [sign_up("ann"), sign_up("bob")]
+    var used = Map<(Int, Int), FirstUse>(), saved = List.filled(2, List<Text>())
+    for sending in sendings {
+      match sending {
+        :send(team, key, sent) => {
+          files = similar_uploads[sent].map(it => (it.0[..], it.1[..], it.2[..]))
+          reply = post_named(with_key(teams[team], "k".repeat(1 + 9_000 * key)), files)
+          if files[0].1.is_empty() {
+            expect reply.status() == 400
+          } else if used.get((team, key)) is some(first) {
+            if first.upload == sent {
+              expect reply.status() == 201 and reply.body == first.reply
+            } else {
+              expect is_refusal(reply, 409, "key_reused")
+            }
+          } else {
+            expect reply.status() == 201
+            expect labels_of(teams[team], reply.text_at("id")) == files.map(it => copy it.1)
+            saved[team].insert(0, reply.text_at("id"))
+            used[(team, key)] = FirstUse { upload: sent, reply: reply.body }
+          }
+        }
+        :delete_batches(team) => {
+          for id in saved[team] { _ = teams[team].delete("/batches/{id}") }
+          saved[team].clear()
+        }
+        :restart => start([])
+        :wait => {
+          move_clock(13h)
+          for _, edit first in used { first.hours_ago += 13 }
+          used.retain((_, first) => first.hours_ago < 24)
+        }
+      }
+    }
+
+    expect teams.map(team => batch_ids(team)) == saved
+  })
+}
+
+test "a key lasts for just a day, and then nothing is left of it" with scenarios {
+  with_server(() => {
+    ann = sign_up("ann")
+    (script, rows) = (with_key(ann, "k1"), stored_rows().size)
+    first = post_named(script, [crash_report])
+    wait(day - 5s)
+    expect_same_reply(script, first)
+    wait(10s)
+    second = post_named(script, [crash_report])
+    expect second.status() == 201 and batch_count(ann) == 2
+
+    wait(day - 5s)
+    expect_same_reply(script, second)
+    for id in batch_ids(ann) { _ = ann.delete("/batches/{id}") }
+    wait(2h)
+    expect stored_rows().size == rows
+  })
+}
+
+test "of uploads at once under one key, one is saved, and only its twins get its reply"
+    with scenarios {
+  with_server(() => {
+    ann = sign_up("ann")
+    categories = ["bug", "spam", "bug", "spam"]
+    replies = simulate(only: [], () => {
+      tasks.map(categories, category => upload(with_key(ann, "k1"), [(category, "app crash")]))
+    })
+
+    [id] = batch_ids(ann) else panic("just one is saved")
+    for at, reply in replies {
+      if labels_of(ann, id) == [categories[at]] {
+        expect reply.status() == 201 and reply.text_at("id") == id
+      } else {
+        expect is_refusal(reply, 409, "key_reused")
+      }
+    }
+  })
+}
+
+test "no write is told that it's done because another used its key" with scenarios {
+  with_server(() => {
+    ann = sign_up("ann")
+    (batch, model) = (upload_seven(ann), model_of_seven(ann))
+    script = with_key(ann, "k1")
+    for turn, route in [each(0..2), each(0..7)] {
+      reply = match route {
+        0 => upload(script, [("bug", "upload {turn}")])
+        1 => script.post("/models", naming(List.filled(turn + 1, batch)))
+        2 => script.post("/models/{model}/report", "")
+        3 => correct(script, batch, 1, "spam")
+        4 => script.delete("/models/{model}")
+        5 => script.delete("/batches/{batch}")
+        else => script.delete("/me")
+      }
+
+      expect if turn == 0 { reply.status() < 300 } else { is_refusal(reply, 409, "key_reused") }
+    }
+  })
+}
+
 fn start_training(client: TestClient, body: Str = "\{}") -> Text {
   reply = client.post("/models", body)
   expect reply.status() == 202 and reply.text_at("status") == "pending"
@@ -1286,7 +1410,6 @@ test "a batch is shown for a model that's pending or has failed" with scenarios 
 }
 
 type Category = bug | spam | junk
-type Small = Int where 0 <= it <= 1
 type Revision = correct(Small, Small, Category) | train | delete_model(Small) | restart
 type Revisions = List<Revision> where it.size <= 12
 
