@@ -30,6 +30,7 @@
 18. A correction changes one file's label, and nothing else that a team can see.
 19. A request that sends a wrong password deletes nothing.
 20. The labels that are shown for a ready model's files recount to its fingerprint.
+21. An upload is never told that it succeeded unless those very files were saved, once.
 
 ## Other rules
 - A team is one account, which its people and scripts all log in to. There are no roles, so an auditor
@@ -44,7 +45,10 @@
 - A new upload's files have to be UTF-8 with no NUL byte. A byte-order mark is allowed, and a message
   to classify may have a NUL.
 - A file that's uploaded twice counts twice, since two customers can send the same message.
-- An upload that repeats an `idempotency-key` within a day gets 409 `already_done`, and saves nothing.
+- A team's routes share its `idempotency-key`s, so a key that another write has used gets 409
+  `key_reused`. An upload's files are checked before its key, so 400 comes before 409.
+- A key that an upload used before replies were kept gets `key_reused` for the rest of its day, even
+  with the same files, since nothing says which files it had.
 - Files' names and labels count toward a team's quota, along with their text. A corrected file counts
   with its latest label.
 - A correction's label is checked before its batch and number, so 400 comes before 404. A label that

@@ -88,6 +88,16 @@ its table of mistakes. To recount a model, ask for each of its batches with thos
 
     api "$URL/batches/$BATCH?model=${MODEL##*/}"
 
+## Repeating an upload
+
+Give an upload an `idempotency-key` header, and it's safe to send again if you get no answer. For a day,
+even across restarts:
+- The same names, labels and contents, in the same order, get the first reply again, and save nothing.
+  That's so even if the batch has been corrected or deleted since.
+- Any other upload under that key gets 409 `key_reused`, and saves nothing.
+
+Each team has its own keys, and an upload that's refused doesn't use one up.
+
 ## Routes
 
 | Route | What it does |
@@ -209,7 +219,7 @@ The service tells whether a model or a correction came first by their ids. That 
 order is only tested.
 
 **Proved, of the stored data,** taking the store's own code on trust:
-- No route or job changes another team's batches, corrections, models or reports.
+- No route or job changes another team's batches, corrections, models, reports or records of keys.
 - None edits an uploaded file's name or text, a finished model or a ready report, or changes which
   batches a model uses.
 - A new model is pending, and lists each of its batches once.
@@ -231,6 +241,7 @@ until its team deletes or replaces it is only tested.
 - A change is refused if it deletes a batch that a model uses, or takes a team past 1,000 batches, 64 MB
   of files or 1,000 models. So is one that removes more than five batches, models and reports at once,
   which could keep other teams waiting.
+- An upload's reply is kept for its key only by the change that saves its batch.
 - A correction is refused if its label is one that an upload couldn't have, or if it would change the
   labels of a model that has already been asked for.
 - A model has at most a billion files, and no smoothed probability has a denominator over a billion.
@@ -255,6 +266,8 @@ until its team deletes or replaces it is only tested.
   downloads. Requests that keep the memory full through all four tries would still stop it.
 - With memory to spare, writes succeed at their first try while another team's trainings and
   reports run.
+- An upload under a used key gets the first reply if it has the same files, and `key_reused` if not,
+  despite restarts, deletions and other uploads at the same time.
 - A write that's stopped for want of memory, and repeated with its key, is done exactly once.
 - A missing or wrong join code gets the same answer whatever the name and password are, and the code
   appears in no reply, log or saved file.

@@ -7,6 +7,7 @@ import server/http { Anyone, Later, NoLimit, Request, Response, SignedIn }
 import server/members
 import server/verbs { Verbs }
 import ./join_code
+import ./receipts
 import ./state { database, State }
 
 pub fn add_routes(edit router: http.Router<Text>) {
@@ -54,7 +55,13 @@ fn leave(
   }
 
   password_grace = if password is none { 600s } else { 0s }
-  members.delete_account(request, caller, password, database, password_grace)
+
+  // A team that has left can't repeat the request, so a used key was used for something else.
+  members.delete_account(
+    request, caller, password, database, password_grace,
+  ) catch error.Error { code: "already_done", .. } {
+    fail receipts.key_reused()
+  }
 }
 
 // In these two, a body that can't be read is empty or of another kind.

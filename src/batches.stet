@@ -12,7 +12,8 @@ import ./access
 import ./corpus { has_nul, Label, label_fault }
 import ./corrections { Correction }
 import ./paging
-import ./state { Batch, database, File, FileName, State }
+import ./receipts
+import ./state { Batch, BatchSummary, database, File, FileName, State }
 import ./training
 
 const max_upload_bytes = 10_000_000
@@ -28,8 +29,6 @@ pub fn add_routes(edit router: http.Router<Text>) {
   router.write("DELETE /batches/:id", delete)
 }
 
-data BatchSummary is Json { id: Text, uploaded_at: Moment, file_count: Int, bytes: Int }
-
 fn summary(id: Str, batch: Batch) -> BatchSummary {
   BatchSummary {
     id,
@@ -41,13 +40,19 @@ fn summary(id: Str, batch: Batch) -> BatchSummary {
 
 fn upload(caller: SignedIn<Text>, request: Request, form: multipart.Form) -> Response {
   files = labeled_files(form)
+  keyed = receipts.keyed_upload(request, files)
   database.write(request, caller, (state, tx) => {
     id = tx.new_id()
     batch = Batch { uploaded_at: tx.now, files }
-    response = Created(summary(id, batch)).respond()
+    reply = summary(id, batch)
     state.batches.insert(access.writer_for(tx).key(id), Private(tx.user_id, batch))
-    response
-  })
+    if keyed is some(sent) { receipts.save(edit state, tx, sent, reply) }
+    Created(reply).respond()
+  }) catch error.Error { code: "already_done", .. } {
+    sent = keyed else panic("only a request with a key is already done")
+    first = receipts.first_reply(database.state(), access.viewer_for(caller), sent)
+    Created(first).respond().as_repeat()
+  }
 }
 
 // What `State.rules` asks of a new batch. It's a type so that the proof of those rules can use it.

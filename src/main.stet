@@ -17,6 +17,7 @@ import ./batches
 import ./join_code
 import ./models
 import ./privacy
+import ./receipts
 import ./reports
 import ./results
 import ./state { database }
@@ -46,6 +47,7 @@ fn add_routes(edit router: http.Router<Text>) {
   models.add_routes(edit router)
   results.add_routes(edit router)
   reports.add_routes(edit router)
+  receipts.add_expiry(edit router)
   training.add_workers(edit router)
   router.health("/healthz", () => true)
 }

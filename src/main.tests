@@ -1445,7 +1445,7 @@ test "the labels that are shown for a model recount to its fingerprint" (revisio
 // that route one here.
 fn set_up_customer(name: Str) -> Customer {
   (owner, spare) = (sign_up(name), log_in(name))
-  _ = upload(owner, [("{name} bug", "{name} crashed")])
+  _ = upload(with_key(owner, "first"), [("{name} bug", "{name} crashed")])
   _ = correct(
     owner,
     upload(owner, [("{name} praise", "{name} paid")]).text_at("id"),
@@ -1471,7 +1471,8 @@ test "nobody else can tell what Ann has uploaded, corrected, trained or had repo
   two_worlds.run(with_server, worlds => {
     (ann, bo) = (set_up_customer("ann").people[0], set_up_customer("bo").people[0])
     _ = worlds.secretly(owner: ann, outsiders: [bo, anonymous()], () => {
-      _ = correct(ann, upload(ann, [("billing", "refund")]).text_at("id"), 1, "refunds")
+      batch = upload(with_key(ann, "second"), [("billing", "refund")]).text_at("id")
+      _ = correct(ann, batch, 1, "refunds")
       report_on(ann, train(ann).text_at("id"))
     })
   })

@@ -1,5 +1,6 @@
-// Proves that asking for a batch, a model or a report by its id reveals nothing about other teams.
-// Nothing calls this code. The lists and the writes aren't covered, so main.tests compares those.
+// Proves that asking for a batch, a model or a report by its id, or for a key's first reply,
+// reveals nothing about other teams. Nothing calls this code. The lists and the writes aren't
+// covered, so main.tests compares those.
 import error
 import server/private_rows { Private }
 import ./access { Viewer }
@@ -8,10 +9,11 @@ import ./corrections { Corrections }
 import ./mistakes
 import ./model { Model }
 import ./models { ModelDetail }
+import ./receipts { KeyedUpload }
 import ./report { Mistake }
 import ./reports
 import ./results
-import ./state { Batch, Key, ModelEntry, ReportStatus, State }
+import ./state { Batch, BatchSummary, Key, ModelEntry, Receipt, ReportStatus, State }
 
 // `use_model` is all that classifying, the export and the top tokens read. The table of mistakes
 // reads a report, and then the file of each mistake.
@@ -21,6 +23,7 @@ pub type Read =
   | use_model
   | show_report
   | show_mistake(Mistake)
+  | repeat_upload(KeyedUpload)
 
 type Outcome =
   | batch(BatchDetail)
@@ -28,6 +31,7 @@ type Outcome =
   | counts(Frozen<Model>)
   | report(ReportStatus)
   | mistake(mistakes.Row)
+  | repeat(BatchSummary)
   | refused(error.Error)
 
 fn outcome_of(state: State, viewer: Viewer, asked: Read, id: Str) -> Outcome {
@@ -38,6 +42,7 @@ fn outcome_of(state: State, viewer: Viewer, asked: Read, id: Str) -> Outcome {
       :use_model => Outcome.counts(results.ready_model(state, viewer, id))
       :show_report => Outcome.report(reports.status_of(state, viewer, id))
       :show_mistake(mistake) => Outcome.mistake(reports.row_for(state, viewer, id, mistake))
+      :repeat_upload(sent) => Outcome.repeat(receipts.first_reply(state, viewer, sent))
     }
   } catch refusal {
     :refused(refusal)
@@ -55,6 +60,7 @@ pub fn other_teams_change_no_reply(
   entry: Private<ModelEntry>?,
   status: Private<ReportStatus>?,
   corrected: Private<Corrections>?,
+  receipt: Private<Receipt>?,
 ) -> ProofOnly<Bool> fails nothing {
   claim result
 
@@ -63,6 +69,7 @@ pub fn other_teams_change_no_reply(
   if batch is some(row) { state.batches.put(other, row) } else { state.batches.remove(other) }
   if entry is some(row) { state.models.put(other, row) } else { state.models.remove(other) }
   if status is some(row) { state.reports.put(other, row) } else { state.reports.remove(other) }
+  if receipt is some(row) { state.receipts.put(other, row) } else { state.receipts.remove(other) }
   if corrected is some(row) {
     state.corrections.put(other, row)
   } else {

@@ -1,5 +1,6 @@
 // The stored data, and the rules that it follows. Rows are kept in memory, and each change is
 // synced to a log on disk before its response is sent.
+import json { Json }
 import server/private_rows { Private }
 import server/saved_state { Tx }
 import server/store
@@ -28,6 +29,22 @@ pub BatchIndexes is store.Indexes<Key, Private<Batch>> {
     files = stored.read_for_index(@bytes_of_team).files
     bytes = files.sum(file => file.name.size + file.label.size + file.text.size)
     @bytes_of_team.add_amount(key.0, bytes)
+  }
+}
+
+pub data BatchSummary is Json { id: Text, uploaded_at: Moment, file_count: Int, bytes: Int }
+
+// What an upload with an idempotency-key had in it, and what it was told. It may outlast its batch.
+pub data Receipt { files_hash: Text, batch: BatchSummary }
+
+// A key lasts for a day, and its receipt mustn't go first.
+const receipt_lifetime = 25h
+
+pub data ReceiptIndexes { expires: store.Due }
+
+pub ReceiptIndexes is store.Indexes<Key, Private<Receipt>> {
+  fn add_keys(edit self, _key: Key, stored: Private<Receipt>) {
+    @expires.add(stored.read_for_index(@expires).batch.uploaded_at + receipt_lifetime)
   }
 }
 
@@ -80,6 +97,7 @@ const max_batch_bytes_of_team = 64_000_000
 
 // Other writers wait for a change, and a model has an index entry for each of its batches.
 const max_removed_at_once = 5
+const max_receipts_removed_at_once = 200
 
 pub type State {
   pub batches: store.Table<Key, Private<Batch>, store.InMemory, BatchIndexes> = store.Table(),
@@ -91,6 +109,9 @@ pub type State {
   // These have their batch's key. A change writes the whole of a row, and a batch can be 10 MB.
   pub corrections: store.Table<Key, Private<Corrections>, store.InMemory, CorrectionIndexes> =
     store.Table(),
+
+  // These are under their team, and the hash of their idempotency-key.
+  pub receipts: store.Table<Key, Private<Receipt>, store.InMemory, ReceiptIndexes> = store.Table(),
 }
 
 pub State is store.Tables
@@ -187,8 +208,20 @@ pub fn State.remove_some_rows(edit self, edit tx: Tx, _member_id: Str) -> Bool {
     }
   }
 
+  claim every key: Key {
+    if key.0 == tx.user_id {
+      @receipts.row(key) is none
+        or (result and identical(@receipts.row(key), (old @receipts).row(key)))
+    } else {
+      identical(@receipts.row(key), (old @receipts).row(key))
+    }
+  }
+
   // A new table won't compile until it's listed here.
-  State { batches: _, models: _, reports: _, corrections: _ } = self
+  State { batches: _, models: _, reports: _, corrections: _, receipts: _ } = self
+
+  removed = @receipts.remove_range(:under(tx.user_id), max_receipts_removed_at_once)
+  if removed.size >= max_receipts_removed_at_once { return true }
 
   // The order matters, since a report needs its model, and a model needs its batches.
   var room = max_removed_at_once
@@ -213,7 +246,7 @@ pub State is saved_state.Stored {
   // saved.
   fn rules(before: State, after: State, edit tx: Tx) {
     // A new table won't compile until it's listed here.
-    State { batches, models, reports, corrections } = after
+    State { batches, models, reports, corrections, receipts } = after
     viewer = access.writer_for(tx)
 
     only_own_batches = batches.all_changes(before.batches, ((team, _), _, row) => {
@@ -260,6 +293,23 @@ pub State is saved_state.Stored {
       batches_in_use_stay,
       message: "A model uses this batch. Delete the model first.",
     )
+
+    only_own_receipts = receipts.all_changes(before.receipts, ((team, _), _, row) => {
+      team == tx.user_id and (row?.owner else team) == team
+    })
+
+    kept_only_own_receipts =
+      tx.keeps_rule("a team can change only its own receipts", only_own_receipts)
+    proved require kept_only_own_receipts
+
+    receipts_come_with_batches = receipts.all_changes(before.receipts, (_, _, new_row) => {
+      saved = new_row else return true
+      receipt = viewer.open(saved) else return false
+      batches.has(viewer.key(receipt.batch.id))
+        and not before.batches.has(viewer.key(receipt.batch.id))
+    })
+
+    tx.guard_rule("a receipt is saved only along with its batch", receipts_come_with_batches)
 
     only_own_corrections = corrections.all_changes(before.corrections, ((team, _), _, row) => {
       team == tx.user_id and (row?.owner else team) == team

@@ -87,6 +87,44 @@ test "a team's batches fit its quota" {
   expect not is_allowed("ann", state => put_batch(edit state, "ann", "b1", "x".repeat(room + 1)))
 }
 
+fn receipt_for(batch: Str) -> Receipt {
+  Receipt {
+    files_hash: "",
+    batch: BatchSummary { id: batch, uploaded_at: Moment.epoch(), file_count: 1, bytes: 5 },
+  }
+}
+
+fn put_receipt(edit state: State, team: Str, batch: Str, key: Str = "k0") {
+  state.receipts.put((team, key), Private(team, receipt_for(batch)))
+}
+
+test "a team can change only its own receipts" {
+  (team, owner) = each(("ann", "ann"), ("ann", "bo"), ("bo", "ann"), ("bo", "bo"))
+  is_added = is_allowed(team, state => {
+    put_batch(edit state, team, "b1")
+    state.receipts.put(("ann", "k0"), Private(owner, receipt_for("b1")))
+  })
+
+  expect is_added == (team == "ann" and owner == "ann")
+  is_removed = is_allowed_after(
+    state => put_receipt(edit state, "ann", "b0"),
+    team,
+    state => state.receipts.remove(("ann", "k0")),
+  )
+
+  expect is_removed == (team == "ann")
+}
+
+test "a receipt is saved only along with its batch" {
+  batch = each("b0", "b1", "b2")
+  is_added = is_allowed("ann", state => {
+    put_batch(edit state, "ann", "b1")
+    put_receipt(edit state, "ann", batch)
+  })
+
+  expect is_added == (batch == "b1")
+}
+
 const pending = ModelEntry { requested_at: Moment.epoch(), batches: ["b0"] }
 const finished = ModelEntry { ..pending, status: :failed(:stopped) }
 
@@ -308,6 +346,7 @@ test "a removed team's rows are deleted, and nobody else's are" {
     put_batch(edit state, team, "b0")
     put_model(edit state, team, pending)
     put_report(edit state, team)
+    put_receipt(edit state, team, "b0")
     put_corrections(edit state, team, [("c", "spam")])
   }
 
@@ -331,4 +370,12 @@ test "a removed team's rows are deleted, and nobody else's are" {
   expect state.models.all().keys() == [("bo", "m0")]
   expect state.reports.all().keys() == [("bo", "m0")]
   expect state.corrections.all().keys() == [("bo", "b0")]
+  expect state.receipts.all().keys() == [("bo", "k0")]
+}
+
+test "all of a removed team's receipts are deleted, however many it has" {
+  var state = State {}, tx = saved_state.fake_tx("ann", Moment.epoch())
+  for i in 0..each(199, 200, 201, 450) { put_receipt(edit state, "ann", "b0", "k{i}") }
+  while state.remove_some_rows(edit tx, "ann") {}
+  expect state.receipts.size() == 0
 }

@@ -130,12 +130,8 @@ pub fn start_training(api: web.Client, body: Str = `{}`) -> Text {
 pub fn write_with_key(api: web.Client, path: Url, call: web.Request) -> web.Response {
   patient = web.Client { ..api, retry: web.Retry { max_attempts: 8, statuses: [500] } }
   key = "{uuid.v4(Random.bytes(16))}"
-  sent = patient.send(path, web.Request { ..call, headers: [("idempotency-key", key)] })
-  if sent is :response(response) and response.already_done and response.maybe_duplicate {
-    return copy response
-  }
-
-  sent.require_success(call)
+  patient.send(path, web.Request { ..call, headers: [("idempotency-key", key)] })
+    .require_success(call)
 }
 
 pub fn start_training_with_key(api: web.Client, body: Str = `{}`) -> Text {
