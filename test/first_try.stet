@@ -3,11 +3,9 @@
 import tasks
 import web
 import ./service {
-  correct, model_count, naming, Report, shut_down, start, start_report, start_training,
+  correct, delete, model_count, naming, Report, shut_down, start, start_report, start_training,
   upload_labels, when_ready, when_reported,
 }
-
-fn delete(api: web.Client, path: Url) { _ = api.request(path, web.Request { method: "DELETE" }) }
 
 // Uploads and corrects a batch, trains and reports on it, and deletes them all.
 fn write_each_kind(api: web.Client, label_count: Int) {

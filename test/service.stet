@@ -1,5 +1,6 @@
 // What the scripts share: starting the built server, and calling it.
 import exec
+import io
 import json { Json }
 import multipart
 import settings
@@ -29,11 +30,11 @@ pub const label_count = 500
 pub const words_per_label = 2_000
 
 // Starts the server, and waits until it says that it's ready.
-pub fn start(variables: List<exec.EnvVar> = []) -> exec.Child {
+pub fn start(variables: List<exec.EnvVar> = [], log: exec.Stdio = :inherit) -> exec.Child {
   program = settings.program("PROGRAM") else panic("PROGRAM isn't set")
   options = exec.Start {
     output: :pipe,
-    error: :inherit,
+    error: log,
     settings: variables,
     overrides: exec.any_environment(),
   }
@@ -43,8 +44,19 @@ pub fn start(variables: List<exec.EnvVar> = []) -> exec.Child {
   server
 }
 
-pub fn start_with_memory(limit: Setting) -> exec.Child {
-  start([exec.EnvVar { name: "STET_MEMORY", value: limit }])
+pub fn start_with_memory(limit: Setting, log: exec.Stdio = :inherit) -> exec.Child {
+  start([exec.EnvVar { name: "STET_MEMORY", value: limit }], log)
+}
+
+pub fn restart(take server: exec.Child, limit: Setting) -> exec.Child {
+  shut_down(server)
+  start_with_memory(limit)
+}
+
+// Stops the server, so that the next one starts with no data.
+pub fn discard(take server: exec.Child) {
+  shut_down(server)
+  io.remove_tree("data")
 }
 
 pub fn shut_down(take server: exec.Child) {
@@ -52,6 +64,11 @@ pub fn shut_down(take server: exec.Child) {
 }
 
 pub fn sign_up(name: Str = "support") -> web.Client { client_from("/join", name) }
+
+pub fn sign_up_many(count: Int) -> List<web.Client> {
+  List.filled_by(count, at => sign_up("team{at}"))
+}
+
 pub fn log_in(name: Str = "support") -> web.Client { client_from("/login", name) }
 
 fn client_from(path: Url, name: Str) -> web.Client {
@@ -69,7 +86,7 @@ pub fn words_of(label: Int) -> Text {
 }
 
 // Each file is a label and a text.
-fn form_of(files: [(Text, Text)]) -> multipart.EncodedForm {
+pub fn form_of(files: [(Text, Text)]) -> multipart.EncodedForm {
   var parts = List<multipart.Part>()
   for (label, text) in files {
     parts.extend([:field("label", label), :file("file", "a.txt", "text/plain", text)])
@@ -78,12 +95,37 @@ fn form_of(files: [(Text, Text)]) -> multipart.EncodedForm {
   multipart.encode(parts)
 }
 
-fn upload_form(api: web.Client, form: multipart.EncodedForm) -> Text {
+pub fn upload_form(api: web.Client, form: multipart.EncodedForm) -> Text {
   json.decode<Batch>(api.post("/batches", :bytes(form.content_type, form.body)).body).id
 }
 
 pub fn upload_files(api: web.Client, files: [(Text, Text)]) -> Text {
   upload_form(api, form_of(files))
+}
+
+// Returns a batch of this many files, each of this many bytes.
+pub fn form_of_size(file_count: Int, bytes: Int) -> multipart.EncodedForm {
+  form_of(List.filled(file_count, ("bug", "x".repeat(bytes))))
+}
+
+// Returns the batch's id, or none if the server has no room for it.
+pub fn try_upload(api: web.Client, form: multipart.EncodedForm) -> Text? {
+  call = web.Request { method: "POST", body: :bytes(form.content_type, form.body) }
+  :response(response) = api.send("/batches", call) else panic("there was no reply")
+  if response.status is 500 | 503 | 507 { return none }
+  if response.status != 201 { panic("an upload got {response.status}") }
+  response.parse_json<Batch>().id
+}
+
+// The teams take turns to upload this until one is refused.
+pub fn fill_up(teams: [web.Client], form: multipart.EncodedForm) {
+  var turn = 0
+  while try_upload(teams[turn % teams.size], form) is not none { turn += 1 }
+}
+
+// It isn't repeated, so this fails unless it succeeds at its first try.
+pub fn delete(api: web.Client, path: Url) {
+  _ = api.request(path, web.Request { method: "DELETE" })
 }
 
 // Returns a batch with a file for each of the labels from `first` up to `end`.

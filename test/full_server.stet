@@ -1,0 +1,47 @@
+// On a server that uploads have filled, large batches can be deleted, and a team can leave.
+import io
+import tasks
+import web
+import ./service {
+  delete, discard, fill_up, form_of_size, restart, sign_up, sign_up_many, start_with_memory,
+  upload_form,
+}
+
+data Filled { ann: web.Client, bob: web.Client, anns_batches: List<Text> }
+
+fn fill() -> Filled {
+  (ann, bob, others) = (sign_up("ann"), sign_up("bob"), sign_up_many(14))
+  large = form_of_size(500, 18_000)
+  anns_batches = List.filled_by(7, _ => upload_form(ann, large))
+  for _ in 0..3 { _ = upload_form(bob, large) }
+  fill_up(others, form_of_size(500, 1_000))
+  Filled { ann, bob, anns_batches }
+}
+
+fn check_deleting(is_restarted: Bool) {
+  var server = start_with_memory("512M")
+  filled = fill()
+  if is_restarted { server = restart(server, "512M") }
+  for id in filled.anns_batches { delete(filled.ann, "/batches/{id}") }
+  _ = upload_form(filled.ann, form_of_size(500, 18_000))
+  discard(server)
+}
+
+fn check_leaving() {
+  server = start_with_memory("512M", :file("log", :truncate))
+  filled = fill()
+  delete(filled.bob, "/me")
+  _ = tasks.sleep(5s)
+
+  // There's room for these only once Bob's files have gone.
+  newcomer = sign_up("cy")
+  for _ in 0..30 { _ = upload_form(newcomer, form_of_size(500, 1_000)) }
+  discard(server)
+  if io.read_text("log").contains("stuck") { panic("the log says that something is stuck") }
+}
+
+fn main() {
+  check_deleting(is_restarted: false)
+  check_deleting(is_restarted: true)
+  check_leaving()
+}
