@@ -1,7 +1,9 @@
 // These tests break each rule in `State.rules` on purpose. The routes never do, so nothing else
 // would notice if a rule were weakened or removed.
+import sim
+import ./corpus { LabeledText }
 import ./corrections { Correction }
-import ./report { Summary }
+import ./report { Mistake, Place, Summary }
 
 // Returns whether the rules let `team` make this edit, starting from a State in which Ann has
 // batch "b0", and whatever `prepare` adds.
@@ -378,4 +380,43 @@ test "all of a removed team's receipts are deleted, however many it has" {
   for i in 0..each(199, 200, 201, 450) { put_receipt(edit state, "ann", "b0", "k{i}") }
   while state.remove_some_rows(edit tx, "ann") {}
   expect state.receipts.size() == 0
+}
+
+type RowKind = batch | corrections | model | report
+
+// Gives Ann a row of this kind, with this many of whatever it holds.
+fn put_row_of_size(edit state: State, kind: RowKind, size: Size) {
+  text = List.filled_by(size, at => "word{at}").join(" ")
+  match kind {
+    :batch => put_batch(edit state, "ann", "b0", text)
+    :corrections => put_corrections(edit state, "ann", List.filled(size, ("c"[..], "spam"[..])))
+    :model => {
+      counted = model.train([LabeledText { label: "bug", text }], size) else panic("it fits")
+      trained = Trained { model: Frozen.of(counted), fingerprint: "", export_bytes: 0 }
+      put_model(edit state, "ann", ModelEntry { ..pending, status: :ready(trained) })
+    }
+    :report => {
+      mistake = Mistake { place: Place { batch: "b0", file: 1 }, chosen: "bug", lead: 0 }
+      summary = Summary { files: size, right: 0, labels: [], confusions: [], leads: [] }
+      made = Report { summary, mistakes: List.filled(size, mistake) }
+      put_model_and_report(edit state, :ready(Frozen.of(made)))
+    }
+  }
+}
+
+fn memory_to_remove(kind: RowKind, size: Size) -> Int {
+  var before = State {}, tx = saved_state.fake_tx("ann", Moment.epoch())
+  put_batch(edit before, "ann", "b0")
+  put_row_of_size(edit before, kind, size)
+  var after = copy before
+  sim.bytes_allocated(() => {
+    _ = after.remove_some_rows(edit tx, "ann")
+    saved_state.run_rules(before, after, edit tx)
+  })
+}
+
+// A server that's full has only a little memory for each change.
+test "removing a row takes no more memory however large it is" {
+  kind = each(RowKind.all)
+  expect memory_to_remove(kind, 50_000) == memory_to_remove(kind, 1)
 }
