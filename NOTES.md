@@ -31,6 +31,7 @@
 19. A request that sends a wrong password deletes nothing.
 20. The labels that are shown for a ready model's files recount to its fingerprint.
 21. An upload is never told that it succeeded unless those very files were saved, once.
+22. On an idle server, however full, a batch, a model or a team can be deleted.
 
 ## Other rules
 - A team is one account, which its people and scripts all log in to. There are no roles, so an auditor
@@ -49,6 +50,7 @@
   `key_reused`. An upload's files are checked before its key, so 400 comes before 409.
 - A key that an upload used before replies were kept gets `key_reused` for the rest of its day, even
   with the same files, since nothing says which files it had.
+- On a full server, a deletion may not keep its key, and a repeat of it then gets 404.
 - Files' names and labels count toward a team's quota, along with their text. A corrected file counts
   with its latest label.
 - A correction's label is checked before its batch and number, so 400 comes before 404. A label that

@@ -151,6 +151,10 @@ Leave room for that. While a job or a burst of downloads has filled the memory, 
 request may be refused, or stopped with 500. A write that's stopped may have been saved, so give each
 write an `idempotency-key` header, and repeat it with the same key.
 
+Once saved data fills three quarters of the server's memory (`STET_MEMORY`, or else the machine's), writes
+that add more get 507 or 503. While the server is idle you can still delete a batch, a model or a team,
+however full it is.
+
 Labels are compared exactly, so other look-alikes are separate labels. `spam` with a Cyrillic `а` isn't
 `spam`, and nor is `spam` followed by U+200D.
 
@@ -264,6 +268,7 @@ until its team deletes or replaces it is only tested.
 - A training that runs out of memory, as it's built or saved, ends as `stopped`, and the server
   carries on. One that fits gives a model, despite another team's trainings or a burst of its
   downloads. Requests that keep the memory full through all four tries would still stop it.
+- On a server that's full and idle, deleting a batch, a model or a team succeeds at its first try.
 - With memory to spare, writes succeed at their first try while another team's trainings and
   reports run.
 - An upload under a used key gets the first reply if it has the same files, and `key_reused` if not,

@@ -6,6 +6,7 @@ import server/account
 import server/http { Anyone, Later, NoLimit, Request, Response, SignedIn }
 import server/members
 import server/verbs { Verbs }
+import ./deleting
 import ./join_code
 import ./receipts
 import ./state { database, State }
@@ -54,12 +55,13 @@ fn leave(
     fail error.forbidden("Send the password as text.", code: "bad_password")
   }
 
-  password_grace = if password is none { 600s } else { 0s }
-
-  // A team that has left can't repeat the request, so a used key was used for something else.
-  members.delete_account(
-    request, caller, password, database, password_grace,
-  ) catch error.Error { code: "already_done", .. } {
+  grace = if password is none { 600s } else { 0s }
+  members.confirm_caller(request, caller, password, database, grace)
+  deleting.write(request, caller, (_, tx) => {
+    members.remove_account(edit tx, copy tx.user_id, members.as_self(), database)
+    http.empty(204)
+  }) catch error.Error { code: "already_done", .. } {
+    // A team that has left can't repeat the request, so its key was used for something else.
     fail receipts.key_reused()
   }
 }

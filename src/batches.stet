@@ -11,6 +11,7 @@ import server/verbs { Verbs }
 import ./access
 import ./corpus { has_nul, Label, label_fault }
 import ./corrections { Correction }
+import ./deleting
 import ./paging
 import ./receipts
 import ./state { Batch, BatchSummary, database, File, FileName, State }
@@ -39,7 +40,7 @@ fn summary(id: Str, batch: Batch) -> BatchSummary {
 }
 
 fn upload(caller: SignedIn<Text>, request: Request, form: multipart.Form) -> Response {
-  files = labeled_files(form)
+  files = Frozen.of<List<File>>(labeled_files(form))
   keyed = receipts.keyed_upload(request, files)
   database.write(request, caller, (state, tx) => {
     id = tx.new_id()
@@ -254,7 +255,7 @@ fn relabel(edit state: State, edit tx: Tx, id: Str, number: Int, label: Label) {
 }
 
 fn delete(caller: SignedIn<Text>, request: Request, id: Str) -> Response {
-  database.write(request, caller, (state, tx) => {
+  deleting.write(request, caller, (state, tx) => {
     key = access.writer_for(tx).key(id)
     if not state.batches.has(key) { fail error.not_found() }
     state.batches.remove(key)

@@ -7,7 +7,7 @@ pub data Correction { id: Text, label: Label }
 
 pub data Corrections {
   // Each corrected file's are under its number in the batch, with the oldest first.
-  of_file: Map<Int, List<Correction>> = Map(),
+  of_file: Frozen<Map<Int, List<Correction>>> = Frozen.of(Map()),
 
   // How much longer the files' labels are now than when they were uploaded. It may be negative.
   added_bytes: Int = 0,
@@ -67,7 +67,7 @@ pub fn Corrections.add(
   @added_bytes += correction.label.size - (@latest(number) else uploaded).size
   var history = still_seen(@of_file.get(number) else [], model_ids)
   history.push(correction)
-  @of_file[number] = history
+  @of_file.edit_value(of_file => of_file[number] = history)
 }
 
 spec fn label_before(history: [Correction], model_id: Str) -> Label? {

@@ -6,6 +6,7 @@ import server/http { Accepted, Request, Response, SignedIn }
 import server/private_rows { Private }
 import server/verbs { Verbs }
 import ./access
+import ./deleting
 import ./paging
 import ./state { database, Failure, ModelEntry, State }
 import ./training
@@ -127,7 +128,7 @@ pub fn detail(state: State, viewer: access.Viewer, id: Str) -> ModelDetail {
 
 // The job of a pending model or report stays in the queue, and finds that there's nothing to do.
 fn delete(caller: SignedIn<Text>, request: Request, id: Str) -> Response {
-  database.write(request, caller, (state, tx) => {
+  deleting.write(request, caller, (state, tx) => {
     key = access.writer_for(tx).key(id)
     if not state.models.has(key) { fail error.not_found() }
     state.models.remove(key)

@@ -19,8 +19,9 @@ pub data File { name: FileName, label: Label, text: Text }
 // Files that were saved under earlier rules may fail this.
 pub fn File.is_fit_to_upload(self) -> Bool { label_fault(@label) is none and not has_nul(@text) }
 
-// The files of one upload, with the labels that they had then.
-pub data Batch { uploaded_at: Moment, files: List<File> }
+// The files of one upload, with the labels that they had then. The rules copy each row that's
+// removed, so whatever is large in a row is Frozen.
+pub data Batch { uploaded_at: Moment, files: Frozen<List<File>> }
 
 pub data BatchIndexes { bytes_of_team: store.Index<Text> }
 

@@ -21,8 +21,10 @@ fn is_allowed(team: Str, make_edit: fn(edit State)) -> Bool {
   is_allowed_after(_ => {}, team, make_edit)
 }
 
-fn batch_of(text: Str) -> Batch {
-  Batch { uploaded_at: Moment.epoch(), files: [File { name: "a.txt", label: "bug", text }] }
+fn batch_of(text: Str) -> Batch { batch_with([File { name: "a.txt", label: "bug", text }]) }
+
+fn batch_with(take files: List<File>) -> Batch {
+  Batch { uploaded_at: Moment.epoch(), files: Frozen.of(files) }
 }
 
 fn put_batch(edit state: State, team: Str, id: Str, text: Str = "crash") {
@@ -45,8 +47,7 @@ test "a batch is never edited" {
 }
 
 fn put_after_a_good_file(edit state: State, file: File) {
-  var batch = batch_of("crash")
-  batch.files.push(file)
+  batch = batch_with([File { name: "a.txt", label: "bug", text: "crash" }, file])
   state.batches.put(("ann", "b1"), Private("ann", batch))
 }
 
@@ -200,7 +201,7 @@ test "a team's models fit its quota" {
 fn put_corrections(edit state: State, team: Str, labels: [(Str, Str)], batch: Str = "b0") {
   history = labels.map(((id, label)) => Correction { id, label })
   added_bytes = (history.last()?.label else "bug").size - "bug".size
-  corrected = Corrections { of_file: Map.of_pairs([(1, history)]), added_bytes }
+  corrected = Corrections { of_file: Frozen.of(Map.of_pairs([(1, history)])), added_bytes }
   state.corrections.put((team, batch), Private(team, corrected))
 }
 
