@@ -32,6 +32,7 @@
 20. The labels that are shown for a ready model's files recount to its fingerprint.
 21. An upload is never told that it succeeded unless those very files were saved, once.
 22. On an idle server, however full, a batch, a model or a team can be deleted.
+23. With the same settings, the server starts again on whatever it has saved, and serves as it did.
 
 ## Other rules
 - A team is one account, which its people and scripts all log in to. There are no roles, so an auditor

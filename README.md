@@ -13,7 +13,7 @@ It listens on 127.0.0.1:8080 and keeps its data in data/. Set `HOST`, `PORT` and
 those.
 
 **Set `JOIN_CODE` whenever others can reach the server.** Without it anyone may sign up, and each
-team may take about 1 GB of memory. With it, `POST /join` needs a `code` field that equals it, or gets
+team may take up to 3 GB of memory. With it, `POST /join` needs a `code` field that equals it, or gets
 403 `bad_code`. Teams that have already joined log in as before. The server won't start with a code
 of under 16 bytes. Wrong guesses aren't limited, so use a random one, as from `openssl rand -hex 16`.
 
@@ -139,11 +139,16 @@ Scores and log probabilities are natural logarithms, to 12 places.
 | For a report, a model's (files + tokens) × labels is at most 250 million | 422 `too_large` |
 | A training or a report has to fit in the server's memory | `stopped` |
 
-All data is held in memory, and a team at its quotas takes about 1 GB. At these limits a training
-takes a few hundred MB more, and from one second for ASCII text to six for the costliest Unicode.
+All data is held in memory, and **a team at its quotas takes up to 3 GB,** before or after a restart. Up
+to 1.9 GB of that is its models' counts, if its tokens are very short. The rest is its files, reports,
+corrections and a day's keys. Data can fill only three quarters of the server's memory, so allow 4 GB for
+each such team.
+
+At these limits a training takes a few hundred MB more, and from one second for ASCII text to six for
+the costliest Unicode. Starting takes up to 150 MB more too, while the largest model is read.
 Making a report takes about as much memory. It takes under ten seconds for 50,000 files of 200 tokens
 under 20 labels, and about half a minute for 500,000 files under 500 labels. Other jobs wait meanwhile.
-A saved report takes up to about 300 KB, which no quota counts, so 1,000 could add 300 MB to a team.
+A saved report takes up to about 300 KB, which no quota counts, so 1,000 come to 300 MB.
 A corrected file counts toward the 64 MB with its latest label. No quota counts the earlier ones that
 are kept for its models. It has at most one for each model that there was when it was last corrected.
 
@@ -268,6 +273,7 @@ until its team deletes or replaces it is only tested.
 - A training that runs out of memory, as it's built or saved, ends as `stopped`, and the server
   carries on. One that fits gives a model, despite another team's trainings or a burst of its
   downloads. Requests that keep the memory full through all four tries would still stop it.
+- A restart needs no more memory for the saved data, whichever kind has filled the server.
 - On a server that's full and idle, deleting a batch, a model or a team succeeds at its first try.
 - With memory to spare, writes succeed at their first try while another team's trainings and
   reports run.

@@ -9,6 +9,7 @@ import server/private_rows { Private }
 import server/saved_state { Tx }
 import server/verbs { Verbs }
 import ./access
+import ./compact { Compact }
 import ./corpus { has_nul, Label, label_fault }
 import ./corrections { Correction }
 import ./deleting
@@ -34,14 +35,14 @@ fn summary(id: Str, batch: Batch) -> BatchSummary {
   BatchSummary {
     id,
     uploaded_at: batch.uploaded_at,
-    file_count: batch.files.size,
-    bytes: batch.files.sum(file => file.text.size),
+    file_count: batch.files.value.size,
+    bytes: batch.files.value.sum(file => file.text.size),
   }
 }
 
 fn upload(caller: SignedIn<Text>, request: Request, form: multipart.Form) -> Response {
-  files = Frozen.of<List<File>>(labeled_files(form))
-  keyed = receipts.keyed_upload(request, files)
+  files = Compact<List<File>>(labeled_files(form))
+  keyed = receipts.keyed_upload(request, files.value)
   database.write(request, caller, (state, tx) => {
     id = tx.new_id()
     batch = Batch { uploaded_at: tx.now, files }
@@ -166,13 +167,13 @@ pub fn detail(state: State, viewer: access.Viewer, id: Str, model_id: Str?) -> B
 
   viewer.with_batch(state, id, batch => {
     files = viewer.with_corrections(state, id, corrected => {
-      List.filled_by(batch.files.size, at => {
+      List.filled_by(batch.files.value.size, at => {
         label = match model_id {
           some(model) => corrected.seen_by(model, at + 1)
           none => corrected.latest(at + 1)
         }
 
-        file_summary(batch.files[at], label)
+        file_summary(batch.files.value[at], label)
       })
     })
 
@@ -220,7 +221,11 @@ fn with_file<R: Owned>(
   use: fn(File) -> R,
 ) -> R {
   error.found(viewer.with_batch(state, id, batch => {
-    if 1 <= number <= batch.files.size { some(use(batch.files[number - 1])) } else { none }
+    if 1 <= number <= batch.files.value.size {
+      some(use(batch.files.value[number - 1]))
+    } else {
+      none
+    }
   }))
 }
 
@@ -232,9 +237,9 @@ fn relabel(edit state: State, edit tx: Tx, id: Str, number: Int, label: Label) {
   claim succeeds
     == (state.batches.row(key)?.owner == key.0
       and state.batch_at(key) is some(batch)
-      and 1 <= number <= batch.files.size)
+      and 1 <= number <= batch.files.value.size)
   claim if succeeds and state.batch_at(key) is some(batch) {
-    every at, file in batch.files {
+    every at, file in batch.files.value {
       (state.corrections_at(key).latest(at + 1) else file.label)
         == if at + 1 == number {
           label

@@ -1,5 +1,6 @@
 // The labels that a batch's files have been given since they were uploaded. A model sees just the
 // corrections that were made before it was asked for, so that its report judges the same labels.
+import ./compact { Compact }
 import ./corpus { Label, label_fault }
 
 // `id` comes from `tx.new_id()`, as a model's does, so the one that came first sorts first.
@@ -7,7 +8,7 @@ pub data Correction { id: Text, label: Label }
 
 pub data Corrections {
   // Each corrected file's are under its number in the batch, with the oldest first.
-  of_file: Frozen<Map<Int, List<Correction>>> = Frozen.of(Map()),
+  of_file: Compact<Map<Int, List<Correction>>> = Compact(Map()),
 
   // How much longer the files' labels are now than when they were uploaded. It may be negative.
   added_bytes: Int = 0,
@@ -15,7 +16,7 @@ pub data Corrections {
 
 // Returns none if the file still has the label that it was uploaded with.
 pub fn Corrections.latest(self, number: Int) -> Label? {
-  history = try @of_file.get(number)
+  history = try @of_file.value.get(number)
   history.last()?.label
 }
 
@@ -23,12 +24,12 @@ pub fn Corrections.latest(self, number: Int) -> Label? {
 pub fn Corrections.seen_by(self, model_id: Str, number: Int) -> Label? {
   claim if @are_before(model_id) { result == @latest(number) }
 
-  history = try @of_file.get(number)
+  history = try @of_file.value.get(number)
   history[try last_before(history, model_id)].label
 }
 
 pub spec fn Corrections.are_before(self, model_id: Str) -> Bool {
-  every _, history in @of_file {
+  every _, history in @of_file.value {
     every correction in history { correction.id < model_id }
   }
 }
@@ -53,7 +54,7 @@ pub fn Corrections.add(
 ) {
   claim @latest(number) == correction.label
   claim every other: Int {
-    if other != number { @of_file.get(other) == (old @of_file).get(other) }
+    if other != number { @of_file.value.get(other) == (old @of_file.value).get(other) }
   }
 
   claim @added_bytes - old @added_bytes
@@ -65,9 +66,11 @@ pub fn Corrections.add(
   }
 
   @added_bytes += correction.label.size - (@latest(number) else uploaded).size
-  var history = still_seen(@of_file.get(number) else [], model_ids)
+  var history = still_seen(@of_file.value.get(number) else [], model_ids)
   history.push(correction)
-  @of_file.edit_value(of_file => of_file[number] = history)
+  var of_file = copy @of_file.value.value
+  of_file[number] = history
+  @of_file = Compact(of_file)
 }
 
 spec fn label_before(history: [Correction], model_id: Str) -> Label? {
@@ -107,6 +110,6 @@ pub fn Corrections.looks_like(self, earlier: Corrections, model_ids: [Text]) -> 
 }
 
 fn Corrections.changed_files(self, earlier: Corrections) -> Set<Int> {
-  numbers = Set.of(@of_file.keys() + earlier.of_file.keys())
-  numbers.filter(number => @of_file.get(number) != earlier.of_file.get(number))
+  numbers = Set.of(@of_file.value.keys() + earlier.of_file.value.keys())
+  numbers.filter(number => @of_file.value.get(number) != earlier.of_file.value.get(number))
 }

@@ -15,7 +15,7 @@ test "a model keeps the labels that its files had when it was asked for" (steps:
         correction = Correction { id, label: category.name }
         corrections.add(number, uploaded[number - 1], correction, models.map(model => model.0))
         labels[number - 1] = category.name
-        expect corrections.of_file.get(number) is some(kept) and kept.size <= models.size + 1
+        expect corrections.of_file.value.get(number) is some(kept) and kept.size <= models.size + 1
       }
       :ask_for_model => models.push((id, labels))
       :delete_model(which) => if models.size > 0 { _ = models.remove(Int(which) % models.size) }
@@ -37,5 +37,5 @@ test "a label that no model sees any more is dropped at the file's next correcti
   corrections.add(1, "bug", Correction { id: "3", label: "b" }, ["2"])
   corrections.add(1, "bug", Correction { id: "5", label: "c" }, ["2", "4"])
   corrections.add(1, "bug", Correction { id: "6", label: "d" }, ["4"])
-  expect corrections.of_file.get(1)?.map(kept => kept.label) == ["b", "d"]
+  expect corrections.of_file.value.get(1)?.map(kept => kept.label) == ["b", "d"]
 }

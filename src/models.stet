@@ -115,7 +115,7 @@ fn show(caller: SignedIn<Text>, request: Request, id: Str) -> ModelDetail {
 
 pub fn detail(state: State, viewer: access.Viewer, id: Str) -> ModelDetail {
   entry = viewer.model(state, id)
-  model = entry.trained()?.model
+  model = entry.trained()?.model.value
   ModelDetail {
     summary: format.Flat(summary(id, entry)),
     batches: entry.batches,

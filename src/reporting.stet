@@ -5,6 +5,7 @@ import server/jobs
 import server/private_rows { Private }
 import server/saved_state { Operator, Tx }
 import ./access
+import ./compact { Compact }
 import ./corpus { LabeledText }
 import ./model { Model }
 import ./report { Place }
@@ -51,7 +52,7 @@ fn inputs_of(state: State, viewer: access.Viewer, id: Str) -> Inputs? {
       none => state.reports.row(viewer.key(id)) is none
       some(inputs) => state.model_at(viewer.key(id)) is some(entry)
         and entry.status is :ready(trained)
-        and identical(inputs.model, trained.model)
+        and identical(inputs.model, trained.model.value)
         and inputs.files == files_in(state, viewer.key(id), entry.batches)
     }
   }
@@ -60,7 +61,7 @@ fn inputs_of(state: State, viewer: access.Viewer, id: Str) -> Inputs? {
   files = files_of(state, viewer, id) else panic("no report outlasts its model")
   var places = List<Place>()
   for batch in viewer.model(state, id).batches {
-    file_count = viewer.with_batch(state, batch, it => it.files.size)
+    file_count = viewer.with_batch(state, batch, it => it.files.value.size)
     for file in 1..=file_count { places.push(Place { batch, file }) }
   }
 
@@ -69,14 +70,14 @@ fn inputs_of(state: State, viewer: access.Viewer, id: Str) -> Inputs? {
 
 fn build(inputs: Inputs) -> ReportStatus {
   claim match report.build(inputs.model, inputs.files, inputs.places) {
-    some(built) => result is :ready(kept) and identical(kept, Frozen.of(built))
+    some(built) => result is :ready(kept) and identical(kept.value, Frozen.of(built))
     none => result is :failed(:too_few_texts)
   }
 
   built =
     report.build(inputs.model, inputs.files, inputs.places) else return :failed(:too_few_texts)
 
-  :ready(Frozen.of(built))
+  :ready(Compact(built))
 }
 
 pub fn save(edit state: State, edit tx: Tx, operator: Operator, job: Job, outcome: ReportStatus?) {

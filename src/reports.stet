@@ -52,7 +52,7 @@ data ReadyReport is Json { status: Text, summary: format.Flat<Summary> }
 fn show(caller: SignedIn<Text>, request: Request, id: Str) -> Response {
   status = database.read(request, state => status_of(state, access.viewer_for(caller), id))
   :ready(ready) = status else return http.json_of(200, progress(status))
-  http.json_of(200, ReadyReport { status: status.name, summary: format.Flat(ready.summary) })
+  http.json_of(200, ReadyReport { status: status.name, summary: format.Flat(ready.value.summary) })
 }
 
 pub fn status_of(state: State, viewer: access.Viewer, id: Str) -> ReportStatus {
@@ -68,7 +68,7 @@ fn download_mistakes(caller: SignedIn<Text>, request: Request, id: Str) -> Respo
 
 fn mistakes_of(state: State, viewer: access.Viewer, id: Str) -> List<mistakes.Row> {
   ready = match status_of(state, viewer, id) {
-    :ready(made) => made
+    :ready(made) => made.value
     :pending => fail error.conflict("This model's report isn't ready yet.", code: "pending")
     :failed(_) => fail error.conflict("This model's report failed.", code: "report_failed")
   }
@@ -81,7 +81,7 @@ pub fn row_for(state: State, viewer: access.Viewer, id: Str, mistake: Mistake) -
   place = mistake.place
   corrected = viewer.with_corrections(state, place.batch, it => it.seen_by(id, place.file))
   viewer.with_batch(state, place.batch, batch => {
-    file = batch.files[place.file - 1]
+    file = batch.files.value[place.file - 1]
     mistakes.Row { mistake, name: file.name, label: corrected else file.label }
   })
 }

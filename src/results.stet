@@ -30,7 +30,7 @@ fn trained_model(caller: SignedIn<Text>, request: Request, id: Str) -> Frozen<Mo
 
 pub fn ready_model(state: State, viewer: access.Viewer, id: Str) -> Frozen<Model> {
   match viewer.model(state, id).status {
-    :ready(trained) => trained.model
+    :ready(trained) => trained.model.value
     :pending => fail error.conflict("This model hasn't been trained yet.", code: "pending")
     :failed(_) => fail error.conflict("This model's training failed.", code: "training_failed")
   }

@@ -5,6 +5,7 @@ import server/private_rows { Private }
 import server/saved_state { Tx }
 import server/store
 import ./access
+import ./compact { Compact }
 import ./corpus { has_nul, Label, label_fault }
 import ./corrections { Corrections }
 import ./model { Model }
@@ -19,15 +20,14 @@ pub data File { name: FileName, label: Label, text: Text }
 // Files that were saved under earlier rules may fail this.
 pub fn File.is_fit_to_upload(self) -> Bool { label_fault(@label) is none and not has_nul(@text) }
 
-// The files of one upload, with the labels that they had then. The rules copy each row that's
-// removed, so whatever is large in a row is Frozen.
-pub data Batch { uploaded_at: Moment, files: Frozen<List<File>> }
+// The files of one upload, with the labels that they had then.
+pub data Batch { uploaded_at: Moment, files: Compact<List<File>> }
 
 pub data BatchIndexes { bytes_of_team: store.Index<Text> }
 
 pub BatchIndexes is store.Indexes<Key, Private<Batch>> {
   fn add_keys(edit self, key: Key, stored: Private<Batch>) {
-    files = stored.read_for_index(@bytes_of_team).files
+    files = stored.read_for_index(@bytes_of_team).files.value
     bytes = files.sum(file => file.name.size + file.label.size + file.text.size)
     @bytes_of_team.add_amount(key.0, bytes)
   }
@@ -61,7 +61,7 @@ pub CorrectionIndexes is store.Indexes<Key, Private<Corrections>> {
 }
 
 // `fingerprint` and `export_bytes` describe the model's export.
-pub data Trained { model: Frozen<Model>, fingerprint: Text, export_bytes: Size }
+pub data Trained { model: Compact<Model>, fingerprint: Text, export_bytes: Size }
 
 pub type Failure = too_many_labels | too_large | over_quota | stopped
 pub type Status = pending | ready(Trained) | failed(Failure)
@@ -89,7 +89,7 @@ pub ModelIndexes is store.Indexes<Key, Private<ModelEntry>> {
 }
 
 pub type ReportFailure = too_few_texts | stopped
-pub type ReportStatus = pending | ready(Frozen<Report>) | failed(ReportFailure)
+pub type ReportStatus = pending | ready(Compact<Report>) | failed(ReportFailure)
 
 const max_models = 1_000
 const max_model_bytes_of_team = 128_000_000
@@ -269,7 +269,7 @@ pub State is saved_state.Stored {
     // This looks only at a batch that's being added, so older ones are still kept and used.
     new_files_are_fit = batches.all_changes(before.batches, (_, _, new_row) => {
       added = new_row else return true
-      viewer.open(added) is some(batch) and batch.files.all(file => file.is_fit_to_upload())
+      viewer.open(added) is some(batch) and batch.files.value.all(file => file.is_fit_to_upload())
     })
 
     kept_new_files_are_fit =

@@ -24,7 +24,7 @@ fn is_allowed(team: Str, make_edit: fn(edit State)) -> Bool {
 fn batch_of(text: Str) -> Batch { batch_with([File { name: "a.txt", label: "bug", text }]) }
 
 fn batch_with(take files: List<File>) -> Batch {
-  Batch { uploaded_at: Moment.epoch(), files: Frozen.of(files) }
+  Batch { uploaded_at: Moment.epoch(), files: Compact(files) }
 }
 
 fn put_batch(edit state: State, team: Str, id: Str, text: Str = "crash") {
@@ -201,7 +201,7 @@ test "a team's models fit its quota" {
 fn put_corrections(edit state: State, team: Str, labels: [(Str, Str)], batch: Str = "b0") {
   history = labels.map(((id, label)) => Correction { id, label })
   added_bytes = (history.last()?.label else "bug").size - "bug".size
-  corrected = Corrections { of_file: Frozen.of(Map.of_pairs([(1, history)])), added_bytes }
+  corrected = Corrections { of_file: Compact(Map.of_pairs([(1, history)])), added_bytes }
   state.corrections.put((team, batch), Private(team, corrected))
 }
 
@@ -302,7 +302,7 @@ fn may_replace_report(earlier: ReportStatus, later: ReportStatus) -> Bool {
 
 fn ready_with(files: Int) -> ReportStatus {
   summary = Summary { files, right: 0, labels: [], confusions: [], leads: [] }
-  :ready(Frozen.of(Report { summary, mistakes: [] }))
+  :ready(Compact(Report { summary, mistakes: [] }))
 }
 
 test "a ready report never changes" {
@@ -393,14 +393,14 @@ fn put_row_of_size(edit state: State, kind: RowKind, size: Size) {
     :corrections => put_corrections(edit state, "ann", List.filled(size, ("c"[..], "spam"[..])))
     :model => {
       counted = model.train([LabeledText { label: "bug", text }], size) else panic("it fits")
-      trained = Trained { model: Frozen.of(counted), fingerprint: "", export_bytes: 0 }
+      trained = Trained { model: Compact(counted), fingerprint: "", export_bytes: 0 }
       put_model(edit state, "ann", ModelEntry { ..pending, status: :ready(trained) })
     }
     :report => {
       mistake = Mistake { place: Place { batch: "b0", file: 1 }, chosen: "bug", lead: 0 }
       summary = Summary { files: size, right: 0, labels: [], confusions: [], leads: [] }
       made = Report { summary, mistakes: List.filled(size, mistake) }
-      put_model_and_report(edit state, :ready(Frozen.of(made)))
+      put_model_and_report(edit state, :ready(Compact(made)))
     }
   }
 }

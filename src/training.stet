@@ -10,6 +10,7 @@ import server/jobs
 import server/private_rows { Private }
 import server/saved_state { Operator, Tx }
 import ./access
+import ./compact { Compact }
 import ./audit
 import ./corpus { LabeledText }
 import ./corrections { Corrections }
@@ -119,7 +120,7 @@ fn run(operator: Operator, job: Job, earlier_tries: Int) -> Status? {
 }
 
 pub spec fn texts_in(batch: Batch?, corrected: Corrections, model_id: Text) -> [LabeledText] {
-  files = batch?.files else return []
+  files = batch?.files.value else return []
   range_list(0, files.size).map(at => {
     LabeledText {
       label: corrected.seen_by(model_id, at + 1) else files[at].label,
@@ -161,8 +162,8 @@ pub fn files_of(state: State, viewer: access.Viewer, id: Str) -> List<LabeledTex
 }
 
 fn labeled_for(model_id: Str, batch: Batch, corrected: Corrections) -> List<LabeledText> {
-  List.filled_by(batch.files.size, at => {
-    file = batch.files[at]
+  List.filled_by(batch.files.value.size, at => {
+    file = batch.files.value[at]
     LabeledText { label: corrected.seen_by(model_id, at + 1) else file.label, text: file.text }
   })
 }
@@ -175,10 +176,10 @@ pub proof fn correcting_is_like_uploading(
   relabeled: Batch,
   model_id: Text,
 ) {
-  require corrected.are_before(model_id), relabeled.files.size == batch.files.size
-  require every at, file in batch.files {
-    relabeled.files[at].text == file.text
-      and relabeled.files[at].label == (corrected.latest(at + 1) else file.label)
+  require corrected.are_before(model_id), relabeled.files.value.size == batch.files.value.size
+  require every at, file in batch.files.value {
+    relabeled.files.value[at].text == file.text
+      and relabeled.files.value[at].label == (corrected.latest(at + 1) else file.label)
   }
 
   claim texts_in(batch, corrected, model_id) == texts_in(relabeled, Corrections {}, model_id)
@@ -190,8 +191,8 @@ spec fn is_outcome_of(status: Status, files: [LabeledText]) -> Bool {
   match status {
     :pending => false
     :failed(reason) => reason is :too_many_labels | :too_large
-    :ready(trained) => is_model_of(trained.model, files) and any exported: Text {
-      audit.is_export_of(exported, trained.model)
+    :ready(trained) => is_model_of(trained.model.value, files) and any exported: Text {
+      audit.is_export_of(exported, trained.model.value)
         and trained.fingerprint == audit.fingerprint(exported)
         and trained.export_bytes == exported.size
     }
@@ -214,7 +215,7 @@ fn build(files: [LabeledText], limits: Limits) -> Status {
   exported = audit.export(model)
   if exported.size > limits.export_bytes { return :failed(:too_large) }
   :ready(Trained {
-    model: Frozen.of(model),
+    model: Compact(model),
     fingerprint: audit.fingerprint(exported),
     export_bytes: exported.size,
   })
