@@ -1,9 +1,7 @@
 # Notes
 
 ## Open questions
-- Should the labels that older models keep count toward a team's 64 MB? For now only each file's
-  latest label does, as the ticket's case 8 has it. So nothing but the limits on files and models
-  bounds the others, though each takes a correction and a model to add.
+None.
 
 ## Rules that must always hold
 1. A label's token count is the number of tokens in that label's files, no more and no fewer.
@@ -53,7 +51,7 @@
   with the same files, since nothing says which files it had.
 - On a full server, a deletion may not keep its key, and a repeat of it then gets 404.
 - Files' names and labels count toward a team's quota, along with their text. A corrected file counts
-  with its latest label.
+  with its latest label, and the labels that are kept for older models don't count.
 - A correction's label is checked before its batch and number, so 400 comes before 404. A label that
   only an older upload could have gets 400, even if the file has it now.
 - A token is a run of Unicode letters and digits, with their accents, after case folding. Invisible

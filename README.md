@@ -127,6 +127,8 @@ Scores and log probabilities are natural logarithms, to 12 places.
 
 | Limit | Past it |
 |-|-|
+| A token lasts 30 days from its login | 401 |
+| A team has at most 20 logins at once | A 21st ends the least recently used one |
 | An upload is at most 500 files and 10 MB | 413 |
 | A label is 1 to 100 bytes in Unicode's composed form (NFC), with no control or invisible characters and no spaces at its ends. U+200C, U+200D and U+FE00 to U+FE0F are allowed anywhere but first | 400 `bad_label` |
 | A file is UTF-8, with no NUL byte | 400 `not_text` |
@@ -149,8 +151,9 @@ the costliest Unicode. Starting takes up to 150 MB more too, while the largest m
 Making a report takes about as much memory. It takes under ten seconds for 50,000 files of 200 tokens
 under 20 labels, and about half a minute for 500,000 files under 500 labels. Other jobs wait meanwhile.
 A saved report takes up to about 300 KB, which no quota counts, so 1,000 come to 300 MB.
-A corrected file counts toward the 64 MB with its latest label. No quota counts the earlier ones that
-are kept for its models. It has at most one for each model that there was when it was last corrected.
+A corrected file counts toward the 64 MB with its latest label. The earlier ones that are kept for its
+models don't count, and aren't in the 3 GB. It has at most one for each model that there was when it was
+last corrected.
 
 Leave room for that. While a job or a burst of downloads has filled the memory, any team's
 request may be refused, or stopped with 500. A write that's stopped may have been saved, so give each
@@ -160,11 +163,17 @@ Once saved data fills three quarters of the server's memory (`STET_MEMORY`, or e
 that add more get 507 or 503. While the server is idle you can still delete a batch, a model or a team,
 however full it is.
 
+A team's password can't be changed.
+
 Labels are compared exactly, so other look-alikes are separate labels. `spam` with a Cyrillic `а` isn't
 `spam`, and nor is `spam` followed by U+200D.
 
 UTF-16 with no byte-order mark is recognized by its NUL bytes. A file with none, such as one Russian
-word with no space or line ending, can still be misread as UTF-8.
+word with no space or line ending, can still be misread as UTF-8. So is any other encoding that happens to
+be valid UTF-8, such as ISO-2022-JP.
+
+Thai isn't split into words, so only whole phrases match. Turkish `İptal`, half-width `ｴﾗｰ` and full-width
+`ｒｅｆｕｎｄ` don't match their usual spellings, `iptal`, `エラー` and `refund`.
 
 A word can be disguised by look-alike letters, or by an invisible character before its accent, which
 make it another token. Tokens stay as they are, so that auditors' fingerprints don't change.
