@@ -41,7 +41,7 @@ fn summary(id: Str, batch: Batch) -> BatchSummary {
 }
 
 fn upload(caller: SignedIn<Text>, request: Request, form: multipart.Form) -> Response {
-  files = Compact<List<File>>(labeled_files(form))
+  files = labeled_files(form)
   keyed = receipts.keyed_upload(request, files.value)
   database.write(request, caller, (state, tx) => {
     id = tx.new_id()
@@ -58,12 +58,13 @@ fn upload(caller: SignedIn<Text>, request: Request, form: multipart.Form) -> Res
 }
 
 // What `State.rules` asks of a new batch. It's a type so that the proof of those rules can use it.
-type NewFiles = List<File> where it.all(file => file.is_fit_to_upload())
+type NewFiles = Compact<List<File>> where it.value.all(file => file.is_fit_to_upload())
 
 // Pairs the first `label` field with the first file, the second with the second, and so on.
 fn labeled_files(form: multipart.Form) -> NewFiles {
   claim if succeeds {
-    result.size == form.files.size and result.size >= 1 and every at, file in result {
+    files = result.value
+    files.size == form.files.size and files.size >= 1 and every at, file in files {
       file.text.bytes == form.files[at].content
         and form.fields.get_all("label").get(at) == file.label
     }
@@ -86,7 +87,7 @@ fn labeled_files(form: multipart.Form) -> NewFiles {
 
   var files = List<File>()
   for at, file in form.files { files.push(labeled_file(at + 1, labels[at], file)) }
-  files
+  Compact(files)
 }
 
 fn labeled_file(number: Int, label: Str, file: multipart.UploadedFile) -> File {
