@@ -41,19 +41,24 @@ fn summary(id: Str, batch: Batch) -> BatchSummary {
 }
 
 fn upload(caller: SignedIn<Text>, request: Request, form: multipart.Form) -> Response {
-  files = labeled_files(form)
-  keyed = receipts.keyed_upload(request, files.value)
+  sent = labeled_files(form)
+  keyed = receipts.keyed_upload(request, sent)
+
+  // The write would find this out too, but a full server may refuse it first.
+  if keyed is some(repeat) and receipts.is_key_used(caller, repeat) {
+    return receipts.answer_repeat(caller, repeat)
+  }
+
+  files: NewFiles = Compact(sent)
   database.write(request, caller, (state, tx) => {
     id = tx.new_id()
     batch = Batch { uploaded_at: tx.now, files }
     reply = summary(id, batch)
     state.batches.insert(access.writer_for(tx).key(id), Private(tx.user_id, batch))
-    if keyed is some(sent) { receipts.save(edit state, tx, sent, reply) }
+    if keyed is some(first) { receipts.save(edit state, tx, first, reply) }
     Created(reply).respond()
   }) catch error.Error { code: "already_done", .. } {
-    sent = keyed else panic("only a request with a key is already done")
-    first = receipts.first_reply(database.state(), access.viewer_for(caller), sent)
-    Created(first).respond().as_repeat()
+    receipts.answer_repeat(caller, keyed else panic("only a request with a key is already done"))
   }
 }
 
@@ -61,10 +66,9 @@ fn upload(caller: SignedIn<Text>, request: Request, form: multipart.Form) -> Res
 type NewFiles = Compact<List<File>> where it.value.all(file => file.is_fit_to_upload())
 
 // Pairs the first `label` field with the first file, the second with the second, and so on.
-fn labeled_files(form: multipart.Form) -> NewFiles {
+fn labeled_files(form: multipart.Form) -> List<File> {
   claim if succeeds {
-    files = result.value
-    files.size == form.files.size and files.size >= 1 and every at, file in files {
+    result.size == form.files.size and result.size >= 1 and every at, file in result {
       file.text.bytes == form.files[at].content
         and form.fields.get_all("label").get(at) == file.label
     }
@@ -87,7 +91,7 @@ fn labeled_files(form: multipart.Form) -> NewFiles {
 
   var files = List<File>()
   for at, file in form.files { files.push(labeled_file(at + 1, labels[at], file)) }
-  Compact(files)
+  files
 }
 
 fn labeled_file(number: Int, label: Str, file: multipart.UploadedFile) -> File {

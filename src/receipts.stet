@@ -5,7 +5,7 @@ import codec
 import error
 import json
 import sha256
-import server/http { Request }
+import server/http { Created, Request, Response, SignedIn }
 import server/jobs
 import server/private_rows { Private }
 import server/saved_state { Tx }
@@ -31,11 +31,27 @@ pub fn save(edit state: State, tx: Tx, sent: KeyedUpload, batch: BatchSummary) {
   state.receipts.put(access.writer_for(tx).key(sent.key_hash), Private(tx.user_id, receipt))
 }
 
+// This is how long the library keeps a key.
+const key_lifetime = 24h
+
+pub fn is_key_used(caller: SignedIn<Text>, sent: KeyedUpload) -> Bool {
+  receipt = receipt_of(database.state(), access.viewer_for(caller), sent) else return false
+  Clock.now() < receipt.batch.uploaded_at + key_lifetime
+}
+
+pub fn answer_repeat(caller: SignedIn<Text>, sent: KeyedUpload) -> Response {
+  Created(first_reply(database.state(), access.viewer_for(caller), sent)).respond().as_repeat()
+}
+
+fn receipt_of(state: State, viewer: access.Viewer, sent: KeyedUpload) -> Receipt? {
+  stored = try state.receipts.get(viewer.key(sent.key_hash))
+  copy (viewer.open(stored) else panic("a row under a team's key is that team's"))
+}
+
 // Returns what the key's first upload was told, and fails unless that had the same files. A key
 // that was used before there were receipts has none, so its files can't be known to be the same.
 pub fn first_reply(state: State, viewer: access.Viewer, sent: KeyedUpload) -> BatchSummary {
-  stored = state.receipts.get(viewer.key(sent.key_hash)) else fail key_reused()
-  receipt = viewer.open(stored) else panic("a row under a team's key is that team's")
+  receipt = receipt_of(state, viewer, sent) else fail key_reused()
   if receipt.files_hash != sent.files_hash { fail key_reused() }
   receipt.batch
 }

@@ -1,4 +1,5 @@
-// On a server that uploads have filled, large batches can be deleted, and a team can leave.
+// On a server that uploads have filled, large batches can be deleted, a team can leave, and an
+// upload that's repeated gets its first reply.
 import io
 import tasks
 import web
@@ -14,7 +15,16 @@ fn fill() -> Filled {
   large = form_of_size(500, 18_000)
   anns_batches = List.filled_by(7, _ => upload_form(ann, large))
   for _ in 0..3 { _ = upload_form(bob, large) }
-  fill_up(others, form_of_size(500, 1_000))
+  small = form_of_size(500, 1_000)
+  keyed = web.Request {
+    method: "POST",
+    body: :bytes(small.content_type, small.body),
+    headers: [("idempotency-key", "k1")],
+  }
+
+  first = bob.request("/batches", keyed)
+  fill_up(others, small)
+  if bob.request("/batches", keyed).body != first.body { panic("a repeat got another reply") }
   Filled { ann, bob, anns_batches }
 }
 
