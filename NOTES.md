@@ -71,6 +71,7 @@ None.
 - In either CSV, a cell that a spreadsheet would run, or change as a number, such as `007`, has a `'`
   before it. One that looks like a date doesn't.
 - In `DELETE /me`, a `password` of `null` counts as none. One that's empty, or isn't text, is wrong.
+  A body that can't be read gets 400 or 415, and deletes nothing.
 - A team that's deleted loses access at once, and all that it has is removed in the background.
 - A training or a report that a restart interrupts is run again. One that runs out of memory gets four
   tries, and is `stopped` after about 15 seconds.

@@ -231,7 +231,8 @@ The table of mistakes is only tested: its rows, their order, and the batch and n
   uploaded with their latest labels, and so has the same fingerprint.
 - Each earlier model of the batch keeps the label that it had. Finding those models is only tested.
 - A batch is shown for a model only if that uses it, and then with just the labels that the model's
-  training reads. That the route passes on `?model=`, and that a recount gives the fingerprint, is only tested.
+  training reads. That the route passes on `?model=`, and that a recount gives the fingerprint, is only
+  tested.
 
 The service tells whether a model or a correction came first by their ids. That the ids are in the right
 order is only tested.

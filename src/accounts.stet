@@ -1,7 +1,6 @@
 // Signing up, logging in and leaving. Each account is a team.
 import error
 import json
-import multipart
 import server/account
 import server/http { Anyone, Later, NoLimit, Request, Response, SignedIn }
 import server/members
@@ -42,16 +41,11 @@ fn log_out(caller: SignedIn<Text>, request: Request) -> Response {
 }
 
 // A password that's sent has to be right. For ten minutes after a login, none is needed.
-fn leave(
-  caller: SignedIn<Text>,
-  request: Request,
-  form: Later<multipart.Form>,
-  body: Later<json.Doc>,
-) -> Response {
+fn leave(caller: SignedIn<Text>, request: Request, body: Later<json.Doc>) -> Response {
   password = account.password_if_sent(request)
 
-  // The library overlooks a password that isn't text, such as a file or a number.
-  if password is none and (is_in_files(form) or is_in_json(body)) {
+  // The library overlooks a password that isn't text, such as a number.
+  if password is none and has_password(body) {
     fail error.forbidden("Send the password as text.", code: "bad_password")
   }
 
@@ -66,11 +60,6 @@ fn leave(
   }
 }
 
-// In these two, a body that can't be read is empty or of another kind.
-fn is_in_files(form: Later<multipart.Form>) -> Bool {
-  form.read().files.any(file => file.header.field_name == "password") catch _ { false }
-}
-
-fn is_in_json(body: Later<json.Doc>) -> Bool {
-  body.read().at("password").has_value() catch _ { false }
+fn has_password(body: Later<json.Doc>) -> Bool {
+  body.read().at("password").has_value() catch _ { false }  // It's empty, or a form.
 }

@@ -1662,7 +1662,7 @@ test "of callers who sign up at once, only one with the join code gets the name"
 }
 
 type Farewell = no_password | right(Encoding) | wrong(Encoding, Text) | not_text(OtherValue)
-type OtherValue = number | boolean | list | object | file
+type OtherValue = number | boolean | list | object
 
 fn ask_to_leave(ann: TestClient, farewell: Farewell) -> Reply {
   match farewell {
@@ -1673,8 +1673,6 @@ fn ask_to_leave(ann: TestClient, farewell: Farewell) -> Reply {
     :not_text(:boolean) => ann.call("DELETE", "/me", `{"password": false}`)
     :not_text(:list) => ann.call("DELETE", "/me", `{"password": ["a guess"]}`)
     :not_text(:object) => ann.call("DELETE", "/me", `{"password": {}}`)
-    :not_text(:file) =>
-      send_form(ann, "DELETE", "/me", [:file("password", "a.txt", "text/plain", "a guess")])
   }
 }
 
@@ -1693,5 +1691,16 @@ test "a team is deleted only with its password, or with none just after a login"
     wait(1m)
     expect ann.get("/batches").status() == if may_leave { 401 } else { 200 }
     expect stored_rows("batches").is_empty() == may_leave
+  })
+}
+
+test "a password in a body that can't be read deletes nothing" with scenarios {
+  with_server(() => {
+    ann = sign_up("ann")
+    wait(each(0s, 610s))
+    as_file = send_form(ann, "DELETE", "/me", [:file("password", "a.txt", "text/plain", "a guess")])
+    expect is_refusal(as_file, 415, "bad_type")
+    expect is_refusal(ann.call("DELETE", "/me", `{"password": "a guess"`), 400, "bad_request")
+    expect ann.get("/batches").status() == 200
   })
 }
