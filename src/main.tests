@@ -23,6 +23,18 @@ fn log_in(name: Str) -> TestClient {
     .with_login(anonymous().post("/login", "name={name}&password={name}+password", :form))
 }
 
+fn is_refusal(reply: Reply, status: Int, code: Str) -> Bool {
+  reply.status() == status and reply.text_at("error") == code
+}
+
+fn with_key(client: TestClient, key: Str) -> TestClient {
+  client.with_header("idempotency-key", key)
+}
+
+fn batch_count(client: TestClient) -> Int { client.get("/batches").int_at("batches.size") }
+
+fn model_count(client: TestClient) -> Int { client.get("/models").int_at("models.size") }
+
 fn send_form(client: TestClient, method: Str, path: Str, parts: [multipart.Part]) -> Reply {
   form = multipart.encode(parts) catch _ { panic("a test's form is well formed") }
   client.with_header("content-type", form.content_type).call_with_bytes(method, path, form.body)
@@ -32,14 +44,24 @@ fn post_form(client: TestClient, parts: [multipart.Part]) -> Reply {
   send_form(client, "POST", "/batches", parts)
 }
 
-fn label(name: Str) -> multipart.Part { :field("label", name) }
-fn file(content: [u8]) -> multipart.Part { :file("file", "message.txt", "text/plain", content) }
+const any_name: Str = "message.txt"
 
-// Uploads one batch. Each file is a label and a text.
-fn upload(client: TestClient, files: [(Str, Str)]) -> Reply {
+fn label(name: Str) -> multipart.Part { :field("label", name) }
+
+fn file(content: [u8], name: Str = any_name) -> multipart.Part {
+  :file("file", name, "text/plain", content)
+}
+
+// Uploads one batch. Each file is a name, a label and a text. Each form gets a boundary of its own.
+fn upload_named(client: TestClient, files: [(Str, Str, Str)]) -> Reply {
   var parts = List<multipart.Part>()
-  for (name, text) in files { parts.extend([label(name), file(text)]) }
+  for (name, category, text) in files { parts.extend([label(category), file(text, name)]) }
   post_form(client, parts)
+}
+
+// For files whose names don't matter. Each is a label and a text.
+fn upload(client: TestClient, files: [(Str, Str)]) -> Reply {
+  upload_named(client, files.map(((category, text)) => (any_name, category, text)))
 }
 
 test "many labeled files are saved as one batch" with scenarios {
@@ -61,7 +83,7 @@ test "a batch with any fault in it is refused whole" with scenarios {
       ("unpaired_labels", [label("bug"), file("a"), label("spam")]),
       ("bad_field", [label("bug"), file("a"), :field("file", "b")]),
       ("not_text", [label("bug"), file("a"), label("bug"), file([0xff])]),
-      ("bad_name", [label("bug"), :file("file", long, "text/plain", "a")]),
+      ("bad_name", [label("bug"), file("a", long)]),
       ("bad_label", [label(""), file("a")]),
       ("bad_label", [label("bug "), file("a")]),
       ("bad_label", [label("a\nb"), file("a")]),
@@ -70,7 +92,7 @@ test "a batch with any fault in it is refused whole" with scenarios {
 
     for (code, parts) in cases {
       reply = post_form(ann, parts)
-      expect reply.status() == 400 and reply.contains(code)
+      expect is_refusal(reply, 400, code)
     }
 
     too_many = List.filled(501, ("bug"[..], "a"[..]))
@@ -94,7 +116,7 @@ test "a byte-order mark can't split a label in two" with scenarios {
     ann = sign_up("ann")
     refusal = upload_with_first_label(ann, "\u{feff}bug")
     expect is_refusal(refusal, 400, "bad_label") and refusal.contains("Label 1 ")
-    expect ann.get("/batches").int_at("batches.size") == 0
+    expect batch_count(ann) == 0
 
     expect upload_with_first_label(ann, "bug").status() == 201
     verdict = classify(ann, train(ann).text_at("id"), "crash")
@@ -192,12 +214,12 @@ test "batches are listed newest first, shown and deleted" with scenarios {
 
     expect statuses.sorted() == [204, 404]
     expect ann.get("/batches/{older}").status() == 404
-    expect ann.get("/batches").int_at("batches.size") == 1
+    expect batch_count(ann) == 1
   })
 }
 
 fn upload_once(client: TestClient, number: Int) -> Reply {
-  upload(client.with_header("idempotency-key", "upload-{number}"), [("bug", "crash {number}")])
+  upload(with_key(client, "upload-{number}"), [("bug", "crash {number}")])
 }
 
 test "whatever fails, an accepted upload is kept and a retry doesn't save it twice" with scenarios {
@@ -218,30 +240,14 @@ test "whatever fails, an accepted upload is kept and a retry doesn't save it twi
     expect retries.count(retry => saved.contains(retry.text_at("id")))
       == saved.int_at("batches.size")
 
-    expect ann.get("/batches").int_at("batches.size") == 2
+    expect batch_count(ann) == 2
   })
 }
-
-// Each file is a name, a label and a text. Each form gets a boundary of its own.
-fn post_named(client: TestClient, files: [(Str, Str, Str)]) -> Reply {
-  var parts = List<multipart.Part>()
-  for (name, category, text) in files {
-    parts.extend([label(category), :file("file", name, "text/plain", text)])
-  }
-
-  post_form(client, parts)
-}
-
-fn with_key(client: TestClient, key: Str) -> TestClient {
-  client.with_header("idempotency-key", key)
-}
-
-fn batch_count(client: TestClient) -> Int { client.get("/batches").int_at("batches.size") }
 
 const crash_report: (Str, Str, Str) = ("a.txt", "bug", "app crash")
 
 fn expect_same_reply(script: TestClient, first: Reply) {
-  again = post_named(script, [crash_report])
+  again = upload_named(script, [crash_report])
   expect again.status() == 201 and again.body == first.body
 }
 
@@ -250,7 +256,7 @@ test "an upload that's repeated with its key gets the first reply, and saves not
   with_server(() => {
     ann = sign_up("ann")
     script = with_key(ann, "k1")
-    first = post_named(script, [crash_report])
+    first = upload_named(script, [crash_report])
     expect first.status() == 201
     expect_same_reply(script, first)
 
@@ -270,7 +276,7 @@ test "an upload that's repeated with its key gets the first reply, and saves not
 test "another upload under a used key is refused, and a refusal uses up no key" with scenarios {
   with_server(() => {
     (ann, bob) = (sign_up("ann"), sign_up("bob"))
-    first = post_named(with_key(ann, "k1"), [crash_report])
+    first = upload_named(with_key(ann, "k1"), [crash_report])
     others: List<List<(Str, Str, Str)>> = [
       [("a.txt", "bug", "win cash")],
       [("a.txt", "spam", "app crash")],
@@ -279,14 +285,14 @@ test "another upload under a used key is refused, and a refusal uses up no key" 
     ]
 
     for files in others {
-      expect is_refusal(post_named(with_key(ann, "k1"), files), 409, "key_reused")
+      expect is_refusal(upload_named(with_key(ann, "k1"), files), 409, "key_reused")
     }
 
     expect batch_count(ann) == 1
-    own = post_named(with_key(bob, "k1"), [crash_report])
+    own = upload_named(with_key(bob, "k1"), [crash_report])
     expect own.status() == 201 and own.text_at("id") != first.text_at("id")
-    expect post_named(with_key(ann, "k2"), [("a.txt", "", "app crash")]).status() == 400
-    expect post_named(with_key(ann, "k2"), [crash_report]).status() == 201
+    expect upload_named(with_key(ann, "k2"), [("a.txt", "", "app crash")]).status() == 400
+    expect upload_named(with_key(ann, "k2"), [crash_report]).status() == 201
   })
 }
 
@@ -321,7 +327,7 @@ test "an upload is told that it succeeded only if those files were saved, once" 
       match sending {
         :send(team, key, sent) => {
           files = similar_uploads[sent].map(it => (it.0[..], it.1[..], it.2[..]))
-          reply = post_named(with_key(teams[team], "k".repeat(1 + 9_000 * key)), files)
+          reply = upload_named(with_key(teams[team], "k".repeat(1 + 9_000 * key)), files)
           if files[0].1.is_empty() {
             expect reply.status() == 400
           } else if used.get((team, key)) is some(first) {
@@ -358,11 +364,11 @@ test "a key lasts for just a day, and then nothing is left of it" with scenarios
   with_server(() => {
     ann = sign_up("ann")
     (script, rows) = (with_key(ann, "k1"), stored_rows().size)
-    first = post_named(script, [crash_report])
+    first = upload_named(script, [crash_report])
     wait(day - 5s)
     expect_same_reply(script, first)
     wait(10s)
-    second = post_named(script, [crash_report])
+    second = upload_named(script, [crash_report])
     expect second.status() == 201 and batch_count(ann) == 2
 
     wait(day - 5s)
@@ -465,15 +471,20 @@ test "training needs batches, which have to be the team's own" with scenarios {
   })
 }
 
+// A model of all of the team's batches then fails.
+fn upload_too_many_labels(client: TestClient) {
+  names = List.filled_by(501, i => "label {i}")
+  for part in names.chunks(500) { _ = upload(client, part.map(name => (name[..], "word"[..]))) }
+}
+
 test "a model that can't be trained says why" with scenarios {
   with_server(() => {
     ann = sign_up("ann")
-    names = List.filled_by(501, i => "label {i}")
-    for part in names.chunks(500) { _ = upload(ann, part.map(name => (name[..], "word"[..]))) }
+    upload_too_many_labels(ann)
     shown = train(ann)
     expect shown.text_at("status") == "failed" and shown.text_at("failure") == "too_many_labels"
     refusal = classify(ann, shown.text_at("id"), "word")
-    expect refusal.status() == 409 and refusal.contains("training_failed")
+    expect is_refusal(refusal, 409, "training_failed")
   })
 }
 
@@ -501,7 +512,7 @@ test "whatever fails, an accepted training finishes once, with the same model" w
     ann = sign_up("ann")
     _ = upload(ann, examples)
     earlier = train(ann)
-    script = ann.with_header("idempotency-key", "nightly")
+    script = with_key(ann, "nightly")
     first_try = simulate(() => {
       reply = script.post("/models", `{}`)
       wait(1s)
@@ -512,7 +523,7 @@ test "whatever fails, an accepted training finishes once, with the same model" w
     if first_try.end is :status(202) { expect first_try.text_at("id") == id }
     expect when_finished(ann, id).text_at("fingerprint") == earlier.text_at("fingerprint")
     expect ann.get("/models/{earlier.text_at("id")}").body == earlier.body
-    expect ann.get("/models").int_at("models.size") == 2
+    expect model_count(ann) == 2
   })
 }
 
@@ -590,8 +601,25 @@ test "a model that's deleted while it's pending stays deleted, and holds up no o
     })
 
     expect train(ann).text_at("status") == "ready"
-    expect ann.get("/models").int_at("models.size") == 1
+    expect model_count(ann) == 1
   })
+}
+
+// Asks for more models than the team's queue holds, on a slow disk. Each is deleted, to keep within
+// the quota of models, but its job stays queued.
+fn fill_queue(client: TestClient) {
+  set_disk_fault(:slow(1s))
+  _ = tasks.map_index(
+    50,
+    _ => for _ in 0..45 {
+      reply = client.post("/models", `{}`)
+      if reply.status() == 202 {
+        expect client.delete("/models/{reply.text_at("id")}").status() == 204
+      } else {
+        expect is_refusal(reply, 429, "queue_full")
+      }
+    },
+  )
 }
 
 test "deleting pending models doesn't let a team fill the queue" with scenarios {
@@ -600,18 +628,7 @@ test "deleting pending models doesn't let a team fill the queue" with scenarios 
     ann = sign_up("ann")
     _ = upload(ann, examples)
     rows_before = stored_rows().size
-    set_disk_fault(:slow(1s))
-    _ = tasks.map_index(
-      50,
-      _ => for _ in 0..45 {
-        reply = ann.post("/models", `{}`)
-        if reply.status() == 202 {
-          expect ann.delete("/models/{reply.text_at("id")}").status() == 204
-        } else {
-          expect reply.status() == 429 and reply.contains("queue_full")
-        }
-      },
-    )
+    fill_queue(ann)
 
     // That leaves room for a team to delete 1,000 pending models, and ask for them all again.
     expect 1_990 <= stored_rows().size - rows_before <= 2_010
@@ -681,7 +698,7 @@ test "a pending model can't classify" with scenarios {
     _ = upload(ann, examples)
     set_disk_fault(:slow(1s))
     refusal = classify(ann, start_training(ann), "crashes")
-    expect refusal.status() == 409 and refusal.contains("pending")
+    expect is_refusal(refusal, 409, "pending")
   })
 }
 
@@ -731,11 +748,6 @@ fn report_on(client: TestClient, id: Str) -> Reply {
   when_reported(client, id)
 }
 
-// Uploads one batch, and returns the id of a model of just that.
-fn model_of(client: TestClient, files: [(Str, Str)]) -> Text {
-  train(client, naming([upload(client, files).text_at("id")])).text_at("id")
-}
-
 // Each is a name, a label and a text.
 const seven_files: [(Str, Str, Str); 7] = [
   ("1.txt", "bug", "app crash"),
@@ -743,7 +755,7 @@ const seven_files: [(Str, Str, Str); 7] = [
   ("3.txt", "bug", "login crash"),
   ("4.txt", "billing", "refund my invoice"),
   ("5.txt", "billing", "invoice refund refund"),
-  ("=6.txt", "billing", "app login"),
+  ("6.txt", "billing", "app login"),
   ("7.txt", "spam", "win cash"),
 ]
 
@@ -757,13 +769,14 @@ const report_of_seven = `{"status":"ready","files":7,"right":5,`
   + `{"at_least":5,"files":0,"right":0},{"at_least":10,"files":0,"right":0}]}`
 
 // Returns the batch's id.
-fn upload_named(client: TestClient, files: [(Str, Str, Str)]) -> Text {
-  post_named(client, files).text_at("id")
+fn upload_seven(client: TestClient) -> Text { upload_named(client, seven_files).text_at("id") }
+
+// Trains a model on just this batch, and returns its id.
+fn model_of(client: TestClient, batch: Text) -> Text {
+  train(client, naming([batch])).text_at("id")
 }
 
-fn model_of_seven(client: TestClient) -> Text {
-  train(client, naming([upload_named(client, seven_files)])).text_at("id")
-}
+fn model_of_seven(client: TestClient) -> Text { model_of(client, upload_seven(client)) }
 
 test "a report says how well a model sorts, and leaves the model as it was" with scenarios {
   with_server(() => {
@@ -793,7 +806,7 @@ test "the same files give the same report, in any order or batches" with scenari
 test "a report on files that have one text fails, and can be asked for again" with scenarios {
   with_server(() => {
     ann = sign_up("ann")
-    id = model_of(ann, [("bug", "a"), ("billing", "a")])
+    id = model_of(ann, upload(ann, [("bug", "a"), ("billing", "a")]).text_at("id"))
     for _ in 0..2 {
       expect report_on(ann, id).body == `{"status":"failed","failure":"too_few_texts"}`
       expect is_refusal(ann.get("/models/{id}/mistakes.csv"), 409, "report_failed")
@@ -809,7 +822,8 @@ test "a report may be just as large as the limit" with scenarios {
     ann = sign_up("ann")
     names = List.filled_by(500, at => "l{at.zero_pad(3)}")
     var texts = names.map(name => "{name} ".repeat(998) + name)
-    shown = report_on(ann, model_of(ann, List.filled_by(500, at => (names[at][..], texts[at][..]))))
+    at_limit = upload(ann, List.filled_by(500, at => (names[at][..], texts[at][..])))
+    shown = report_on(ann, model_of(ann, at_limit.text_at("id")))
     expect shown.int_at("files") == 500 and shown.int_at("right") == 0
     expect shown.int_at("labels.0.chosen") == 499 and shown.int_at("labels.1.chosen") == 1
     expect shown.int_at("confusions.size") == 100
@@ -817,7 +831,8 @@ test "a report may be just as large as the limit" with scenarios {
     expect shown.json_at("confusions.99") == `{"label":"l099","chosen":"l000","files":1}`
 
     texts[7] += " l007"
-    id = model_of(ann, List.filled_by(500, at => (names[at][..], texts[at][..])))
+    past_limit = upload(ann, List.filled_by(500, at => (names[at][..], texts[at][..])))
+    id = model_of(ann, past_limit.text_at("id"))
     expect is_refusal(ann.post("/models/{id}/report", ""), 422, "too_large")
     expect is_refusal(ann.get("/models/{id}/report"), 404, "no_report")
   })
@@ -835,24 +850,27 @@ fn mistakes_of(client: TestClient, id: Str) -> List<Text> {
 test "the mistakes download as CSV, with the greatest lead first" with scenarios {
   with_server(() => {
     ann = sign_up("ann")
-    batch = upload_named(ann, seven_files)
+    batch = upload_seven(ann)
     id = train(ann).text_at("id")
     expect is_refusal(ann.get("/models/{id}/mistakes.csv"), 404, "no_report")
     _ = report_on(ann, id)
     expect mistakes_of(ann, id) == [
-      "{batch},6,'=6.txt,billing,bug,2.352363399536",
+      "{batch},6,6.txt,billing,bug,2.352363399536",
       "{batch},7,7.txt,spam,billing,0.000000000000",
     ]
 
-    reversed = seven_files.reversed().chunks(3).map(part => upload_named(ann, part))
+    // These copies have names that a spreadsheet would run.
+    names = seven_files.map(it => "={it.0}")
+    copies = List.filled_by(7, at => (names[at][..], seven_files[at].1, seven_files[at].2))
+    reversed = copies.reversed().chunks(3).map(part => upload_named(ann, part).text_at("id"))
     doubled = train(ann).text_at("id")
     shown = report_on(ann, doubled)
     expect shown.int_at("files") == 14 and shown.int_at("right") == 10
     expect mistakes_of(ann, doubled) == [
-      "{batch},6,'=6.txt,billing,bug,3.009635178724",
+      "{batch},6,6.txt,billing,bug,3.009635178724",
       "{reversed[0]},2,'=6.txt,billing,bug,3.009635178724",
       "{batch},7,7.txt,spam,billing,0.000000000000",
-      "{reversed[0]},1,7.txt,spam,billing,0.000000000000",
+      "{reversed[0]},1,'=7.txt,spam,billing,0.000000000000",
     ]
   })
 }
@@ -860,7 +878,7 @@ test "the mistakes download as CSV, with the greatest lead first" with scenarios
 test "a model with one label has no mistakes and no leads" with scenarios {
   with_server(() => {
     ann = sign_up("ann")
-    id = model_of(ann, [("bug", "a"), ("bug", "b")])
+    id = model_of(ann, upload(ann, [("bug", "a"), ("bug", "b")]).text_at("id"))
     shown = report_on(ann, id)
     expect shown.int_at("right") == 2 and shown.json_at("confusions") == "[]"
     for at in 0..4 { expect shown.int_at("leads.{at}.files") == 0 }
@@ -912,8 +930,7 @@ test "a model that's missing, another team's or failed has no report" with scena
     expect call_report_routes(bob, id).map(reply => reply.body)
       == call_report_routes(bob, "0".repeat(32)).map(reply => reply.body)
 
-    names = List.filled_by(501, i => "label {i}")
-    for part in names.chunks(500) { _ = upload(bob, part.map(name => (name[..], "word"[..]))) }
+    upload_too_many_labels(bob)
     expect_refusals_as_for_classifying(bob, train(bob).text_at("id"), 409)
   })
 }
@@ -992,7 +1009,7 @@ test "of callers who ask for a report at once, just one starts it" with scenario
 test "a report goes with its model, at whatever stage it is" with scenarios {
   with_server(() => {
     ann = sign_up("ann")
-    batch = upload_named(ann, seven_files)
+    batch = upload_seven(ann)
     ids = List.filled_by(3, _ => train(ann).text_at("id"))
     since = checkpoint()
     _ = report_on(ann, ids[0])
@@ -1051,14 +1068,7 @@ test "reports and trainings count toward the same 2,000 in the queue" with scena
     ids = List.filled_by(51, _ => model_of_seven(ann))
     (reported, unreported) = (ids[0], ids[1..])
     _ = report_on(ann, reported)
-    set_disk_fault(:slow(1s))
-    _ = tasks.map_index(
-      50,
-      _ => for _ in 0..45 {
-        reply = ann.post("/models", `{}`)
-        if reply.status() == 202 { _ = ann.delete("/models/{reply.text_at("id")}") }
-      },
-    )
+    fill_queue(ann)
 
     // The queue moves meanwhile, so there's room for a few.
     replies = tasks.map(unreported, id => ann.post("/models/{id}/report", ""))
@@ -1075,14 +1085,6 @@ test "reports and trainings count toward the same 2,000 in the queue" with scena
 
 fn correct(client: TestClient, batch: Str, number: Int, category: Str) -> Reply {
   client.patch("/batches/{batch}/files/{number}", json.object().put("label", category).finish())
-}
-
-// These are `seven_files`, but with a plain name for the sixth.
-fn upload_seven(client: TestClient) -> Text {
-  upload_named(
-    client,
-    seven_files.map(((name, category, text)) => (name.trim_prefix("="), category, text)),
-  )
 }
 
 fn labels_in(shown: Reply) -> List<Text> {
@@ -1112,7 +1114,7 @@ test "a corrected label is shown, trained on and reported on" with scenarios {
     expect ann.get("/batches/{batch}").body
       == before.replace(`"6.txt","label":"billing"`, `"6.txt","label":"bug"`)
 
-    expect ann.get("/batches").body == listed and ann.get("/models").int_at("models.size") == 0
+    expect ann.get("/batches").body == listed and model_count(ann) == 0
 
     shown = train(ann)
     expect shown.json_at("labels")
@@ -1196,7 +1198,8 @@ test "a correction leaves alone a file with the same name and text" with scenari
   with_server(() => {
     ann = sign_up("ann")
     twins = List.filled(2, ("a.txt"[..], "bug"[..], "free cash"[..]))
-    (batch, other) = (upload_named(ann, twins), upload_named(ann, twins))
+    (batch, other) =
+      (upload_named(ann, twins).text_at("id"), upload_named(ann, twins).text_at("id"))
     expect correct(ann, batch, 2, "spam").status() == 200
     expect labels_of(ann, batch) == ["bug", "spam"] and labels_of(ann, other) == ["bug", "bug"]
   })
@@ -1394,8 +1397,7 @@ test "a batch is shown for a model that's pending or has failed" with scenarios 
   with_server(() => {
     ann = sign_up("ann")
     batch = upload_seven(ann)
-    names = List.filled_by(500, at => "label {at}")
-    _ = upload(ann, names.map(name => (name[..], "word"[..])))
+    upload_too_many_labels(ann)
     failed = train(ann).text_at("id")
     _ = correct(ann, batch, 6, "bug")
     make_backlog(ann)
@@ -1535,10 +1537,6 @@ fn join(name: Str, code: Str?) -> Reply {
   var body = json.object().put("name", name).put("password", "{name} password")
   if code is some(sent) { body = body.put("code", sent) }
   anonymous().post("/join", body.finish())
-}
-
-fn is_refusal(reply: Reply, status: Int, code: Str) -> Bool {
-  reply.status() == status and reply.text_at("error") == code
 }
 
 test "while a join code is set, a team needs it to sign up" with scenarios {
