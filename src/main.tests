@@ -7,62 +7,22 @@ import tasks
 import server/access_test { Customer }
 import server/request_search
 import server/scenarios {
-  Reply, TestClient, anonymous, as_user, becomes_true, checkpoint, count_writes_containing, day,
-  kill, move_clock, power_loss, send_sigterm, set_disk_fault, start, stored_rows, wait,
+  Reply, TestClient, anonymous, as_user, checkpoint, count_writes_containing, day, kill, move_clock,
+  power_loss, send_sigterm, set_disk_fault, start, stored_rows, wait,
 }
 import server/two_worlds
-
-fn with_server(scenario: fn()) { scenarios.run(main, scenario) }
-
-fn sign_up(name: Str) -> TestClient {
-  as_user(name).with_login(anonymous().post("/join", "name={name}&password={name}+password", :form))
+import ./scenes/samples {
+  examples, fingerprint_of_seven, fingerprint_with_six_as_bug, model_of_seven, report_of_seven,
+  seven_files, upload_seven,
+}
+import ./scenes/steps {
+  Encoding, batch_count, batch_ids, classify, correct, file, is_refusal, label, labels_in,
+  labels_of, log_in, make_backlog, mistakes_of, model_count, model_of, naming, post_form, report_on,
+  send_fields, send_form, sign_up, start_report, start_training, train, upload, upload_named,
+  upload_too_many_labels, when_finished, when_reported, with_key,
 }
 
-fn log_in(name: Str) -> TestClient {
-  as_user(name)
-    .with_login(anonymous().post("/login", "name={name}&password={name}+password", :form))
-}
-
-fn is_refusal(reply: Reply, status: Int, code: Str) -> Bool {
-  reply.status() == status and reply.text_at("error") == code
-}
-
-fn with_key(client: TestClient, key: Str) -> TestClient {
-  client.with_header("idempotency-key", key)
-}
-
-fn batch_count(client: TestClient) -> Int { client.get("/batches").int_at("batches.size") }
-
-fn model_count(client: TestClient) -> Int { client.get("/models").int_at("models.size") }
-
-fn send_form(client: TestClient, method: Str, path: Str, parts: [multipart.Part]) -> Reply {
-  form = multipart.encode(parts) catch _ { panic("a test's form is well formed") }
-  client.with_header("content-type", form.content_type).call_with_bytes(method, path, form.body)
-}
-
-fn post_form(client: TestClient, parts: [multipart.Part]) -> Reply {
-  send_form(client, "POST", "/batches", parts)
-}
-
-const any_name: Str = "message.txt"
-
-fn label(name: Str) -> multipart.Part { :field("label", name) }
-
-fn file(content: [u8], name: Str = any_name) -> multipart.Part {
-  :file("file", name, "text/plain", content)
-}
-
-// Uploads one batch. Each file is a name, a label and a text. Each form gets a boundary of its own.
-fn upload_named(client: TestClient, files: [(Str, Str, Str)]) -> Reply {
-  var parts = List<multipart.Part>()
-  for (name, category, text) in files { parts.extend([label(category), file(text, name)]) }
-  post_form(client, parts)
-}
-
-// For files whose names don't matter. Each is a label and a text.
-fn upload(client: TestClient, files: [(Str, Str)]) -> Reply {
-  upload_named(client, files.map(((category, text)) => (any_name, category, text)))
-}
+pub fn with_server(scenario: fn()) { scenarios.run(main, scenario) }
 
 test "many labeled files are saved as one batch" with scenarios {
   with_server(() => {
@@ -313,11 +273,6 @@ type Sending = send(team: Small, key: Small, Similar) | delete_batches(Small) | 
 type Sendings = List<Sending> where it.size <= 16
 data FirstUse { upload: Int, reply: Text, hours_ago: Int = 0 }
 
-fn batch_ids(client: TestClient) -> List<Text> {
-  listed = client.get("/batches")
-  List.filled_by(listed.int_at("batches.size"), at => listed.text_at("batches.{at}.id"))
-}
-
 test "an upload is told that it succeeded only if those files were saved, once" (sendings: Sendings)
     with scenarios {
   with_server(() => {
@@ -420,30 +375,6 @@ test "no write is told that it's done because another used its key" with scenari
   })
 }
 
-fn start_training(client: TestClient, body: Str = "\{}") -> Text {
-  reply = client.post("/models", body)
-  expect reply.status() == 202 and reply.text_at("status") == "pending"
-  reply.text_at("id")
-}
-
-fn when_finished(client: TestClient, id: Str) -> Reply {
-  expect becomes_true(15m, () => client.get("/models/{id}").text_at("status") != "pending")
-  client.get("/models/{id}")
-}
-
-fn train(client: TestClient, body: Str = "\{}") -> Reply {
-  when_finished(client, start_training(client, body))
-}
-
-fn naming(batches: [Text]) -> Text { json.object().put("batches", batches).finish() }
-
-const examples: [(Str, Str); 4] = [
-  ("bug", "The app crashes. Crashes!"),
-  ("billing", "Refund my invoice"),
-  ("spam", "Win a free app"),
-  ("bug", "Login crashes"),
-]
-
 test "the same files give the same model, in any order, batches or team" with scenarios {
   with_server(() => {
     (ann, bo) = (sign_up("ann"), sign_up("bo"))
@@ -469,12 +400,6 @@ test "training needs batches, which have to be the team's own" with scenarios {
     expect ann.post("/models", naming([])).status() == 422
     expect bo.post("/models", naming([batch])).status() == 404
   })
-}
-
-// A model of all of the team's batches then fails.
-fn upload_too_many_labels(client: TestClient) {
-  names = List.filled_by(501, i => "label {i}")
-  for part in names.chunks(500) { _ = upload(client, part.map(name => (name[..], "word"[..]))) }
 }
 
 test "a model that can't be trained says why" with scenarios {
@@ -668,10 +593,6 @@ test "a large team that leaves holds up no other" with scenarios {
   })
 }
 
-fn classify(client: TestClient, id: Str, text: Str) -> Reply {
-  client.post("/models/{id}/classify", json.object().put("text", text).finish())
-}
-
 test "a message is classified the same way before and after a power failure" with scenarios {
   with_server(() => {
     ann = sign_up("ann")
@@ -732,52 +653,6 @@ test "the top tokens download as CSV, for every label or for one" with scenarios
   })
 }
 
-fn start_report(client: TestClient, id: Str) {
-  reply = client.post("/models/{id}/report", "")
-  expect reply.status() == 202 and reply.body == `{"status":"pending"}`
-}
-
-fn when_reported(client: TestClient, id: Str) -> Reply {
-  path = "/models/{id}/report"
-  expect becomes_true(15m, () => client.get(path).text_at("status") != "pending")
-  client.get(path)
-}
-
-fn report_on(client: TestClient, id: Str) -> Reply {
-  start_report(client, id)
-  when_reported(client, id)
-}
-
-// Each is a name, a label and a text.
-const seven_files: [(Str, Str, Str); 7] = [
-  ("1.txt", "bug", "app crash"),
-  ("2.txt", "bug", "app crash on login"),
-  ("3.txt", "bug", "login crash"),
-  ("4.txt", "billing", "refund my invoice"),
-  ("5.txt", "billing", "invoice refund refund"),
-  ("6.txt", "billing", "app login"),
-  ("7.txt", "spam", "win cash"),
-]
-
-const report_of_seven = `{"status":"ready","files":7,"right":5,`
-  + `"labels":[{"label":"billing","files":3,"right":2,"chosen":3},`
-  + `{"label":"bug","files":3,"right":3,"chosen":4},`
-  + `{"label":"spam","files":1,"right":0,"chosen":0}],`
-  + `"confusions":[{"label":"billing","chosen":"bug","files":1},`
-  + `{"label":"spam","chosen":"billing","files":1}],`
-  + `"leads":[{"at_least":1,"files":4,"right":3},{"at_least":2,"files":2,"right":1},`
-  + `{"at_least":5,"files":0,"right":0},{"at_least":10,"files":0,"right":0}]}`
-
-// Returns the batch's id.
-fn upload_seven(client: TestClient) -> Text { upload_named(client, seven_files).text_at("id") }
-
-// Trains a model on just this batch, and returns its id.
-fn model_of(client: TestClient, batch: Text) -> Text {
-  train(client, naming([batch])).text_at("id")
-}
-
-fn model_of_seven(client: TestClient) -> Text { model_of(client, upload_seven(client)) }
-
 test "a report says how well a model sorts, and leaves the model as it was" with scenarios {
   with_server(() => {
     ann = sign_up("ann")
@@ -836,15 +711,6 @@ test "a report may be just as large as the limit" with scenarios {
     expect is_refusal(ann.post("/models/{id}/report", ""), 422, "too_large")
     expect is_refusal(ann.get("/models/{id}/report"), 404, "no_report")
   })
-}
-
-// Returns the table's rows, without its heading or its quotes.
-fn mistakes_of(client: TestClient, id: Str) -> List<Text> {
-  reply = client.get("/models/{id}/mistakes.csv")
-  expect reply.header("content-type") == "text/csv; charset=utf-8"
-  table = reply.body.replace(`"`, "")
-  expect table.starts_with("\u{feff}batch,file,name,label,chosen,lead\r\n")
-  table.trim().lines()[1..].map(line => copy line)
 }
 
 test "the mistakes download as CSV, with the greatest lead first" with scenarios {
@@ -933,12 +799,6 @@ test "a model that's missing, another team's or failed has no report" with scena
     upload_too_many_labels(bob)
     expect_refusals_as_for_classifying(bob, train(bob).text_at("id"), 409)
   })
-}
-
-// Queues enough trainings, on a slow disk, that the team's next job waits for a while.
-fn make_backlog(client: TestClient) {
-  set_disk_fault(:slow(1s))
-  _ = tasks.map_index(20, _ => start_training(client))
 }
 
 test "a pending model has no report, and a pending report has no mistakes" with scenarios {
@@ -1082,23 +942,6 @@ test "reports and trainings count toward the same 2,000 in the queue" with scena
     expect ann.post("/models/{reported}/report", "").status() == 200
   })
 }
-
-fn correct(client: TestClient, batch: Str, number: Int, category: Str) -> Reply {
-  client.patch("/batches/{batch}/files/{number}", json.object().put("label", category).finish())
-}
-
-fn labels_in(shown: Reply) -> List<Text> {
-  List.filled_by(shown.int_at("files.size"), at => shown.text_at("files.{at}.label"))
-}
-
-fn labels_of(client: TestClient, batch: Str) -> List<Text> {
-  labels_in(client.get("/batches/{batch}"))
-}
-
-const fingerprint_of_seven = "387e5eb18e7b88383339a5daf1f33def352f9fed7ef0457db2f3948cb8679a79"
-
-const fingerprint_with_six_as_bug =
-  "01ab17162cbd36b512d36d9ce9507f4e8ac64fb31f70c1a145f1f7b65d97ee3a"
 
 test "a corrected label is shown, trained on and reported on" with scenarios {
   with_server(() => {
@@ -1569,33 +1412,6 @@ test "teams log in as before when the join code is set, changed or unset" with s
     start(["JOIN_CODE="])  // In a scene, that unsets it.
     expect join("ed", none).status() == 200
   })
-}
-
-type Encoding = json | form | multipart
-
-// Sends these fields in one of the ways that the accounts' routes read them.
-fn send_fields(
-  client: TestClient,
-  method: Str,
-  path: Str,
-  encoding: Encoding,
-  fields: [(Text, Text)],
-) -> Reply {
-  match encoding {
-    :json => {
-      members_json = fields.map(((name, value)) => "{json.quote(name)}:{json.quote(value)}")
-      client.call(method, path, "\{{members_json.join(",")}}")
-    }
-    :form => {
-      pairs = fields.map(((name, value)) => "{name}={value.percent_encode()}")
-      client.call(method, path, pairs.join("&"), :form)
-    }
-    :multipart => {
-      var parts = List<multipart.Part>()
-      for (name, value) in fields { parts.push(:field(name, value)) }
-      send_form(client, method, path, parts)
-    }
-  }
 }
 
 fn send_join(encoding: Encoding, fields: [(Text, Text)]) -> Reply {
