@@ -1,7 +1,6 @@
 // These tests run the real server on a simulated network, disk and clock.
 import codec
 import json
-import multipart
 import sha256
 import tasks
 import server/access_test { Customer }
@@ -16,364 +15,13 @@ import ./scenes/samples {
   seven_files, upload_seven,
 }
 import ./scenes/steps {
-  Encoding, batch_count, batch_ids, classify, correct, file, is_refusal, label, labels_in,
-  labels_of, log_in, make_backlog, mistakes_of, model_count, model_of, naming, post_form, report_on,
-  send_fields, send_form, sign_up, start_report, start_training, train, upload, upload_named,
-  upload_too_many_labels, when_finished, when_reported, with_key,
+  Encoding, classify, correct, is_refusal, labels_in, labels_of, log_in, make_backlog, mistakes_of,
+  model_count, model_of, naming, report_on, send_fields, send_form, sign_up, start_report,
+  start_training, train, upload, upload_named, upload_too_many_labels, when_finished, when_reported,
+  with_key,
 }
 
 pub fn with_server(scenario: fn()) { scenarios.run(main, scenario) }
-
-test "many labeled files are saved as one batch" with scenarios {
-  with_server(() => {
-    reply = upload(sign_up("ann"), [("bug", "It crashed"), ("spam", "Win"), ("bug", "")])
-    expect reply.status() == 201
-    expect reply.int_at("file_count") == 3 and reply.int_at("bytes") == 13
-    expect stored_rows("batches").size == 1
-  })
-}
-
-test "a batch with any fault in it is refused whole" with scenarios {
-  with_server(() => {
-    ann = sign_up("ann")
-    long = "x".repeat(1_001)
-    cases: List<(Str, List<multipart.Part>)> = [
-      ("no_files", [label("bug")]),
-      ("unpaired_labels", [label("bug"), file("a"), file("b")]),
-      ("unpaired_labels", [label("bug"), file("a"), label("spam")]),
-      ("bad_field", [label("bug"), file("a"), :field("file", "b")]),
-      ("not_text", [label("bug"), file("a"), label("bug"), file([0xff])]),
-      ("bad_name", [label("bug"), file("a", long)]),
-      ("bad_label", [label(""), file("a")]),
-      ("bad_label", [label("bug "), file("a")]),
-      ("bad_label", [label("a\nb"), file("a")]),
-      ("bad_label", [label(long[..101]), file("a")]),
-    ]
-
-    for (code, parts) in cases {
-      reply = post_form(ann, parts)
-      expect is_refusal(reply, 400, code)
-    }
-
-    too_many = List.filled(501, ("bug"[..], "a"[..]))
-    expect upload(ann, too_many).status() == 413
-    expect upload(anonymous(), [("bug", "a")]).status() == 401
-    expect stored_rows("batches").is_empty()
-  })
-}
-
-fn upload_with_first_label(client: TestClient, first: Str) -> Reply {
-  upload(client, [
-    (first, "app crash"),
-    ("bug", "app crash"),
-    ("billing", "app refund"),
-    ("billing", "crash refund"),
-  ])
-}
-
-test "a byte-order mark can't split a label in two" with scenarios {
-  with_server(() => {
-    ann = sign_up("ann")
-    refusal = upload_with_first_label(ann, "\u{feff}bug")
-    expect is_refusal(refusal, 400, "bad_label") and refusal.contains("Label 1 ")
-    expect batch_count(ann) == 0
-
-    expect upload_with_first_label(ann, "bug").status() == 201
-    verdict = classify(ann, train(ann).text_at("id"), "crash")
-    expect verdict.text_at("label") == "bug"
-    expect verdict.json_at("scores.0") == `{"label":"bug","score":-1.540445040947}`
-    expect verdict.json_at("scores.1") == `{"label":"billing","score":-1.945910149055}`
-  })
-}
-
-test "a label that could have a twin is refused, with its number and its fault" with scenarios {
-  with_server(() => {
-    ann = sign_up("ann")
-    cases: List<(Str, Str)> = [
-      ("\u{200b}", "Label 2 begins with an invisible character"),
-      ("bug\u{200b}", "Label 2 has an invisible character"),
-      ("bil\u{ad}ling", "Label 2 has an invisible character"),
-      ("\u{200d}bug", "Label 2 begins with an invisible character"),
-      ("cafe\u{301}", "Label 2 isn't in Unicode's composed form"),
-    ]
-
-    for (name, message) in cases {
-      refusal = upload(ann, [("bug", "a"), (name, "b")])
-      expect is_refusal(refusal, 400, "bad_label") and refusal.contains(message)
-    }
-
-    expect stored_rows("batches").is_empty()
-  })
-}
-
-test "a label with an accent, an emoji or a Persian joiner is kept as it was sent" with scenarios {
-  with_server(() => {
-    ann = sign_up("ann")
-    persian = "\u{646}\u{627}\u{645}\u{647}\u{200c}\u{647}\u{627}"
-    for name in ["caf\u{e9}", "love\u{2764}\u{fe0f}", persian] {
-      batch = upload(ann, [(name, "a")]).text_at("id")
-      expect ann.get("/batches/{batch}").text_at("files.0.label") == name
-    }
-  })
-}
-
-test "a file in UTF-16 is refused, even with no byte-order mark" with scenarios {
-  with_server(() => {
-    ann = sign_up("ann")
-    utf16 = "a\u{0}p\u{0}p\u{0} \u{0}c\u{0}r\u{0}a\u{0}s\u{0}h\u{0}"
-    refusal = upload(ann, [("billing", "refund"), ("bug", utf16)])
-    expect is_refusal(refusal, 400, "not_text") and refusal.contains("File 2 ")
-    expect stored_rows("batches").is_empty()
-    expect upload(ann, [("bug", "\u{feff}app crash")]).status() == 201
-  })
-}
-
-test "a message to classify may have a NUL byte" with scenarios {
-  with_server(() => {
-    ann = sign_up("ann")
-    _ = upload_with_first_label(ann, "bug")
-    verdict = classify(ann, train(ann).text_at("id"), "crash\u{0}app")
-    expect verdict.text_at("label") == "bug" and verdict.int_at("known_tokens") == 2
-  })
-}
-
-// Uploads one file, padded so that the request's body has exactly this size.
-fn upload_of_size(client: TestClient, size: Int) -> Reply {
-  framing = multipart.encode([label("bug"), file("")]) catch _ { panic("it's well formed") }
-  upload(client, [("bug", "x".repeat(size - framing.body.size))])
-}
-
-test "an upload may be 10 MB, and no more" with scenarios {
-  set_time_limit(120s)
-  with_server(() => {
-    ann = sign_up("ann")
-    expect upload_of_size(ann, 10_000_001).status() == 413
-    expect stored_rows("batches").is_empty()
-    expect upload_of_size(ann, 10_000_000).status() == 201
-    expect upload(ann, List.filled(500, ("bug"[..], "a"[..]))).int_at("file_count") == 500
-  })
-}
-
-test "batches are listed newest first, shown and deleted" with scenarios {
-  with_server(() => {
-    ann = sign_up("ann")
-    older = upload(ann, [("bug", "abc"), ("spam", "")]).text_at("id")
-    newer = upload(ann, [("bug", "x")]).text_at("id")
-    first_page = ann.get("/batches?limit=1")
-    expect first_page.text_at("batches.0.id") == newer
-    expect ann.get("/batches?from={first_page.text_at("next")}").text_at("batches.0.id") == older
-
-    shown = ann.get("/batches/{older}")
-    expect shown.text_at("files.0.label") == "bug" and shown.text_at("files.1.label") == "spam"
-    expect shown.text_at("files.0.sha256")
-      == "ba7816bf8f01cfea414140de5dae2223b00361a396177a9cb410ff61f20015ad"
-
-    statuses = simulate(only: [], () => {
-      tasks.map_index(2, _ => ann.delete("/batches/{older}").status())
-    })
-
-    expect statuses.sorted() == [204, 404]
-    expect ann.get("/batches/{older}").status() == 404
-    expect batch_count(ann) == 1
-  })
-}
-
-fn upload_once(client: TestClient, number: Int) -> Reply {
-  upload(with_key(client, "upload-{number}"), [("bug", "crash {number}")])
-}
-
-test "whatever fails, an accepted upload is kept and a retry doesn't save it twice" with scenarios {
-  with_server(() => {
-    ann = sign_up("ann")
-    replies = simulate(() => tasks.map_index(2, i => upload_once(ann, i)))
-    saved = ann.get("/batches")
-    for reply in replies {
-      if reply.end is :status(201) { expect saved.contains(reply.text_at("id")) }
-    }
-
-    retries = tasks.map_index(2, i => upload_once(ann, i))
-    for at, retry in retries {
-      expect retry.status() == 201
-      if replies[at].end is :status(201) { expect retry.body == replies[at].body }
-    }
-
-    expect retries.count(retry => saved.contains(retry.text_at("id")))
-      == saved.int_at("batches.size")
-
-    expect batch_count(ann) == 2
-  })
-}
-
-const crash_report: (Str, Str, Str) = ("a.txt", "bug", "app crash")
-
-fn expect_same_reply(script: TestClient, first: Reply) {
-  again = upload_named(script, [crash_report])
-  expect again.status() == 201 and again.body == first.body
-}
-
-test "an upload that's repeated with its key gets the first reply, and saves nothing"
-    with scenarios {
-  with_server(() => {
-    ann = sign_up("ann")
-    script = with_key(ann, "k1")
-    first = upload_named(script, [crash_report])
-    expect first.status() == 201
-    expect_same_reply(script, first)
-
-    kill()
-    start([])
-    expect_same_reply(script, first)
-    expect correct(ann, first.text_at("id"), 1, "spam").status() == 200
-    expect_same_reply(script, first)
-    expect batch_count(ann) == 1
-
-    expect ann.delete("/batches/{first.text_at("id")}").status() == 204
-    expect_same_reply(script, first)
-    expect batch_count(ann) == 0
-  })
-}
-
-test "another upload under a used key is refused, and a refusal uses up no key" with scenarios {
-  with_server(() => {
-    (ann, bob) = (sign_up("ann"), sign_up("bob"))
-    first = upload_named(with_key(ann, "k1"), [crash_report])
-    others: List<List<(Str, Str, Str)>> = [
-      [("a.txt", "bug", "win cash")],
-      [("a.txt", "spam", "app crash")],
-      [("b.txt", "bug", "app crash")],
-      [crash_report, crash_report],
-    ]
-
-    for files in others {
-      expect is_refusal(upload_named(with_key(ann, "k1"), files), 409, "key_reused")
-    }
-
-    expect batch_count(ann) == 1
-    own = upload_named(with_key(bob, "k1"), [crash_report])
-    expect own.status() == 201 and own.text_at("id") != first.text_at("id")
-    expect upload_named(with_key(ann, "k2"), [("a.txt", "", "app crash")]).status() == 400
-    expect upload_named(with_key(ann, "k2"), [crash_report]).status() == 201
-  })
-}
-
-// Several of these would look alike if their parts were sorted, or joined with nothing between.
-const similar_uploads: List<List<(Text, Text, Text)>> = [
-  [("a", "bc", "d")],
-  [("ab", "c", "d")],
-  [("a", "b", "cd")],
-  [("a", "bc", "D")],
-  [("a", "bc", "d"), ("a", "b", "cd")],
-  [("a", "b", "cd"), ("a", "bc", "d")],
-  [("a", "", "refused")],
-]
-
-type Small = Int where 0 <= it <= 1
-type Similar = Int where 0 <= it <= 6
-type Sending = send(team: Small, key: Small, Similar) | delete_batches(Small) | restart | wait
-type Sendings = List<Sending> where it.size <= 16
-data FirstUse { upload: Int, reply: Text, hours_ago: Int = 0 }
-
-test "an upload is told that it succeeded only if those files were saved, once" (sendings: Sendings)
-    with scenarios {
-  with_server(() => {
-    teams = [sign_up("ann"), sign_up("bob")]
-    var used = Map<(Int, Int), FirstUse>(), saved = List.filled(2, List<Text>())
-    for sending in sendings {
-      match sending {
-        :send(team, key, sent) => {
-          files = similar_uploads[sent].map(it => (it.0[..], it.1[..], it.2[..]))
-          reply = upload_named(with_key(teams[team], "k".repeat(1 + 9_000 * key)), files)
-          if files[0].1.is_empty() {
-            expect reply.status() == 400
-          } else if used.get((team, key)) is some(first) {
-            if first.upload == sent {
-              expect reply.status() == 201 and reply.body == first.reply
-            } else {
-              expect is_refusal(reply, 409, "key_reused")
-            }
-          } else {
-            expect reply.status() == 201
-            expect labels_of(teams[team], reply.text_at("id")) == files.map(it => copy it.1)
-            saved[team].insert(0, reply.text_at("id"))
-            used[(team, key)] = FirstUse { upload: sent, reply: reply.body }
-          }
-        }
-        :delete_batches(team) => {
-          for id in saved[team] { _ = teams[team].delete("/batches/{id}") }
-          saved[team].clear()
-        }
-        :restart => start([])
-        :wait => {
-          move_clock(13h)
-          for _, edit first in used { first.hours_ago += 13 }
-          used.retain((_, first) => first.hours_ago < 24)
-        }
-      }
-    }
-
-    expect teams.map(team => batch_ids(team)) == saved
-  })
-}
-
-test "a key lasts for just a day, and then nothing is left of it" with scenarios {
-  with_server(() => {
-    ann = sign_up("ann")
-    (script, rows) = (with_key(ann, "k1"), stored_rows().size)
-    first = upload_named(script, [crash_report])
-    wait(day - 5s)
-    expect_same_reply(script, first)
-    wait(10s)
-    second = upload_named(script, [crash_report])
-    expect second.status() == 201 and batch_count(ann) == 2
-
-    wait(day - 5s)
-    expect_same_reply(script, second)
-    for id in batch_ids(ann) { _ = ann.delete("/batches/{id}") }
-    wait(2h)
-    expect stored_rows().size == rows
-  })
-}
-
-test "of uploads at once under one key, one is saved, and only its twins get its reply"
-    with scenarios {
-  with_server(() => {
-    ann = sign_up("ann")
-    categories = ["bug", "spam", "bug", "spam"]
-    replies = simulate(only: [], () => {
-      tasks.map(categories, category => upload(with_key(ann, "k1"), [(category, "app crash")]))
-    })
-
-    [id] = batch_ids(ann) else panic("just one is saved")
-    for at, reply in replies {
-      if labels_of(ann, id) == [categories[at]] {
-        expect reply.status() == 201 and reply.text_at("id") == id
-      } else {
-        expect is_refusal(reply, 409, "key_reused")
-      }
-    }
-  })
-}
-
-test "no write is told that it's done because another used its key" with scenarios {
-  with_server(() => {
-    ann = sign_up("ann")
-    (batch, model) = (upload_seven(ann), model_of_seven(ann))
-    script = with_key(ann, "k1")
-    for turn, route in [each(0..2), each(0..7)] {
-      reply = match route {
-        0 => upload(script, [("bug", "upload {turn}")])
-        1 => script.post("/models", naming(List.filled(turn + 1, batch)))
-        2 => script.post("/models/{model}/report", "")
-        3 => correct(script, batch, 1, "spam")
-        4 => script.delete("/models/{model}")
-        5 => script.delete("/batches/{batch}")
-        else => script.delete("/me")
-      }
-
-      expect if turn == 0 { reply.status() < 300 } else { is_refusal(reply, 409, "key_reused") }
-    }
-  })
-}
 
 test "the same files give the same model, in any order, batches or team" with scenarios {
   with_server(() => {
@@ -1254,8 +902,9 @@ test "a batch is shown for a model that's pending or has failed" with scenarios 
   })
 }
 
+type Position = Int where 0 <= it <= 1
 type Category = bug | spam | junk
-type Revision = correct(Small, Small, Category) | train | delete_model(Small) | restart
+type Revision = correct(Position, Position, Category) | train | delete_model(Position) | restart
 type Revisions = List<Revision> where it.size <= 12
 
 test "the labels that are shown for a model recount to its fingerprint" (revisions: Revisions)
