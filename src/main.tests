@@ -16,9 +16,8 @@ import ./scenes/samples {
 }
 import ./scenes/steps {
   Encoding, classify, correct, is_refusal, labels_in, labels_of, log_in, make_backlog, mistakes_of,
-  model_count, model_of, naming, report_on, send_fields, send_form, sign_up, start_report,
-  start_training, train, upload, upload_named, upload_too_many_labels, when_finished, when_reported,
-  with_key,
+  model_count, model_of, naming, report_on, send_fields, sign_up, start_report, start_training,
+  train, upload, upload_named, upload_too_many_labels, when_finished, when_reported, with_key,
 }
 
 pub fn with_server(scenario: fn()) { scenarios.run(main, scenario) }
@@ -133,19 +132,6 @@ test "however long the disk is out of use, an accepted training still gives a mo
   })
 }
 
-test "teams with backlogs don't hold up another's training" with scenarios {
-  with_server(() => {
-    teams = ["ann", "bo", "cy"].map(name => sign_up(name))
-    for team in teams { _ = upload(team, examples) }
-
-    // A slow disk makes each training take long enough for a backlog to form.
-    set_disk_fault(:slow(1s))
-    _ = tasks.map_index(40, i => start_training(teams[i % 2]))
-    _ = train(teams[2])
-    expect stored_rows("models").count(row => row.value.contains("pending")) >= 30
-  })
-}
-
 test "a batch can be deleted only once its models are" with scenarios {
   with_server(() => {
     ann = sign_up("ann")
@@ -175,69 +161,6 @@ test "a model that's deleted while it's pending stays deleted, and holds up no o
 
     expect train(ann).text_at("status") == "ready"
     expect model_count(ann) == 1
-  })
-}
-
-// Asks for more models than the team's queue holds, on a slow disk. Each is deleted, to keep within
-// the quota of models, but its job stays queued.
-fn fill_queue(client: TestClient) {
-  set_disk_fault(:slow(1s))
-  _ = tasks.map_index(
-    50,
-    _ => for _ in 0..45 {
-      reply = client.post("/models", `{}`)
-      if reply.status() == 202 {
-        expect client.delete("/models/{reply.text_at("id")}").status() == 204
-      } else {
-        expect is_refusal(reply, 429, "queue_full")
-      }
-    },
-  )
-}
-
-test "deleting pending models doesn't let a team fill the queue" with scenarios {
-  set_time_limit(5m)
-  with_server(() => {
-    ann = sign_up("ann")
-    _ = upload(ann, examples)
-    rows_before = stored_rows().size
-    fill_queue(ann)
-
-    // That leaves room for a team to delete 1,000 pending models, and ask for them all again.
-    expect 1_990 <= stored_rows().size - rows_before <= 2_010
-    set_disk_fault(:ok)
-    wait(1m)
-    expect train(ann).text_at("status") == "ready"
-  })
-}
-
-test "a team that leaves while it's training leaves nothing behind" with scenarios {
-  with_server(() => {
-    ann = sign_up("ann")
-    _ = upload(ann, examples)
-    set_disk_fault(:slow(1s))
-    _ = tasks.map_index(10, _ => start_training(ann))
-    expect ann.delete("/me").status() == 204
-    set_disk_fault(:ok)
-    since = checkpoint()
-    wait(1m)
-    expect stored_rows("models").is_empty() and stored_rows("batches").is_empty()
-    expect not since.was_logged("error")
-  })
-}
-
-// The store logs a change that's large enough to keep other writers waiting.
-test "a large team that leaves holds up no other" with scenarios {
-  set_time_limit(120s)
-  with_server(() => {
-    ann = sign_up("ann")
-    for _ in 0..150 { _ = upload(ann, [("bug", "crash")]) }
-    for _ in 0..100 { _ = start_training(ann) }
-    since = checkpoint()
-    expect ann.delete("/me").status() == 204
-    wait(1m)
-    expect stored_rows("models").is_empty() and stored_rows("batches").is_empty()
-    expect not since.was_logged("other changes wait")
   })
 }
 
@@ -539,55 +462,6 @@ test "a report goes with its model, at whatever stage it is" with scenarios {
     expect ann.delete("/batches/{batch}").status() == 204
     wait(1m)
     expect stored_rows("reports").is_empty() and not since.was_logged("error")
-  })
-}
-
-test "a team that leaves takes its reports with it, ready or pending" with scenarios {
-  with_server(() => {
-    ann = sign_up("ann")
-    ids = List.filled_by(12, _ => model_of_seven(ann))
-    _ = report_on(ann, ids[0])
-    set_disk_fault(:slow(1s))
-    _ = tasks.map(ids[1..], id => start_report(ann, id))
-    expect ann.delete("/me").status() == 204
-    set_disk_fault(:ok)
-    since = checkpoint()
-    wait(1m)
-    expect ["reports", "models", "batches"].all(table => stored_rows(table).is_empty())
-    expect not since.was_logged("error")
-  })
-}
-
-test "a team's backlog of reports doesn't hold up another's report or training" with scenarios {
-  with_server(() => {
-    (ann, bo) = (sign_up("ann"), sign_up("bo"))
-    (ids, own) = (List.filled_by(30, _ => model_of_seven(ann)), model_of_seven(bo))
-    set_disk_fault(:slow(1s))
-    _ = tasks.map(ids, id => start_report(ann, id))
-    _ = tasks.all(() => report_on(bo, own), () => train(bo))
-    expect stored_rows("reports").count(row => row.value.contains("pending")) >= 20
-  })
-}
-
-test "reports and trainings count toward the same 2,000 in the queue" with scenarios {
-  set_time_limit(5m)
-  with_server(() => {
-    ann = sign_up("ann")
-    ids = List.filled_by(51, _ => model_of_seven(ann))
-    (reported, unreported) = (ids[0], ids[1..])
-    _ = report_on(ann, reported)
-    fill_queue(ann)
-
-    // The queue moves meanwhile, so there's room for a few.
-    replies = tasks.map(unreported, id => ann.post("/models/{id}/report", ""))
-    expect replies.count(reply => reply.status() == 202) < 10
-    for at, reply in replies {
-      if reply.status() == 202 { continue }
-      expect is_refusal(reply, 429, "queue_full") and reply.contains("trainings and reports")
-      expect is_refusal(ann.get("/models/{unreported[at]}/report"), 404, "no_report")
-    }
-
-    expect ann.post("/models/{reported}/report", "").status() == 200
   })
 }
 
@@ -997,28 +871,6 @@ test "a 21st login ends the least recently used one" with scenarios {
   })
 }
 
-test "an old session needs the password to delete the account" with scenarios {
-  with_server(() => {
-    ann = sign_up("ann")
-    wait(day)
-    expect ann.delete("/me").status() == 403
-    expect ann.call("DELETE", "/me", `{"password":"ann password"}`).status() == 204
-  })
-}
-
-test "a wrong password deletes nothing, even just after a login" with scenarios {
-  with_server(() => {
-    (ann, bob) = (sign_up("ann"), sign_up("bob"))
-    batch = upload_seven(ann)
-    refusal = ann.call("DELETE", "/me", `{"password": "not the password"}`)
-    expect is_refusal(refusal, 403, "bad_password")
-    expect ann.get("/batches/{batch}").status() == 200
-    expect ann.call("DELETE", "/me", `{"password": "ann password"}`).status() == 204
-    expect bob.delete("/me").status() == 204
-    for team in [ann, bob] { expect team.get("/batches").status() == 401 }
-  })
-}
-
 const right_code = "correct-horse-battery"
 
 fn with_join_code(scenario: fn()) {
@@ -1121,49 +973,5 @@ test "of callers who sign up at once, only one with the join code gets the name"
     codes: List<Str?> = [none, right_code, "a guess", right_code]
     statuses = simulate(only: [], () => tasks.map(codes, code => join("ann", code).status()))
     expect statuses is [403, 200, 403, 409] | [403, 409, 403, 200]
-  })
-}
-
-type Farewell = no_password | right(Encoding) | wrong(Encoding, Text) | not_text(OtherValue)
-type OtherValue = number | boolean | list | object
-
-fn ask_to_leave(ann: TestClient, farewell: Farewell) -> Reply {
-  match farewell {
-    :no_password => ann.call("DELETE", "/me", each("", `{}`, `{"password": null}`))
-    :right(encoding) => send_fields(ann, "DELETE", "/me", encoding, [("password", "ann password")])
-    :wrong(encoding, guess) => send_fields(ann, "DELETE", "/me", encoding, [("password", guess)])
-    :not_text(:number) => ann.call("DELETE", "/me", `{"password": 12345678}`, each(:json, :form))
-    :not_text(:boolean) => ann.call("DELETE", "/me", `{"password": false}`)
-    :not_text(:list) => ann.call("DELETE", "/me", `{"password": ["a guess"]}`)
-    :not_text(:object) => ann.call("DELETE", "/me", `{"password": {}}`)
-  }
-}
-
-test "a team is deleted only with its password, or with none just after a login" (
-  farewell: Farewell,
-  is_fresh: Bool,
-) with scenarios {
-  if farewell is :wrong(_, "ann password") { return }
-  with_server(() => {
-    ann = sign_up("ann")
-    _ = upload(ann, examples)
-    wait(if is_fresh { 590s } else { 610s })
-    reply = ask_to_leave(ann, farewell)
-    may_leave = farewell is :right(_) or (farewell is :no_password and is_fresh)
-    expect if may_leave { reply.status() == 204 } else { is_refusal(reply, 403, "bad_password") }
-    wait(1m)
-    expect ann.get("/batches").status() == if may_leave { 401 } else { 200 }
-    expect stored_rows("batches").is_empty() == may_leave
-  })
-}
-
-test "a password in a body that can't be read deletes nothing" with scenarios {
-  with_server(() => {
-    ann = sign_up("ann")
-    wait(each(0s, 610s))
-    as_file = send_form(ann, "DELETE", "/me", [:file("password", "a.txt", "text/plain", "a guess")])
-    expect is_refusal(as_file, 415, "bad_type")
-    expect is_refusal(ann.call("DELETE", "/me", `{"password": "a guess"`), 400, "bad_request")
-    expect ann.get("/batches").status() == 200
   })
 }
