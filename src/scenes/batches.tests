@@ -3,6 +3,7 @@ import multipart
 import tasks
 import server/scenarios { Reply, TestClient, anonymous, stored_rows }
 import ../main { with_server }
+import ./samples { upload_with_first_label }
 import ./steps { batch_count, classify, file, is_refusal, label, post_form, sign_up, train, upload }
 
 test "many labeled files are saved as one batch" with scenarios {
@@ -41,15 +42,6 @@ test "a batch with any fault in it is refused whole" with scenarios {
     expect upload(anonymous(), [("bug", "a")]).status() == 401
     expect stored_rows("batches").is_empty()
   })
-}
-
-fn upload_with_first_label(client: TestClient, first: Str) -> Reply {
-  upload(client, [
-    (first, "app crash"),
-    ("bug", "app crash"),
-    ("billing", "app refund"),
-    ("billing", "crash refund"),
-  ])
 }
 
 test "a byte-order mark can't split a label in two" with scenarios {
@@ -106,15 +98,6 @@ test "a file in UTF-16 is refused, even with no byte-order mark" with scenarios 
     expect is_refusal(refusal, 400, "not_text") and refusal.contains("File 2 ")
     expect stored_rows("batches").is_empty()
     expect upload(ann, [("bug", "\u{feff}app crash")]).status() == 201
-  })
-}
-
-test "a message to classify may have a NUL byte" with scenarios {
-  with_server(() => {
-    ann = sign_up("ann")
-    _ = upload_with_first_label(ann, "bug")
-    verdict = classify(ann, train(ann).text_at("id"), "crash\u{0}app")
-    expect verdict.text_at("label") == "bug" and verdict.int_at("known_tokens") == 2
   })
 }
 

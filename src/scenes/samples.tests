@@ -1,6 +1,6 @@
 // The files that several scenes train on, and the answers that they should give.
-import server/scenarios { TestClient }
-import ./steps { model_of, upload_named }
+import server/scenarios { Reply, TestClient }
+import ./steps { model_of, upload, upload_named }
 
 pub const examples: [(Str, Str); 4] = [
   ("bug", "The app crashes. Crashes!"),
@@ -8,6 +8,16 @@ pub const examples: [(Str, Str); 4] = [
   ("spam", "Win a free app"),
   ("bug", "Login crashes"),
 ]
+
+// "crash" goes to `bug`, unless `first` splits that label in two.
+pub fn upload_with_first_label(client: TestClient, first: Str) -> Reply {
+  upload(client, [
+    (first, "app crash"),
+    ("bug", "app crash"),
+    ("billing", "app refund"),
+    ("billing", "crash refund"),
+  ])
+}
 
 // Each is a name, a label and a text.
 pub const seven_files: [(Str, Str, Str); 7] = [
