@@ -1,9 +1,7 @@
 import ./corpus { LabeledText }
-import ./model { train }
+import ./fixtures { trained_on }
 
-fn export_of(files: List<LabeledText>) -> Text {
-  export(train(files, Int.max_value()) else panic("there's no limit"))
-}
+fn export_of(files: List<LabeledText>) -> Text { export(trained_on(files)) }
 
 // Auditors keep fingerprints, so these bytes mustn't change from one release to the next.
 test "an export has fixed bytes, and its fingerprint is what sha256sum prints for them" {

@@ -1,21 +1,16 @@
 import ./corpus { LabeledText }
-import ./model { train }
-
-fn trained_on(files: [(Str, Str)]) -> Model {
-  labeled = files.map(((label, text)) => LabeledText { label, text })
-  train(labeled, Int.max_value()) else panic("there's no limit")
-}
+import ./fixtures { labeled, trained_on }
 
 fn to_float(value: Logarithm) -> F64 { F64(value.units) / 1e12 }
 
 // This is example 13.1 in Manning, Raghavan and Schütze's Introduction to Information Retrieval.
 test "a textbook's example gets the textbook's probabilities" {
-  trained = trained_on([
+  trained = trained_on(labeled([
     ("china", "Chinese Beijing Chinese"),
     ("china", "Chinese Chinese Shanghai"),
     ("china", "Chinese Macao"),
     ("other", "Tokyo Japan Chinese"),
-  ])
+  ]))
 
   verdict = classify(trained, "Chinese Chinese Chinese Tokyo Japan, unheard of")
   expect verdict.label == "china" and verdict.known_tokens == 5
@@ -29,18 +24,20 @@ test "a tie between different factors goes to the first name" {
   // For "x y", one label has 2/9 * 3/9, and the other has 1/9 * 6/9.
   (one, other) = ("x y y z z z", "y y y y y z")
   (first, second) = each(("a", "b"), ("b", "a"))
-  verdict = classify(trained_on([(first, one), (second, other)]), "x y")
+  verdict = classify(trained_on(labeled([(first, one), (second, other)])), "x y")
   expect verdict.scores[0].score == verdict.scores[1].score and verdict.label == "a"
 }
 
 test "with no token to go by, the label with the most files wins" {
-  expect classify(trained_on([("a", "x"), ("b", "y"), ("b", "y")]), "new words").label == "b"
-  expect classify(trained_on([("b", ""), ("a", "!")]), "anything").label == "a"
-  expect classify(trained_on([("only", "x")]), "x x").scores == [Score { label: "only", score: 0 }]
+  expect classify(trained_on(labeled([("a", "x"), ("b", "y"), ("b", "y")])), "new words").label
+    == "b"
+  expect classify(trained_on(labeled([("b", ""), ("a", "!")])), "anything").label == "a"
+  expect classify(trained_on(labeled([("only", "x")])), "x x").scores
+    == [Score { label: "only", score: 0 }]
 }
 
 test "the longest message of the least likely token has a score" {
-  trained = trained_on([("a", "x ".repeat(1_000_000)), ("b", "y")])
+  trained = trained_on(labeled([("a", "x ".repeat(1_000_000)), ("b", "y")]))
   expect classify(trained, "y ".repeat(125_000)).label == "b"
 }
 
@@ -67,10 +64,8 @@ fn plain_probability(files: Files, category: Category, message: Words) -> (i128,
 }
 
 test "labels and scores match exact fractions" (files: Files, message: Words) {
-  texts = files.map(file => sentence(file.1))
-  var labeled = List<(Str, Str)>()
-  for at, file in files { labeled.push((file.0.name, texts[at])) }
-  verdict = classify(trained_on(labeled), sentence(message))
+  texts = files.map(file => LabeledText { label: file.0.name, text: sentence(file.1) })
+  verdict = classify(trained_on(texts), sentence(message))
 
   var best = "", best_above = i128(0), best_below = i128(1)
   for category in Category.all {

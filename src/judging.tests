@@ -1,14 +1,6 @@
 import ./classifier
+import ./fixtures { labeled, trained_on }
 import ./logarithm { ln }
-import ./model { train }
-
-fn labeled(files: [(Str, Str)]) -> List<LabeledText> {
-  files.map(((label, text)) => LabeledText { label, text })
-}
-
-fn trained_on(files: [LabeledText]) -> Model {
-  train(files, Int.max_value()) else panic("there's no limit")
-}
 
 // Returns each file's chosen label and lead.
 fn judgments(files: [LabeledText]) -> List<(Text, Units)>? {
@@ -18,7 +10,7 @@ fn judgments(files: [LabeledText]) -> List<(Text, Units)>? {
   judged.map(file => (copy file.chosen, file.lead))
 }
 
-// The slow way, in the ticket's own words: train without the file's text, and classify it.
+// The slow way: train without the file's text, and classify it.
 fn by_training_again(files: [LabeledText]) -> List<(Text, Units)>? {
   var found = List<(Text, Units)>()
   for file in files {

@@ -1,13 +1,5 @@
 import random
-import ./model { train }
-
-fn labeled(files: [(Str, Str)]) -> List<LabeledText> {
-  files.map(((label, text)) => LabeledText { label, text })
-}
-
-fn trained_on(files: [LabeledText]) -> Model {
-  train(files, Int.max_value()) else panic("there's no limit")
-}
+import ./fixtures { labeled, trained_on }
 
 fn in_one_batch(count: Size) -> List<Place> {
   List.filled_by(count, at => Place { batch: "b", file: at + 1 })

@@ -1,8 +1,8 @@
 import ./corpus { LabeledText }
-import ./model { train }
+import ./fixtures { trained_on }
 
 fn lines_for(files: List<LabeledText>, limit: Size) -> List<Text> {
-  trained = train(files, Int.max_value()) else panic("there's no limit")
+  trained = trained_on(files)
   var rows = sheet(trained, trained.labels.keys(), limit)
   text = rows.take_text()
   text.replace(`"`, "").lines()[1..].map(line => copy line)
