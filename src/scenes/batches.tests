@@ -3,7 +3,7 @@ import multipart
 import tasks
 import server/scenarios { Reply, TestClient, anonymous, stored_rows }
 import ../main { with_server }
-import ./samples { upload_with_first_label }
+import ./samples { fingerprint_of_seven, seven_files, upload_with_first_label }
 import ./steps { batch_count, classify, file, is_refusal, label, post_form, sign_up, train, upload }
 
 test "many labeled files are saved as one batch" with scenarios {
@@ -12,6 +12,17 @@ test "many labeled files are saved as one batch" with scenarios {
     expect reply.status() == 201
     expect reply.int_at("file_count") == 3 and reply.int_at("bytes") == 13
     expect stored_rows("batches").size == 1
+  })
+}
+
+test "a form may have all of its files before their labels" with scenarios {
+  with_server(() => {
+    ann = sign_up("ann")
+    files = seven_files.map(((name, _, text)) => file(text, name))
+    reply = post_form(ann, files + seven_files.map(((_, category, _)) => label(category)))
+    expect reply.status() == 201
+    expect reply.int_at("file_count") == 7 and reply.int_at("bytes") == 93
+    expect train(ann).text_at("fingerprint") == fingerprint_of_seven
   })
 }
 

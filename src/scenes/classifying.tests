@@ -4,7 +4,7 @@ import sha256
 import server/scenarios { kill, power_loss, set_disk_fault, start }
 import ../main { with_server }
 import ./samples { examples, upload_with_first_label }
-import ./steps { classify, is_refusal, sign_up, start_training, train, upload }
+import ./steps { classify, is_refusal, rows_below, sign_up, start_training, train, upload }
 
 test "a message is classified the same way before and after a power failure" with scenarios {
   with_server(() => {
@@ -32,6 +32,30 @@ test "a message to classify may have a NUL byte" with scenarios {
     _ = upload_with_first_label(ann, "bug")
     verdict = classify(ann, train(ann).text_at("id"), "crash\u{0}app")
     expect verdict.text_at("label") == "bug" and verdict.int_at("known_tokens") == 2
+  })
+}
+
+test "labels that look alike stay apart, and so do a word's other spellings" with scenarios {
+  with_server(() => {
+    ann = sign_up("ann")
+    files: List<(Str, Str)> = [
+      ("spam", "iptal エラー refund"),
+      ("spam\u{200d}", "x"),
+      ("sp\u{430}m", "เข้าสู่ระบบ"),
+    ]
+
+    _ = upload(ann, files)
+    shown = train(ann)
+    expect shown.int_at("labels.size") == 3
+    for at in 0..3 { expect shown.text_at("labels.{at}.label") == files[at].0 }
+
+    id = shown.text_at("id")
+    expect classify(ann, id, "IPTAL エラー refund เข้าสู่ระบบ").int_at("known_tokens") == 4
+    verdict = classify(ann, id, "İptal ｴﾗｰ ｒｅｆｕｎｄ ระบบ")
+    expect verdict.int_at("known_tokens") == 0 and verdict.text_at("label") == "spam"
+    for at in 0..3 {
+      expect verdict.json_at("scores.{at}.score") == "-1.098612288668"
+    }
   })
 }
 
@@ -72,5 +96,26 @@ test "the top tokens download as CSV, for every label or for one" with scenarios
 
     expect ann.get("{path}?label=praise").status() == 404
     expect ann.get("{path}?limit=0").status() == 400
+  })
+}
+
+test "the top tokens stop at 20 unless more are asked for, and a label may have none"
+    with scenarios {
+  with_server(() => {
+    ann = sign_up("ann")
+    _ = upload(ann, [
+      ("bug", "mar12 mar12 a b c d e f g h i j k l m n o p q r s t u"),
+      ("empty", "?"),
+    ])
+    path = "/models/{train(ann).text_at("id")}/top-tokens.csv"
+    heading = "label,rank,token,count,log_probability"
+    rows = rows_below(heading, ann.get(path))
+    expect rows.size == 20
+    expect rows[0] == "bug,1,mar12,2,-2.708050201102" and rows[19] == "bug,20,s,1,-3.113515309210"
+
+    expect rows_below(heading, ann.get("{path}?limit=200")).size == 22
+    expect ann.get("{path}?limit=201").status() == 400
+    expect rows_below(heading, ann.get("{path}?label=empty")).is_empty()
+    expect is_refusal(ann.get("{path}?label=Bug"), 404, "unknown_label")
   })
 }

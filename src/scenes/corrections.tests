@@ -5,11 +5,12 @@ import server/scenarios {
 }
 import ../main { with_server }
 import ./samples {
-  fingerprint_of_seven, fingerprint_with_six_as_bug, report_of_seven, upload_seven,
+  fingerprint_of_seven, fingerprint_with_six_as_bug, report_of_seven, seven_files, upload_seven,
 }
 import ./steps {
-  classify, correct, is_refusal, labels_of, make_backlog, mistakes_of, model_count, report_on,
-  sign_up, start_report, start_training, train, upload_named, when_finished, when_reported,
+  classify, correct, is_refusal, labels_of, make_backlog, mistakes_of, model_count, model_of,
+  naming, report_on, sign_up, start_report, start_training, train, upload_named, when_finished,
+  when_reported,
 }
 
 test "a corrected label is shown, trained on and reported on" with scenarios {
@@ -103,6 +104,20 @@ test "a file that's missing or another team's can't be corrected" with scenarios
     expect refusal.status() == 404 and refusal.body == correct(bob, "0".repeat(32), 6, "bug").body
     expect correct(anonymous(), batch, 6, "bug").status() == 401
     expect ann.get("/batches/{batch}").body == before and stored_rows("corrections").is_empty()
+  })
+}
+
+test "a request that's only partly right is refused, and changes nothing" with scenarios {
+  with_server(() => {
+    ann = sign_up("ann")
+    batch = upload_seven(ann)
+    id = model_of(ann, batch)
+    expect ann.get("/batches/{batch}?model={id}&model={id}").status() == 400
+    renaming = ann.patch("/batches/{batch}/files/6", `{"label": "bug", "name": "x"}`)
+    expect is_refusal(renaming, 400, "unknown_name")
+    expect is_refusal(correct(ann, batch, 8, ""), 400, "bad_label")
+    expect is_refusal(ann.post("/models", naming([batch, "nothing"])), 404, "unknown_batch")
+    expect labels_of(ann, batch) == seven_files.map(it => copy it.1) and model_count(ann) == 1
   })
 }
 

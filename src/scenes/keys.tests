@@ -204,3 +204,34 @@ test "no write is told that it's done because another used its key" with scenari
     }
   })
 }
+
+test "at the quota of batches, a repeat gets its reply, and a refusal uses up no key"
+    with scenarios {
+  set_time_limit(120s)
+  with_server(() => {
+    ann = sign_up("ann")
+    first = upload_named(with_key(ann, "k1"), [crash_report])
+    for _ in 0..999 { expect upload_named(ann, [crash_report]).status() == 201 }
+    expect is_refusal(upload_named(with_key(ann, "k2"), [crash_report]), 409, "conflict")
+    expect_same_reply(with_key(ann, "k1"), first)
+
+    expect ann.delete("/batches/{batch_ids(ann)[0]}").status() == 204
+    expect upload(with_key(ann, "k2"), [("spam", "win cash")]).status() == 201
+  })
+}
+
+test "a repeated correction gets its first reply, and doesn't undo a later one" with scenarios {
+  with_server(() => {
+    ann = sign_up("ann")
+    (script, batch) = (with_key(ann, "k1"), upload_seven(ann))
+    first = correct(script, batch, 6, "bug")
+    expect correct(ann, batch, 6, "spam").status() == 200
+    kill()
+    start([])
+
+    again = correct(script, batch, 6, "bug")
+    expect again.status() == 200 and again.body == first.body
+    expect is_refusal(correct(script, batch, 6, "junk"), 409, "key_reused")
+    expect labels_of(ann, batch)[5] == "spam"
+  })
+}

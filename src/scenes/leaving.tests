@@ -4,8 +4,8 @@ import server/scenarios { Reply, TestClient, checkpoint, day, set_disk_fault, st
 import ../main { with_server }
 import ./samples { examples, model_of_seven, upload_seven }
 import ./steps {
-  Encoding, is_refusal, report_on, send_fields, send_form, sign_up, start_report, start_training,
-  upload,
+  Encoding, batch_count, is_refusal, log_in, report_on, send_fields, send_form, sign_up,
+  start_report, start_training, upload, with_key,
 }
 
 test "an old session needs the password to delete the account" with scenarios {
@@ -117,5 +117,23 @@ test "a large team that leaves holds up no other" with scenarios {
     wait(1m)
     expect stored_rows("models").is_empty() and stored_rows("batches").is_empty()
     expect not since.was_logged("other changes wait")
+  })
+}
+
+test "a new team with a deleted one's name gets none of its logins, batches or keys"
+    with scenarios {
+  with_server(() => {
+    ann = sign_up("ann")
+    batch = upload(with_key(ann, "k1"), [("bug", "app crash")]).text_at("id")
+    second = log_in("ann")
+    expect second.post("/logout", "").status() == 204
+    expect second.get("/batches").status() == 401 and ann.get("/batches").status() == 200
+
+    expect ann.delete("/me").status() == 204
+    newcomer = sign_up("ann")
+    expect ann.get("/batches").status() == 401
+    expect newcomer.get("/batches/{batch}").status() == 404
+    expect upload(with_key(newcomer, "k1"), [("spam", "win cash")]).status() == 201
+    expect batch_count(newcomer) == 1
   })
 }

@@ -152,11 +152,14 @@ pub fn report_on(client: TestClient, id: Str) -> Reply {
   when_reported(client, id)
 }
 
-// Returns the table's rows, without its heading or its quotes.
-pub fn mistakes_of(client: TestClient, id: Str) -> List<Text> {
-  reply = client.get("/models/{id}/mistakes.csv")
+// Returns a downloaded table's rows, without its heading or its quotes.
+pub fn rows_below(heading: Str, reply: Reply) -> List<Text> {
   expect reply.header("content-type") == "text/csv; charset=utf-8"
   table = reply.body.replace(`"`, "")
-  expect table.starts_with("\u{feff}batch,file,name,label,chosen,lead\r\n")
+  expect table.starts_with("\u{feff}{heading}\r\n")
   table.trim().lines()[1..].map(line => copy line)
+}
+
+pub fn mistakes_of(client: TestClient, id: Str) -> List<Text> {
+  rows_below("batch,file,name,label,chosen,lead", client.get("/models/{id}/mistakes.csv"))
 }

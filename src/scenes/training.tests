@@ -2,7 +2,7 @@
 import tasks
 import server/scenarios { send_sigterm, set_disk_fault, start, stored_rows, wait }
 import ../main { with_server }
-import ./samples { examples }
+import ./samples { examples, upload_seven }
 import ./steps {
   classify, is_refusal, model_count, naming, sign_up, start_training, train, upload,
   upload_too_many_labels, when_finished, with_key,
@@ -115,6 +115,25 @@ test "however long the disk is out of use, an accepted training still gives a mo
     expect stored_rows("models").any(row => row.value.contains("pending"))
     set_disk_fault(:ok)
     for id in ids { expect when_finished(ann, id).text_at("status") == "ready" }
+  })
+}
+
+test "models are listed 50 at a time, even if a page's last one is deleted" with scenarios {
+  with_server(() => {
+    ann = sign_up("ann")
+    expect ann.get("/models").body == `{"models":[],"next":null}`
+    expect ann.get("/batches").body == `{"batches":[],"next":null}`
+    _ = upload_seven(ann)
+    ids = List.filled_by(51, _ => train(ann).text_at("id"))
+    page = ann.get("/models")
+    expect page.int_at("models.size") == 50
+    for at in 0..50 { expect page.text_at("models.{at}.id") == ids[50 - at] }
+
+    expect ann.delete("/models/{ids[1]}").status() == 204
+    rest = ann.get("/models?from={page.text_at("next")}")
+    expect rest.int_at("models.size") == 1 and rest.text_at("models.0.id") == ids[0]
+    expect rest.json_at("next") == "null"
+    expect [200, 0, 201].map(limit => ann.get("/models?limit={limit}").status()) == [200, 400, 400]
   })
 }
 
