@@ -170,20 +170,6 @@ fn State.may_start(self, team: Str, entry: ModelEntry) -> Bool {
     and every at in 1..ids.size { ids[at - 1] < ids[at] }
 }
 
-// Tests each batch that has been corrected, with the corrections that it had and those that it has.
-fn all_changed_corrections(
-  before: State,
-  after: State,
-  viewer: access.Viewer,
-  rule: fn(Key, Corrections, Corrections) -> Bool,
-) -> Bool {
-  after.corrections.all_changes(before.corrections, (key, _, new_row) => {
-    saved = new_row else return true
-    viewer.open(saved) is some(later)
-      and viewer.with_corrections(before, key.1, earlier => rule(key, earlier, later))
-  })
-}
-
 // Deletes a few of a removed team's rows, and returns false once they're all gone. The library
 // calls it as that team.
 pub fn State.remove_some_rows(edit self, edit tx: Tx, _member_id: Str) -> Bool {
@@ -248,170 +234,193 @@ pub State is saved_state.Stored {
   fn rules(before: State, after: State, edit tx: Tx) {
     // A new table won't compile until it's listed here.
     State { batches, models, reports, corrections, receipts } = after
-    viewer = access.writer_for(tx)
+    only_own_rows = changes_only_own(tx.user_id, before.batches, batches)
+      and changes_only_own(tx.user_id, before.receipts, receipts)
+      and changes_only_own(tx.user_id, before.corrections, corrections)
+      and changes_only_own(tx.user_id, before.models, models)
+      and changes_only_own(tx.user_id, before.reports, reports)
 
-    only_own_batches = batches.all_changes(before.batches, ((team, _), _, row) => {
-      team == tx.user_id and (row?.owner else team) == team
-    })
+    kept_only_own_rows = tx.keeps_rule("a team can change only its own rows", only_own_rows)
+    proved require kept_only_own_rows
 
-    kept_only_own_batches =
-      tx.keeps_rule("a team can change only its own batches", only_own_batches)
-    proved require kept_only_own_batches
-
-    batches_are_fixed = batches.all_changes(
-      before.batches,
-      (_, old_row, new_row) => old_row is none or new_row is none,
-    )
-
-    kept_batches_are_fixed = tx.keeps_rule("a batch is never edited", batches_are_fixed)
-    proved require kept_batches_are_fixed
-
-    // This looks only at a batch that's being added, so older ones are still kept and used.
-    new_files_are_fit = batches.all_changes(before.batches, (_, _, new_row) => {
-      added = new_row else return true
-      viewer.open(added) is some(batch) and batch.files.value.all(file => file.is_fit_to_upload())
-    })
-
-    kept_new_files_are_fit =
-      tx.keeps_rule("a new batch has no twin labels or NUL bytes", new_files_are_fit)
-    proved require kept_new_files_are_fit
-
-    batches_fit = batches.count_under(tx.user_id) <= max_batches
-      and after.batch_bytes_of(tx.user_id) <= max_batch_bytes_of_team
-
-    tx.guard_rule(
-      "a team's batches fit its quota",
-      batches_fit,
-      message: "A team can keep 1,000 batches, and 64 MB of files. Delete some first.",
-    )
-
-    batches_in_use_stay = batches.all_changes(before.batches, (key, _, new_row) => {
-      new_row is not none or not after.is_batch_in_use(key)
-    })
-
-    tx.guard_rule(
-      "a model's batches are kept",
-      batches_in_use_stay,
-      message: "A model uses this batch. Delete the model first.",
-    )
-
-    only_own_receipts = receipts.all_changes(before.receipts, ((team, _), _, row) => {
-      team == tx.user_id and (row?.owner else team) == team
-    })
-
-    kept_only_own_receipts =
-      tx.keeps_rule("a team can change only its own receipts", only_own_receipts)
-    proved require kept_only_own_receipts
-
-    receipts_come_with_batches = receipts.all_changes(before.receipts, (_, _, new_row) => {
-      saved = new_row else return true
-      receipt = viewer.open(saved) else return false
-      batches.has(viewer.key(receipt.batch.id))
-        and not before.batches.has(viewer.key(receipt.batch.id))
-    })
-
-    tx.guard_rule("a receipt is saved only along with its batch", receipts_come_with_batches)
-
-    only_own_corrections = corrections.all_changes(before.corrections, ((team, _), _, row) => {
-      team == tx.user_id and (row?.owner else team) == team
-    })
-
-    kept_only_own_corrections =
-      tx.keeps_rule("a team can change only its own corrections", only_own_corrections)
-    proved require kept_only_own_corrections
-
-    corrections_stay_with_batches = corrections.all_changes(
-      before.corrections,
-      (key, _, new_row) => (new_row is not none) == batches.has(key),
-    )
-      and batches.all_changes(before.batches, (key, _, new_row) => {
-        new_row is not none or not corrections.has(key)
-      })
-
-    kept_corrections_stay_with_batches =
-      tx.keeps_rule("corrections last just as long as their batch", corrections_stay_with_batches)
-    proved require kept_corrections_stay_with_batches
-
-    new_labels_are_fit = all_changed_corrections(before, after, viewer, (_, earlier, later) => {
-      later.adds_only_fit_labels(earlier)
-    })
-
-    tx.guard_rule("a correction gives no twin label", new_labels_are_fit)
-
-    models_keep_labels = all_changed_corrections(before, after, viewer, (key, earlier, later) => {
-      later.looks_like(earlier, after.models_using(key))
-    })
-
-    tx.guard_rule("a model's files keep the labels that it was asked for with", models_keep_labels)
-
-    only_own_models = models.all_changes(before.models, ((team, _), _, row) => {
-      team == tx.user_id and (row?.owner else team) == team
-    })
-
-    kept_only_own_models = tx.keeps_rule("a team can change only its own models", only_own_models)
-    proved require kept_only_own_models
-
-    models_are_fixed = models.all_changes(before.models, (_, old_row, new_row) => {
-      (some(was), some(now)) = (old_row, new_row) else return true
-      viewer.open(was) is some(earlier)
-        and earlier.status is :pending
-        and viewer.open(now) is some(later)
-        and later.batches == earlier.batches
-    })
-
-    kept_models_are_fixed = tx.keeps_rule(
-      "a model keeps its batches, and never changes once it's finished",
-      models_are_fixed,
-    )
-    proved require kept_models_are_fixed
-
-    models_start_well = models.all_changes(before.models, (_, old_row, new_row) => {
-      (none, some(added)) = (old_row, new_row) else return true
-      viewer.open(added) is some(entry) and after.may_start(viewer.team(), entry)
-    })
-
-    kept_models_start_well = tx.keeps_rule(
-      "a new model is pending, and has some of its team's batches, each once",
-      models_start_well,
-    )
-    proved require kept_models_start_well
-
-    tx.guard_rule(
-      "a team's models fit its quota",
-      models.count_under(tx.user_id) <= max_models,
-      message: "A team can keep 1,000 models. Delete some first.",
-    )
-
-    only_own_reports = reports.all_changes(before.reports, ((team, _), _, row) => {
-      team == tx.user_id and (row?.owner else team) == team
-    })
-
-    kept_only_own_reports =
-      tx.keeps_rule("a team can change only its own reports", only_own_reports)
-    proved require kept_only_own_reports
-
-    reports_are_fixed = reports.all_changes(before.reports, (_, old_row, new_row) => {
-      (some(was), some(_)) = (old_row, new_row) else return true
-      viewer.open(was) is some(:pending | :failed(_))
-    })
-
-    kept_reports_are_fixed = tx.keeps_rule("a ready report never changes", reports_are_fixed)
-    proved require kept_reports_are_fixed
-
-    reports_have_models = reports.all_changes(
-      before.reports,
-      (key, _, new_row) => new_row is none or models.has(key),
-    )
-      and models.all_changes(before.models, (key, _, new_row) => {
-        new_row is not none or not reports.has(key)
-      })
-
-    kept_reports_have_models = tx.keeps_rule("no report outlasts its model", reports_have_models)
-    proved require kept_reports_have_models
-
-    tx.guard_rule(
-      "a change removes only a few rows",
-      before.rows_of(tx.user_id) - after.rows_of(tx.user_id) <= max_removed_at_once,
-    )
+    batch_rules(before, after, edit tx)
+    receipt_rules(before, after, edit tx)
+    correction_rules(before, after, edit tx)
+    model_rules(before, after, edit tx)
+    report_rules(before, after, edit tx)
+    removal_rules(before, after, edit tx)
   }
+}
+
+inline fn changes_only_own<Row: Equal + Copy + Owned, By: store.Indexes<(
+  Text,
+  Text,
+), Private<Row>>>(
+  team: Str,
+  before: store.Table<Key, Private<Row>, store.InMemory, By>,
+  after: store.Table<Key, Private<Row>, store.InMemory, By>,
+) -> Bool {
+  after.all_changes(before, (key, _, row) => key.0 == team and (row?.owner else team) == team)
+}
+
+// Says that no row is left without its parent, which has the same key in another table.
+inline fn leaves_no_orphan<Row: Equal + Copy + Owned, Parent: Equal + Copy + Owned, By: store.Indexes<(
+  Text,
+  Text,
+), Row>, ParentBy: store.Indexes<Key, Parent>>(
+  rows_before: store.Table<Key, Row, store.InMemory, By>,
+  rows: store.Table<Key, Row, store.InMemory, By>,
+  parents_before: store.Table<Key, Parent, store.InMemory, ParentBy>,
+  parents: store.Table<Key, Parent, store.InMemory, ParentBy>,
+) -> Bool {
+  rows.all_changes(rows_before, (key, _, row) => row is none or parents.has(key))
+    and parents.all_changes(parents_before, (key, _, parent) => {
+      parent is not none or not rows.has(key)
+    })
+}
+
+inline fn batch_rules(before: State, after: State, edit tx: Tx) {
+  viewer = access.writer_for(tx)
+  batches_are_fixed = after.batches.all_changes(before.batches, (_, old_row, new_row) => {
+    old_row is none or new_row is none
+  })
+
+  kept_batches_are_fixed = tx.keeps_rule("a batch is never edited", batches_are_fixed)
+  proved require kept_batches_are_fixed
+
+  // This looks only at a batch that's being added, so older ones are still kept and used.
+  new_files_are_fit = after.batches.all_changes(before.batches, (_, _, new_row) => {
+    added = new_row else return true
+    viewer.open(added) is some(batch) and batch.files.value.all(file => file.is_fit_to_upload())
+  })
+
+  kept_new_files_are_fit =
+    tx.keeps_rule("a new batch has no twin labels or NUL bytes", new_files_are_fit)
+  proved require kept_new_files_are_fit
+
+  batches_fit = after.batches.count_under(tx.user_id) <= max_batches
+    and after.batch_bytes_of(tx.user_id) <= max_batch_bytes_of_team
+
+  tx.guard_rule(
+    "a team's batches fit its quota",
+    batches_fit,
+    message: "A team can keep 1,000 batches, and 64 MB of files. Delete some first.",
+  )
+
+  batches_in_use_stay = after.batches.all_changes(before.batches, (key, _, new_row) => {
+    new_row is not none or not after.is_batch_in_use(key)
+  })
+
+  tx.guard_rule(
+    "a model's batches are kept",
+    batches_in_use_stay,
+    message: "A model uses this batch. Delete the model first.",
+  )
+}
+
+fn receipt_rules(before: State, after: State, edit tx: Tx) {
+  viewer = access.writer_for(tx)
+  receipts_come_with_batches = after.receipts.all_changes(before.receipts, (_, _, new_row) => {
+    saved = new_row else return true
+    receipt = viewer.open(saved) else return false
+    after.batches.has(viewer.key(receipt.batch.id))
+      and not before.batches.has(viewer.key(receipt.batch.id))
+  })
+
+  tx.guard_rule("a receipt is saved only along with its batch", receipts_come_with_batches)
+}
+
+inline fn correction_rules(before: State, after: State, edit tx: Tx) {
+  viewer = access.writer_for(tx)
+  none_goes_early = after.corrections.all_changes(before.corrections, (key, _, new_row) => {
+    new_row is not none or not after.batches.has(key)
+  })
+
+  last_as_long = none_goes_early
+    and leaves_no_orphan(before.corrections, after.corrections, before.batches, after.batches)
+
+  kept_last_as_long = tx.keeps_rule("corrections last just as long as their batch", last_as_long)
+  proved require kept_last_as_long
+
+  new_labels_are_fit = all_changed_corrections(before, after, viewer, (_, earlier, later) => {
+    later.adds_only_fit_labels(earlier)
+  })
+
+  tx.guard_rule("a correction gives no twin label", new_labels_are_fit)
+
+  models_keep_labels = all_changed_corrections(before, after, viewer, (key, earlier, later) => {
+    later.looks_like(earlier, after.models_using(key))
+  })
+
+  tx.guard_rule("a model's files keep the labels that it was asked for with", models_keep_labels)
+}
+
+// Tests each batch that has been corrected, with the corrections that it had and those that it has.
+fn all_changed_corrections(
+  before: State,
+  after: State,
+  viewer: access.Viewer,
+  rule: fn(Key, Corrections, Corrections) -> Bool,
+) -> Bool {
+  after.corrections.all_changes(before.corrections, (key, _, new_row) => {
+    saved = new_row else return true
+    viewer.open(saved) is some(later)
+      and viewer.with_corrections(before, key.1, earlier => rule(key, earlier, later))
+  })
+}
+
+inline fn model_rules(before: State, after: State, edit tx: Tx) {
+  viewer = access.writer_for(tx)
+  models_are_fixed = after.models.all_changes(before.models, (_, old_row, new_row) => {
+    (some(was), some(now)) = (old_row, new_row) else return true
+    viewer.open(was) is some(earlier)
+      and earlier.status is :pending
+      and viewer.open(now) is some(later)
+      and later.batches == earlier.batches
+  })
+
+  kept_models_are_fixed = tx.keeps_rule(
+    "a model keeps its batches, and never changes once it's finished",
+    models_are_fixed,
+  )
+  proved require kept_models_are_fixed
+
+  models_start_well = after.models.all_changes(before.models, (_, old_row, new_row) => {
+    (none, some(added)) = (old_row, new_row) else return true
+    viewer.open(added) is some(entry) and after.may_start(viewer.team(), entry)
+  })
+
+  kept_models_start_well = tx.keeps_rule(
+    "a new model is pending, and has some of its team's batches, each once",
+    models_start_well,
+  )
+  proved require kept_models_start_well
+
+  tx.guard_rule(
+    "a team's models fit its quota",
+    after.models.count_under(tx.user_id) <= max_models,
+    message: "A team can keep 1,000 models. Delete some first.",
+  )
+}
+
+inline fn report_rules(before: State, after: State, edit tx: Tx) {
+  viewer = access.writer_for(tx)
+  reports_are_fixed = after.reports.all_changes(before.reports, (_, old_row, new_row) => {
+    (some(was), some(_)) = (old_row, new_row) else return true
+    viewer.open(was) is some(:pending | :failed(_))
+  })
+
+  kept_reports_are_fixed = tx.keeps_rule("a ready report never changes", reports_are_fixed)
+  proved require kept_reports_are_fixed
+
+  reports_have_models = leaves_no_orphan(before.reports, after.reports, before.models, after.models)
+  kept_reports_have_models = tx.keeps_rule("no report outlasts its model", reports_have_models)
+  proved require kept_reports_have_models
+}
+
+fn removal_rules(before: State, after: State, edit tx: Tx) {
+  tx.guard_rule(
+    "a change removes only a few rows",
+    before.rows_of(tx.user_id) - after.rows_of(tx.user_id) <= max_removed_at_once,
+  )
 }
