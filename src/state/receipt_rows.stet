@@ -1,0 +1,30 @@
+// The receipts of uploads that had an idempotency-key. ../receipts.stet says what they're for.
+part of state
+
+pub data BatchSummary is Json { id: Text, uploaded_at: Moment, file_count: Int, bytes: Int }
+
+// What an upload with an idempotency-key had in it, and what it was told. It may outlast its batch.
+pub data Receipt { files_hash: Text, batch: BatchSummary }
+
+// A key lasts for a day, and its receipt mustn't go first.
+const receipt_lifetime = 25h
+
+pub data ReceiptIndexes { expires: store.Due }
+
+pub ReceiptIndexes is store.Indexes<Key, Private<Receipt>> {
+  fn add_keys(edit self, _key: Key, stored: Private<Receipt>) {
+    @expires.add(stored.read_for_index(@expires).batch.uploaded_at + receipt_lifetime)
+  }
+}
+
+fn receipt_rules(before: State, after: State, edit tx: Tx) {
+  viewer = access.writer_for(tx)
+  receipts_come_with_batches = after.receipts.all_changes(before.receipts, (_, _, new_row) => {
+    saved = new_row else return true
+    receipt = viewer.open(saved) else return false
+    after.batches.has(viewer.key(receipt.batch.id))
+      and not before.batches.has(viewer.key(receipt.batch.id))
+  })
+
+  tx.guard_rule("a receipt is saved only along with its batch", receipts_come_with_batches)
+}
