@@ -31,12 +31,9 @@ pub fn save(edit state: State, tx: Tx, sent: KeyedUpload, batch: BatchSummary) {
   state.receipts.put(access.writer_for(tx).key(sent.key_hash), Private(tx.user_id, receipt))
 }
 
-// This is how long the library keeps a key.
-const key_lifetime = 24h
-
 pub fn is_key_used(caller: SignedIn<Text>, sent: KeyedUpload) -> Bool {
   receipt = receipt_of(database.state(), access.viewer_for(caller), sent) else return false
-  Clock.now() < receipt.batch.uploaded_at + key_lifetime
+  Clock.now() < receipt.key_expires_at()
 }
 
 pub fn answer_repeat(caller: SignedIn<Text>, sent: KeyedUpload) -> Response {

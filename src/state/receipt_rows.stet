@@ -6,8 +6,13 @@ pub data BatchSummary is Json { id: Text, uploaded_at: Moment, file_count: Int, 
 // What an upload with an idempotency-key had in it, and what it was told. It may outlast its batch.
 pub data Receipt { files_hash: Text, batch: BatchSummary }
 
-// A key lasts for a day, and its receipt mustn't go first.
-const receipt_lifetime = 25h
+// This is how long the library keeps a key.
+const key_lifetime = 24h
+
+// A receipt mustn't go before its key.
+const receipt_lifetime = key_lifetime + 1h
+
+pub fn Receipt.key_expires_at(self) -> Moment { @batch.uploaded_at + key_lifetime }
 
 pub data ReceiptIndexes { expires: store.Due }
 
