@@ -64,10 +64,7 @@ pub State is saved_state.Stored {
   }
 }
 
-inline fn changes_only_own<Row: Equal + Copy + Owned, By: store.Indexes<(
-  Text,
-  Text,
-), Private<Row>>>(
+inline fn changes_only_own<Row: Equal + Copy + Owned, By: store.Indexes<Key, Private<Row>>>(
   team: Str,
   before: store.Table<Key, Private<Row>, store.InMemory, By>,
   after: store.Table<Key, Private<Row>, store.InMemory, By>,
@@ -76,10 +73,7 @@ inline fn changes_only_own<Row: Equal + Copy + Owned, By: store.Indexes<(
 }
 
 // Says that no row is left without its parent, which has the same key in another table.
-inline fn leaves_no_orphan<Row: Equal + Copy + Owned, Parent: Equal + Copy + Owned, By: store.Indexes<(
-  Text,
-  Text,
-), Row>, ParentBy: store.Indexes<Key, Parent>>(
+inline fn leaves_no_orphan<Row: Equal + Copy + Owned, By: store.Indexes<Key, Row>, Parent: Equal + Copy + Owned, ParentBy: store.Indexes<Key, Parent>>(
   rows_before: store.Table<Key, Row, store.InMemory, By>,
   rows: store.Table<Key, Row, store.InMemory, By>,
   parents_before: store.Table<Key, Parent, store.InMemory, ParentBy>,
