@@ -11,8 +11,8 @@ import ./model {
   copies_under, every_file_has_a_label, has_token, is_less_copies, is_model_of, is_tally_of, Model,
   Tally, tallies_without, tally_counts_words, tally_of, vocabulary_without, without_text,
 }
-import ./tokens
 import ./token_index { are_uses_of, TokenIndex, Use }
+import ./tokens
 
 // A score, or the difference between two, in units of 1e-12. A file can be far longer than a
 // message, so its score may not fit in a Logarithm.

@@ -12,16 +12,16 @@ import server/members
 import server/private_rows
 import server/saved_state
 import ./access
-import ./accounts
-import ./batches
+import ./account_routes
+import ./batch_routes
+import ./classifier_routes
 import ./join_code
-import ./models
+import ./model_routes
 import ./privacy
 import ./receipts
-import ./reports
-import ./results
+import ./report_routes
 import ./state { database }
-import ./training
+import ./training_job
 
 // A saved row can only be read for the team that owns it. That takes this claim and those in
 // access.stet. It trusts sign-in, and doesn't hide keys, counts or what's in an index.
@@ -42,13 +42,13 @@ claim before members.sign_up_by_name(request, _) {
 }
 
 fn add_routes(edit router: http.Router<Text>) {
-  accounts.add_routes(edit router)
-  batches.add_routes(edit router)
-  models.add_routes(edit router)
-  results.add_routes(edit router)
-  reports.add_routes(edit router)
+  account_routes.add_routes(edit router)
+  batch_routes.add_routes(edit router)
+  model_routes.add_routes(edit router)
+  classifier_routes.add_routes(edit router)
+  report_routes.add_routes(edit router)
   receipts.add_expiry(edit router)
-  training.add_workers(edit router)
+  training_job.add_workers(edit router)
   router.health("/healthz", () => true)
 }
 

@@ -4,15 +4,15 @@
 import error
 import server/private_rows { Private }
 import ./access { Viewer }
-import ./batches { BatchDetail }
+import ./batch_routes { BatchDetail }
+import ./classifier_routes
 import ./corrections { Corrections }
 import ./mistakes
 import ./model { Model }
-import ./models { ModelDetail }
+import ./model_routes { ModelDetail }
 import ./receipts { KeyedUpload }
 import ./report { Mistake }
-import ./reports
-import ./results
+import ./report_routes
 import ./state { Batch, BatchSummary, Key, ModelEntry, Receipt, ReportStatus, State }
 
 // `use_model` is all that classifying, the export and the top tokens read. The table of mistakes
@@ -37,11 +37,11 @@ type Outcome =
 fn outcome_of(state: State, viewer: Viewer, asked: Read, id: Str) -> Outcome {
   {
     match asked {
-      :show_batch(model_id) => Outcome.batch(batches.detail(state, viewer, id, model_id))
-      :show_model => Outcome.model(models.detail(state, viewer, id))
-      :use_model => Outcome.counts(results.ready_model(state, viewer, id))
-      :show_report => Outcome.report(reports.status_of(state, viewer, id))
-      :show_mistake(mistake) => Outcome.mistake(reports.row_for(state, viewer, id, mistake))
+      :show_batch(model_id) => Outcome.batch(batch_routes.detail(state, viewer, id, model_id))
+      :show_model => Outcome.model(model_routes.detail(state, viewer, id))
+      :use_model => Outcome.counts(classifier_routes.ready_model(state, viewer, id))
+      :show_report => Outcome.report(report_routes.status_of(state, viewer, id))
+      :show_mistake(mistake) => Outcome.mistake(report_routes.row_for(state, viewer, id, mistake))
       :repeat_upload(sent) => Outcome.repeat(receipts.first_reply(state, viewer, sent))
     }
   } catch refusal {

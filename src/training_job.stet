@@ -10,12 +10,12 @@ import server/jobs
 import server/private_rows { Private }
 import server/saved_state { Operator, Tx }
 import ./access
-import ./compact { Compact }
 import ./audit
+import ./compact { Compact }
 import ./corpus { LabeledText }
 import ./corrections { Corrections }
 import ./model { is_model_of, order_makes_no_difference, train }
-import ./reporting
+import ./report_job
 import ./state { Batch, database, Key, ReportStatus, State, Status, Trained }
 
 // Two jobs at once would share the server's memory, so one team's could make another's fail.
@@ -77,11 +77,11 @@ pub fn add_workers(edit router: http.Router<Text>) {
       :exact,
       job => match job.value.work {
         :training => Outcome.training(run(operator, job.value, job.earlier_tries))
-        :report => Outcome.report(reporting.run(operator, job.value, job.earlier_tries))
+        :report => Outcome.report(report_job.run(operator, job.value, job.earlier_tries))
       },
       (state, tx, job, outcome) => match outcome {
         :training(status) => save(edit state, edit tx, operator, job, status)
-        :report(status) => reporting.save(edit state, edit tx, operator, job, status)
+        :report(status) => report_job.save(edit state, edit tx, operator, job, status)
       },
       options,
     ),

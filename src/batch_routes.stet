@@ -16,7 +16,7 @@ import ./deleting
 import ./paging
 import ./receipts
 import ./state { Batch, BatchSummary, database, File, FileName, State }
-import ./training
+import ./training_job
 
 const max_upload_bytes = 10_000_000
 
@@ -157,8 +157,11 @@ fn show(caller: SignedIn<Text>, request: Request, id: Str, wanted: Labeling) -> 
 // Shows the labels that this model was asked for with, or else the latest.
 pub fn detail(state: State, viewer: access.Viewer, id: Str, model_id: Str?) -> BatchDetail {
   claim if succeeds and model_id is some(model) {
-    trained_on =
-      training.texts_in(state.batch_at(viewer.key(id)), state.corrections_at(viewer.key(id)), model)
+    trained_on = training_job.texts_in(
+      state.batch_at(viewer.key(id)),
+      state.corrections_at(viewer.key(id)),
+      model,
+    )
 
     state.model_at(viewer.key(model)) is some(entry)
       and entry.batches.has(id)

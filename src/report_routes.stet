@@ -7,11 +7,11 @@ import server/private_rows { Private }
 import server/sheets
 import server/verbs { Verbs }
 import ./access
+import ./classifier_routes
 import ./mistakes
 import ./report { Mistake, Summary }
-import ./results
 import ./state { database, ReportFailure, ReportStatus, State }
-import ./training
+import ./training_job
 
 pub fn add_routes(edit router: http.Router<Text>) {
   router.write("POST /models/:id/report", start)
@@ -28,7 +28,7 @@ fn progress(status: ReportStatus) -> Progress {
 fn start(caller: SignedIn<Text>, request: Request, id: Str) -> Response {
   database.write(request, caller, (state, tx) => {
     viewer = access.writer_for(tx)
-    model = results.ready_model(state, viewer, id)
+    model = classifier_routes.ready_model(state, viewer, id)
     if viewer.report(state, id) is some(status) and status is not :failed(_) {
       return http.json_of(200, progress(status))
     }
@@ -42,7 +42,7 @@ fn start(caller: SignedIn<Text>, request: Request, id: Str) -> Response {
     }
 
     state.reports.put(viewer.key(id), Private(tx.user_id, ReportStatus.pending))
-    training.enqueue(edit tx, id, :report)
+    training_job.enqueue(edit tx, id, :report)
     Accepted(progress(:pending)).respond()
   })
 }
@@ -56,7 +56,8 @@ fn show(caller: SignedIn<Text>, request: Request, id: Str) -> Response {
 }
 
 pub fn status_of(state: State, viewer: access.Viewer, id: Str) -> ReportStatus {
-  _ = results.ready_model(state, viewer, id)  // This refuses a model just as classifying does.
+  // This refuses a model just as classifying does.
+  _ = classifier_routes.ready_model(state, viewer, id)
   viewer.report(state, id)
     else fail error.new(404, "Nobody has asked for this model's report.", code: "no_report")
 }
