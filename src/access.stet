@@ -6,6 +6,7 @@ import server/http
 import server/private_rows { Private, Reader }
 import server/saved_state { Operator, Tx }
 import ./corrections { Corrections }
+import ./model { Model }
 import ./state { Batch, Key, ModelEntry, ReportStatus, State }
 
 // Who is asking. The field is private, so that handlers can't read a row themselves.
@@ -65,6 +66,14 @@ pub fn Viewer.with_corrections<R: Owned>(
 pub fn Viewer.model(self, state: State, id: Str) -> ModelEntry {
   stored = error.found(state.models.get(@key(id)))
   error.found(@open(stored))
+}
+
+pub fn Viewer.ready_model(self, state: State, id: Str) -> Frozen<Model> {
+  match @model(state, id).status {
+    :ready(trained) => trained.model.value
+    :pending => fail error.conflict("This model hasn't been trained yet.", code: "pending")
+    :failed(_) => fail error.conflict("This model's training failed.", code: "training_failed")
+  }
 }
 
 // Returns none if the team has no model with this id, or hasn't asked for its report.

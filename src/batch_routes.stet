@@ -13,10 +13,10 @@ import ./compact { Compact }
 import ./corpus { has_nul, Label, label_fault }
 import ./corrections { Correction }
 import ./deleting
+import ./model_files
 import ./paging
 import ./receipts
 import ./state { Batch, BatchSummary, database, File, FileName, State }
-import ./training_job
 
 const max_upload_bytes = 10_000_000
 
@@ -157,7 +157,7 @@ fn show(caller: SignedIn<Text>, request: Request, id: Str, wanted: Labeling) -> 
 // Shows the labels that this model was asked for with, or else the latest.
 pub fn detail(state: State, viewer: access.Viewer, id: Str, model_id: Str?) -> BatchDetail {
   claim if succeeds and model_id is some(model) {
-    trained_on = training_job.texts_in(
+    trained_on = model_files.texts_in(
       state.batch_at(viewer.key(id)),
       state.corrections_at(viewer.key(id)),
       model,

@@ -8,7 +8,7 @@ import ./access
 import ./audit
 import ./classifier { Message, Verdict }
 import ./model { Model }
-import ./state { database, State }
+import ./state { database }
 import ./top_tokens
 
 pub fn add_routes(edit router: http.Router<Text>) {
@@ -25,15 +25,7 @@ pub fn add_routes(edit router: http.Router<Text>) {
 }
 
 fn trained_model(caller: SignedIn<Text>, request: Request, id: Str) -> Frozen<Model> {
-  database.read(request, state => ready_model(state, access.viewer_for(caller), id))
-}
-
-pub fn ready_model(state: State, viewer: access.Viewer, id: Str) -> Frozen<Model> {
-  match viewer.model(state, id).status {
-    :ready(trained) => trained.model.value
-    :pending => fail error.conflict("This model hasn't been trained yet.", code: "pending")
-    :failed(_) => fail error.conflict("This model's training failed.", code: "training_failed")
-  }
+  database.read(request, state => access.viewer_for(caller).ready_model(state, id))
 }
 
 data Unlabeled is Json { text: Message }

@@ -5,7 +5,6 @@ import error
 import server/private_rows { Private }
 import ./access { Viewer }
 import ./batch_routes { BatchDetail }
-import ./classifier_routes
 import ./corrections { Corrections }
 import ./mistakes
 import ./model { Model }
@@ -39,7 +38,7 @@ fn outcome_of(state: State, viewer: Viewer, asked: Read, id: Str) -> Outcome {
     match asked {
       :show_batch(model_id) => Outcome.batch(batch_routes.detail(state, viewer, id, model_id))
       :show_model => Outcome.model(model_routes.detail(state, viewer, id))
-      :use_model => Outcome.counts(classifier_routes.ready_model(state, viewer, id))
+      :use_model => Outcome.counts(viewer.ready_model(state, id))
       :show_report => Outcome.report(report_routes.status_of(state, viewer, id))
       :show_mistake(mistake) => Outcome.mistake(report_routes.row_for(state, viewer, id, mistake))
       :repeat_upload(sent) => Outcome.repeat(receipts.first_reply(state, viewer, sent))

@@ -5,13 +5,13 @@ import server/jobs
 import server/private_rows { Private }
 import server/saved_state { Operator, Tx }
 import ./access
-import ./classifier_routes
 import ./compact { Compact }
 import ./corpus { LabeledText }
 import ./model { Model }
+import ./model_files { files_in, files_of }
 import ./report { Place }
 import ./state { database, ReportStatus, State }
-import ./training_job { files_in, files_of, Job, max_tries }
+import ./training_job { Job, max_tries }
 
 // Returns none if the report was deleted while it waited.
 pub fn run(operator: Operator, job: Job, earlier_tries: Int) -> ReportStatus? {
@@ -65,7 +65,7 @@ fn inputs_of(state: State, viewer: access.Viewer, id: Str) -> Inputs? {
     for file in 1..=file_count { places.push(Place { batch, file }) }
   }
 
-  Inputs { model: classifier_routes.ready_model(state, viewer, id), files, places }
+  Inputs { model: viewer.ready_model(state, id), files, places }
 }
 
 fn build(inputs: Inputs) -> ReportStatus {

@@ -7,7 +7,6 @@ import server/private_rows { Private }
 import server/sheets
 import server/verbs { Verbs }
 import ./access
-import ./classifier_routes
 import ./mistakes
 import ./report { Mistake, Summary }
 import ./state { database, ReportFailure, ReportStatus, State }
@@ -28,7 +27,7 @@ fn progress(status: ReportStatus) -> Progress {
 fn start(caller: SignedIn<Text>, request: Request, id: Str) -> Response {
   database.write(request, caller, (state, tx) => {
     viewer = access.writer_for(tx)
-    model = classifier_routes.ready_model(state, viewer, id)
+    model = viewer.ready_model(state, id)
     if viewer.report(state, id) is some(status) and status is not :failed(_) {
       return http.json_of(200, progress(status))
     }
@@ -57,7 +56,7 @@ fn show(caller: SignedIn<Text>, request: Request, id: Str) -> Response {
 
 pub fn status_of(state: State, viewer: access.Viewer, id: Str) -> ReportStatus {
   // This refuses a model just as classifying does.
-  _ = classifier_routes.ready_model(state, viewer, id)
+  _ = viewer.ready_model(state, id)
   viewer.report(state, id)
     else fail error.new(404, "Nobody has asked for this model's report.", code: "no_report")
 }

@@ -13,8 +13,8 @@ import ./access
 import ./audit
 import ./compact { Compact }
 import ./corpus { LabeledText }
-import ./corrections { Corrections }
 import ./model { is_model_of, order_makes_no_difference, train }
+import ./model_files { files_of }
 import ./report_job
 import ./state { Batch, database, Key, ReportStatus, State, Status, Trained }
 
@@ -117,72 +117,6 @@ fn run(operator: Operator, job: Job, earlier_tries: Int) -> Status? {
 
   // Being interrupted, or finding the server busy, doesn't use up a try.
   cores.compute(() => build(files, Limits {})) else fail jobs.again_in(1s)
-}
-
-pub spec fn texts_in(batch: Batch?, corrected: Corrections, model_id: Text) -> [LabeledText] {
-  files = batch?.files.value else return []
-  range_list(0, files.size).map(at => {
-    LabeledText {
-      label: corrected.seen_by(model_id, at + 1) else files[at].label,
-      text: files[at].text,
-    }
-  })
-}
-
-pub spec fn files_in(state: State, model: Key, batch_ids: [Text]) -> [LabeledText] {
-  (team, model_id) = model
-  batch_ids.flat_map(
-    id => texts_in(state.batch_at((team, id)), state.corrections_at((team, id)), model_id)
-  )
-}
-
-// Returns every file of each of the model's batches, and no others, with the labels that they had
-// when it was asked for.
-pub fn files_of(state: State, viewer: access.Viewer, id: Str) -> List<LabeledText>? {
-  claim if succeeds {
-    match state.model_at(viewer.key(id)) {
-      some(entry) =>
-        result is some(files) and files == files_in(state, viewer.key(id), entry.batches)
-      none => result is none
-    }
-  }
-
-  stored = try state.models.get(viewer.key(id))
-  entry = viewer.open(stored) else panic("a row under a team's key is that team's")
-  var files = List<LabeledText>()
-  for at, batch_id in entry.batches {
-    invariant files == files_in(state, viewer.key(id), entry.batches[..at])
-
-    files.append(viewer.with_batch(state, batch_id, batch => {
-      viewer.with_corrections(state, batch_id, corrected => labeled_for(id, batch, corrected))
-    }))
-  }
-
-  files
-}
-
-fn labeled_for(model_id: Str, batch: Batch, corrected: Corrections) -> List<LabeledText> {
-  List.filled_by(batch.files.value.size, at => {
-    file = batch.files.value[at]
-    LabeledText { label: corrected.seen_by(model_id, at + 1) else file.label, text: file.text }
-  })
-}
-
-// `relabeled` is the batch as it would be if it had been uploaded with its latest labels. A model
-// that's asked for afterward reads the same files from either, and `build` depends on nothing else.
-pub proof fn correcting_is_like_uploading(
-  batch: Batch,
-  corrected: Corrections,
-  relabeled: Batch,
-  model_id: Text,
-) {
-  require corrected.are_before(model_id), relabeled.files.value.size == batch.files.value.size
-  require every at, file in batch.files.value {
-    relabeled.files.value[at].text == file.text
-      and relabeled.files.value[at].label == (corrected.latest(at + 1) else file.label)
-  }
-
-  claim texts_in(batch, corrected, model_id) == texts_in(relabeled, Corrections {}, model_id)
 }
 
 // Says that the training has ended, and that a model from it has the counts of `files`, and the
