@@ -15,13 +15,13 @@ import ./access
 import ./account_routes
 import ./batch_routes
 import ./classifier_routes
+import ./job_queue
 import ./join_code
 import ./model_routes
 import ./privacy
 import ./receipts
 import ./report_routes
 import ./state { database }
-import ./training_job
 
 // A saved row can only be read for the team that owns it. That takes this claim and those in
 // access.stet. It trusts sign-in, and doesn't hide keys, counts or what's in an index.
@@ -48,7 +48,7 @@ fn add_routes(edit router: http.Router<Text>) {
   classifier_routes.add_routes(edit router)
   report_routes.add_routes(edit router)
   receipts.add_expiry(edit router)
-  training_job.add_workers(edit router)
+  job_queue.add_workers(edit router)
   router.health("/healthz", () => true)
 }
 

@@ -7,9 +7,9 @@ import server/private_rows { Private }
 import server/verbs { Verbs }
 import ./access
 import ./deleting
+import ./job_queue
 import ./paging
 import ./state { database, Failure, ModelEntry, State }
-import ./training_job
 
 pub fn add_routes(edit router: http.Router<Text>) {
   router.write("POST /models", create)
@@ -47,7 +47,7 @@ fn create(caller: SignedIn<Text>, request: Request, new: NewModel) -> Response {
     id = tx.new_id()
     entry = ModelEntry { requested_at: tx.now, batches: chosen_batches(state, viewer, new) }
     state.models.insert(viewer.key(id), Private(tx.user_id, entry))
-    training_job.enqueue(edit tx, id, :training)
+    job_queue.enqueue(edit tx, id, :training)
     Accepted(summary(id, entry)).respond()
   })
 }

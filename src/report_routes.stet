@@ -7,10 +7,10 @@ import server/private_rows { Private }
 import server/sheets
 import server/verbs { Verbs }
 import ./access
+import ./job_queue
 import ./mistakes
 import ./report { Mistake, Summary }
 import ./state { database, ReportFailure, ReportStatus, State }
-import ./training_job
 
 pub fn add_routes(edit router: http.Router<Text>) {
   router.write("POST /models/:id/report", start)
@@ -41,7 +41,7 @@ fn start(caller: SignedIn<Text>, request: Request, id: Str) -> Response {
     }
 
     state.reports.put(viewer.key(id), Private(tx.user_id, ReportStatus.pending))
-    training_job.enqueue(edit tx, id, :report)
+    job_queue.enqueue(edit tx, id, :report)
     Accepted(progress(:pending)).respond()
   })
 }
