@@ -7,7 +7,7 @@ import server/private_rows { Private, Reader }
 import server/saved_state { Operator, Tx }
 import ./corrections { Corrections }
 import ./model { Model }
-import ./state { Batch, Key, ModelEntry, ReportStatus, State }
+import ./state { Batch, Key, ModelEntry, Receipt, ReportStatus, State }
 
 // Who is asking. The field is private, so that handlers can't read a row themselves.
 pub check Viewer { reader: Reader }
@@ -37,17 +37,22 @@ pub fn Viewer.team(self) -> Str { @reader.owner }
 // The key of one of the team's rows.
 pub fn Viewer.key(self, id: Str) -> Key { (@team(), id) }
 
-// Returns none if the row is another team's.
+// Returns none if the row is another team's, so that a rule can refuse the change that made it.
 pub fn Viewer.open<T>(self, stored: Private<T>) -> read T? {
   claim if result is not none { stored.owner == @reader.owner }
 
   stored.read(@reader)
 }
 
-// Returns what `use` makes of a batch, which is too large to copy. Another team's batch gets 404,
-// as if it didn't exist.
+// Opens a row that was found under one of the team's keys. `State.rules` lets nobody else's be
+// there, so that would be a bug. Another team's id just finds no row, as if it didn't exist.
+pub fn Viewer.own<T>(self, stored: Private<T>) -> read T {
+  @open(stored) else panic("a row under a team's key is that team's")
+}
+
+// Returns what `use` makes of a batch, which is too large to copy. One that's missing gets 404.
 pub fn Viewer.with_batch<R: Owned>(self, state: State, id: Str, use: fn(Batch) -> R) -> R {
-  error.found(state.batches.read(@key(id), stored => use(error.found(@open(stored)))))
+  error.found(state.batches.read(@key(id), stored => use(@own(stored))))
 }
 
 // Returns what `use` makes of a batch's corrections, which are empty until it has had one.
@@ -57,15 +62,13 @@ pub fn Viewer.with_corrections<R: Owned>(
   id: Str,
   use: fn(Corrections) -> R,
 ) -> R {
-  state.corrections.read(@key(id), stored => {
-    use(@open(stored) else panic("a row under a team's key is that team's"))
-  }) else use(Corrections {})
+  state.corrections.read(@key(id), stored => use(@own(stored))) else use(Corrections {})
 }
 
-// Another team's model gets 404 too.
+// A missing model gets 404 too.
 pub fn Viewer.model(self, state: State, id: Str) -> ModelEntry {
   stored = error.found(state.models.get(@key(id)))
-  error.found(@open(stored))
+  @own(stored)
 }
 
 pub fn Viewer.ready_model(self, state: State, id: Str) -> Frozen<Model> {
@@ -79,5 +82,10 @@ pub fn Viewer.ready_model(self, state: State, id: Str) -> Frozen<Model> {
 // Returns none if the team has no model with this id, or hasn't asked for its report.
 pub fn Viewer.report(self, state: State, id: Str) -> ReportStatus? {
   stored = try state.reports.get(@key(id))
-  copy (@open(stored) else panic("a row under a team's key is that team's"))
+  copy @own(stored)
+}
+
+pub fn Viewer.receipt(self, state: State, key_hash: Str) -> Receipt? {
+  stored = try state.receipts.get(@key(key_hash))
+  copy @own(stored)
 }

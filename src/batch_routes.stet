@@ -134,9 +134,8 @@ fn list(caller: SignedIn<Text>, request: Request, wanted: paging.Page) -> BatchL
   database.read(request, state => {
     viewer = access.viewer_for(caller)
     rows = state.batches.all().under(viewer.team()).reversed()
-    page = rows.page(wanted.from, wanted.limit, ((_, id), stored) => {
-      summary(id, try viewer.open(stored))
-    })
+    page =
+      rows.page(wanted.from, wanted.limit, ((_, id), stored) => { summary(id, viewer.own(stored)) })
 
     BatchList { batches: page.items, next: page.next }
   })

@@ -33,7 +33,7 @@ pub fn files_of(state: State, viewer: access.Viewer, id: Str) -> List<LabeledTex
   }
 
   stored = try state.models.get(viewer.key(id))
-  entry = viewer.open(stored) else panic("a row under a team's key is that team's")
+  entry = viewer.own(stored)
   var files = List<LabeledText>()
   for at, batch_id in entry.batches {
     invariant files == files_in(state, viewer.key(id), entry.batches[..at])

@@ -92,9 +92,8 @@ fn list(caller: SignedIn<Text>, request: Request, wanted: paging.Page) -> ModelL
   database.read(request, state => {
     viewer = access.viewer_for(caller)
     rows = state.models.all().under(viewer.team()).reversed()
-    page = rows.page(wanted.from, wanted.limit, ((_, id), stored) => {
-      summary(id, try viewer.open(stored))
-    })
+    page =
+      rows.page(wanted.from, wanted.limit, ((_, id), stored) => { summary(id, viewer.own(stored)) })
 
     ModelList { models: page.items, next: page.next }
   })

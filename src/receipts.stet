@@ -32,7 +32,7 @@ pub fn save(edit state: State, tx: Tx, sent: KeyedUpload, batch: BatchSummary) {
 }
 
 pub fn is_key_used(caller: SignedIn<Text>, sent: KeyedUpload) -> Bool {
-  receipt = receipt_of(database.state(), access.viewer_for(caller), sent) else return false
+  receipt = access.viewer_for(caller).receipt(database.state(), sent.key_hash) else return false
   Clock.now() < receipt.key_expires_at()
 }
 
@@ -40,15 +40,10 @@ pub fn answer_repeat(caller: SignedIn<Text>, sent: KeyedUpload) -> Response {
   Created(first_reply(database.state(), access.viewer_for(caller), sent)).respond().as_repeat()
 }
 
-fn receipt_of(state: State, viewer: access.Viewer, sent: KeyedUpload) -> Receipt? {
-  stored = try state.receipts.get(viewer.key(sent.key_hash))
-  copy (viewer.open(stored) else panic("a row under a team's key is that team's"))
-}
-
 // Returns what the key's first upload was told, and fails unless that had the same files. A key
 // that was used before there were receipts has none, so its files can't be known to be the same.
 pub fn first_reply(state: State, viewer: access.Viewer, sent: KeyedUpload) -> BatchSummary {
-  receipt = receipt_of(state, viewer, sent) else fail key_reused()
+  receipt = viewer.receipt(state, sent.key_hash) else fail key_reused()
   if receipt.files_hash != sent.files_hash { fail key_reused() }
   receipt.batch
 }
