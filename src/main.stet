@@ -15,6 +15,7 @@ import ./access
 import ./account_routes
 import ./batch_routes
 import ./classifier_routes
+import ./correction_routes
 import ./job_queue
 import ./join_code
 import ./model_routes
@@ -22,6 +23,7 @@ import ./privacy
 import ./receipts
 import ./report_routes
 import ./state { database }
+import ./upload_routes
 
 // A saved row can only be read for the team that owns it. That takes this claim and those in
 // access.stet. It trusts sign-in, and doesn't hide keys, counts or what's in an index.
@@ -43,7 +45,9 @@ claim before members.sign_up_by_name(request, _) {
 
 fn add_routes(edit router: http.Router<Text>) {
   account_routes.add_routes(edit router)
+  upload_routes.add_routes(edit router)
   batch_routes.add_routes(edit router)
+  correction_routes.add_routes(edit router)
   model_routes.add_routes(edit router)
   classifier_routes.add_routes(edit router)
   report_routes.add_routes(edit router)

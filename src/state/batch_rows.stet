@@ -10,6 +10,17 @@ pub fn File.is_fit_to_upload(self) -> Bool { label_fault(@label) is none and not
 // The files of one upload, with the labels that they had then.
 pub data Batch { uploaded_at: Moment, files: Compact<List<File>> }
 
+pub data BatchSummary is Json { id: Text, uploaded_at: Moment, file_count: Int, bytes: Int }
+
+pub fn Batch.summary(self, id: Str) -> BatchSummary {
+  BatchSummary {
+    id,
+    uploaded_at: @uploaded_at,
+    file_count: @files.value.size,
+    bytes: @files.value.sum(file => file.text.size),
+  }
+}
+
 pub data BatchIndexes { bytes_of_team: store.Index<Text> }
 
 pub BatchIndexes is store.Indexes<Key, Private<Batch>> {

@@ -1,8 +1,6 @@
 // The receipts of uploads that had an idempotency-key. ../receipts.stet says what they're for.
 part of state
 
-pub data BatchSummary is Json { id: Text, uploaded_at: Moment, file_count: Int, bytes: Int }
-
 // What an upload with an idempotency-key had in it, and what it was told. It may outlast its batch.
 pub data Receipt { files_hash: Text, batch: BatchSummary }
 
