@@ -6,7 +6,7 @@ import server/private_rows { Private }
 import server/verbs { Verbs }
 import ./access
 import ./compact { Compact }
-import ./receipts
+import ./receipts { KeyedUpload }
 import ./state { Batch, database, File }
 import ./upload_form { labeled_files }
 
@@ -21,11 +21,19 @@ pub fn add_routes(edit router: http.Router<Text>) {
 fn upload(caller: SignedIn<Text>, request: Request, form: multipart.Form) -> Response {
   sent = labeled_files(form)
   keyed = receipts.keyed_upload(request, sent)
+  save_unless_key_is_used(caller, request, sent, keyed)
+    else receipts.answer_repeat(caller, keyed else panic("an upload with no key is always new"))
+}
 
+// Returns none, and saves nothing, if the upload's idempotency-key has been used.
+fn save_unless_key_is_used(
+  caller: SignedIn<Text>,
+  request: Request,
+  take sent: List<File>,
+  keyed: KeyedUpload?,
+) -> Response? {
   // The write would find this out too, but a full server may refuse it first.
-  if keyed is some(repeat) and receipts.is_key_used(caller, repeat) {
-    return receipts.answer_repeat(caller, repeat)
-  }
+  if keyed is some(repeat) and receipts.is_key_used(caller, repeat) { return none }
 
   files: NewFiles = Compact(sent)
   database.write(request, caller, (state, tx) => {
@@ -36,7 +44,7 @@ fn upload(caller: SignedIn<Text>, request: Request, form: multipart.Form) -> Res
     if keyed is some(first) { receipts.save(edit state, tx, first, reply) }
     Created(reply).respond()
   }) catch error.Error { code: "already_done", .. } {
-    receipts.answer_repeat(caller, keyed else panic("only a request with a key is already done"))
+    return none
   }
 }
 
