@@ -5,6 +5,7 @@
 // the store puts the rewrite off, and so a third try gets through.
 import error
 import tasks
+import server/config
 import server/http { Request, Response, SignedIn }
 import server/saved_state { Edit, Tx }
 import ./state { database, State }
@@ -15,11 +16,17 @@ pub fn write(request: Request, caller: SignedIn<Text>, remove: Edit<State, Respo
     database.write(request, caller, (state, tx) => even_if_full(edit state, edit tx, remove))
   })
 
-  // A request may make only one write, so the other tries don't save its idempotency key.
-  first_try else unless_stopped(() => change(caller, remove)) else change(caller, remove)
+  if first_try is some(response) { return response }
+
+  second_try = unless_stopped(() => try_again(caller, remove))
+  if second_try is some(response) { return response }
+
+  // By now the store has put its rewrite off.
+  try_again(caller, remove)
 }
 
-fn change(caller: SignedIn<Text>, remove: Edit<State, Response>) -> Response {
+// A request may make only one write, so this doesn't save its idempotency key.
+fn try_again(caller: SignedIn<Text>, remove: Edit<State, Response>) -> Response {
   database.change(caller, (state, tx) => even_if_full(edit state, edit tx, remove))
 }
 
@@ -34,4 +41,12 @@ fn unless_stopped(attempt: concurrent fn() -> Response fails error.Error) -> Res
     if stop.reason is :memory and not stop.had_side_effect { return none }
     fail error.outcome_unknown("a deletion was stopped", :other, :app)
   }
+}
+
+// Call this before serving. The store may leave a rewrite to the first writes after a start. On a
+// full server those would be stopped, but nothing limits main's memory.
+pub fn rewrite_journal_if_full() {
+  largest_row = saved_state.Options {}.max_change_bytes
+  if config.has_memory_for_growth(largest_row) { return }
+  database.erase_removed_data() catch e { Log.line("the journal wasn't rewritten: {e}") }
 }

@@ -16,6 +16,7 @@ import ./account_routes
 import ./batch_routes
 import ./classifier_routes
 import ./correction_routes
+import ./deleting
 import ./job_queue
 import ./join_code
 import ./model_routes
@@ -60,14 +61,6 @@ fn sign_in(request: http.SignInRequest) -> auth.SignIn<Text> {
   members.identify_caller(request, database.members())
 }
 
-// The store may leave a rewrite of its journal to the first writes after a start. On a full server
-// those would be stopped (see deleting.stet), but nothing limits main's memory.
-fn rewrite_journal_if_full() {
-  largest_row = saved_state.Options {}.max_change_bytes
-  if config.has_memory_for_growth(largest_row) { return }
-  database.erase_removed_data() catch e { Log.line("the journal wasn't rewritten: {e}") }
-}
-
 // HOSTS lists the names that the server answers to, DATA is the folder for its data, and JOIN_CODE
 // is what a new team has to send.
 fn main() {
@@ -84,7 +77,7 @@ fn main() {
   http_config.validate(host)
   code = join_code.from_settings()
   with settings.Given = settings.give(code), saved_state.Store = database.open() {
-    rewrite_journal_if_full()
+    deleting.rewrite_journal_if_full()
     cores.each(config.core_count(port), _ => {
       http.serve(
         host,
