@@ -7,6 +7,9 @@ pub type Compact<T: Owned> { pub readonly value: Frozen<T> }
 
 pub fn Compact.new<T: Owned>(take value: T) -> Compact<T> { Compact { value: Frozen.of(value) } }
 
+// Returns a copy that can be edited.
+pub fn Compact.thawed<T: Copy + Owned>(self) -> T { @value.into_owned() }
+
 pub Compact<T: store.Row + Copy + Owned> is store.Row
 
 // It's saved just as its value would be.

@@ -68,7 +68,7 @@ pub fn Corrections.add(
   @added_bytes += correction.label.size - (@latest(number) else uploaded).size
   var history = still_seen(@of_file.value.get(number) else [], model_ids)
   history.push(correction)
-  var of_file = copy @of_file.value.value
+  var of_file = @of_file.thawed()
   of_file[number] = history
   @of_file = Compact(of_file)
 }
