@@ -7,7 +7,7 @@ import server/private_rows { Private, Reader }
 import server/saved_state { Operator, Tx }
 import ./corrections { Corrections }
 import ./model { Model }
-import ./state { Batch, Key, ModelEntry, Receipt, ReportStatus, State }
+import ./state { CorrectedBatch, Key, ModelEntry, Receipt, ReportStatus, State }
 
 // Who is asking. The field is private, so that handlers can't read a row themselves.
 pub check Viewer { reader: Reader }
@@ -51,8 +51,13 @@ pub fn Viewer.own<T>(self, stored: Private<T>) -> read T {
 }
 
 // Returns what `use` makes of a batch, which is too large to copy. One that's missing gets 404.
-pub fn Viewer.with_batch<R: Owned>(self, state: State, id: Str, use: fn(Batch) -> R) -> R {
-  error.found(state.batches.read(@key(id), stored => use(@own(stored))))
+pub fn Viewer.with_batch<R: Owned>(self, state: State, id: Str, use: fn(CorrectedBatch) -> R) -> R {
+  error.found(state.batches.read(@key(id), stored => {
+    @with_corrections(state, id, it => use(CorrectedBatch {
+      uploaded: @own(stored),
+      corrections: it,
+    }))
+  }))
 }
 
 // Returns what `use` makes of a batch's corrections, which are empty until it has had one.

@@ -6,11 +6,11 @@ import sha256
 import server/http { Request, Response, SignedIn }
 import server/verbs { Verbs }
 import ./access
-import ./corpus { Label }
+import ./corrections { AsOf }
 import ./deleting
 import ./model_files
 import ./paging
-import ./state { BatchSummary, database, File, State }
+import ./state { BatchSummary, CorrectedFile, database, State }
 
 pub fn add_routes(edit router: http.Router<Text>) {
   router.read("GET /batches", list)
@@ -63,26 +63,17 @@ pub fn detail(state: State, viewer: access.Viewer, id: Str, model_id: Str?) -> B
     fail error.not_found()
   }
 
+  as_of = if model_id is some(model) { AsOf.model(model) } else { AsOf.now }
   viewer.with_batch(state, id, batch => {
-    files = viewer.with_corrections(state, id, corrected => {
-      List.filled_by(batch.files.value.size, at => {
-        label = match model_id {
-          some(model) => corrected.seen_by(model, at + 1)
-          none => corrected.latest(at + 1)
-        }
-
-        file_summary(batch.files.value[at], label)
-      })
-    })
-
-    BatchDetail { id, uploaded_at: batch.uploaded_at, files }
+    files = batch.map_files(as_of, file => file_summary(file))
+    BatchDetail { id, uploaded_at: batch.uploaded.uploaded_at, files }
   })
 }
 
-pub fn file_summary(file: File, corrected: Label?) -> FileSummary {
+pub fn file_summary(take file: CorrectedFile) -> FileSummary {
   FileSummary {
     name: file.name,
-    label: corrected else file.label,
+    label: file.label,
     bytes: file.text.size,
     sha256: codec.hex(sha256.sha256(file.text)),
   }

@@ -9,7 +9,7 @@ import ./access
 import ./batch_routes { file_summary }
 import ./corpus { Label }
 import ./corrections { Correction }
-import ./state { database, File, State }
+import ./state { CorrectedFile, database, State }
 import ./upload_form { new_label }
 
 pub fn add_routes(edit router: http.Router<Text>) {
@@ -30,29 +30,15 @@ fn correct(
 
   // Other writers would wait while a large file was hashed, and its text never changes.
   shown = database.read(request, state => {
-    with_file(state, access.viewer_for(caller), id, number, file => file_summary(file, label))
+    error.found(access.viewer_for(caller).with_batch(state, id, batch => {
+      batch.file(number, :now).map(file => file_summary(CorrectedFile { ..file, label }))
+    }))
   })
 
   database.write(request, caller, (state, tx) => {
     relabel(edit state, edit tx, id, number, label)
     http.json_of(200, shown)
   })
-}
-
-fn with_file<R: Owned>(
-  state: State,
-  viewer: access.Viewer,
-  id: Str,
-  number: Int,
-  use: fn(File) -> R,
-) -> R {
-  error.found(viewer.with_batch(state, id, batch => {
-    if 1 <= number <= batch.files.value.size {
-      some(use(batch.files.value[number - 1]))
-    } else {
-      none
-    }
-  }))
 }
 
 fn relabel(edit state: State, edit tx: Tx, id: Str, number: Int, label: Label) {
@@ -63,9 +49,9 @@ fn relabel(edit state: State, edit tx: Tx, id: Str, number: Int, label: Label) {
   claim succeeds
     == (state.batches.row(key)?.owner == key.0
       and state.batch_at(key) is some(batch)
-      and 1 <= number <= batch.files.value.size)
+      and 1 <= number <= batch.as_uploaded().size)
   claim if succeeds and state.batch_at(key) is some(batch) {
-    every at, file in batch.files.value {
+    every at, file in batch.as_uploaded() {
       (state.corrections_at(key).latest(at + 1) else file.label)
         == if at + 1 == number {
           label
@@ -76,11 +62,11 @@ fn relabel(edit state: State, edit tx: Tx, id: Str, number: Int, label: Label) {
   }
 
   viewer = access.writer_for(tx)
-  uploaded = with_file(state, viewer, id, number, file => copy file.label)
-  var corrected = viewer.with_corrections(state, id, it => copy it)
-  if (corrected.latest(number) else uploaded) == label { return }
+  latest = error.found(viewer.with_batch(state, id, it => it.file(number, :now)?.label))
+  if latest == label { return }
 
+  correction = Correction { id: tx.new_id(), label }
   model_ids = state.models_using(viewer.key(id))
-  corrected.add(number, uploaded, Correction { id: tx.new_id(), label }, model_ids)
+  corrected = viewer.with_batch(state, id, it => it.corrections_with(number, correction, model_ids))
   state.corrections.put(viewer.key(id), Private(tx.user_id, corrected))
 }

@@ -14,6 +14,18 @@ pub data Corrections {
   added_bytes: Int = 0,
 }
 
+// Which labels to read: the latest, or those that the model with this id was asked for with.
+pub type AsOf = now | model(Str)
+
+pub fn Corrections.label_of(self, number: Int, uploaded: Label, as_of: AsOf) -> Label {
+  corrected = match as_of {
+    :now => @latest(number)
+    :model(id) => @seen_by(id, number)
+  }
+
+  corrected else uploaded
+}
+
 // Returns none if the file still has the label that it was uploaded with.
 pub fn Corrections.latest(self, number: Int) -> Label? {
   history = try @of_file.value.get(number)
@@ -65,7 +77,7 @@ pub fn Corrections.add(
     if id < correction.id { @seen_by(id, number) == (old self).seen_by(id, number) }
   }
 
-  @added_bytes += correction.label.size - (@latest(number) else uploaded).size
+  @added_bytes += correction.label.size - @label_of(number, uploaded, :now).size
   var history = still_seen(@of_file.value.get(number) else [], model_ids)
   history.push(correction)
   var of_file = @of_file.thawed()

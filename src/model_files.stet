@@ -5,7 +5,7 @@ import ./corrections { Corrections }
 import ./state { Batch, Key, State }
 
 pub spec fn texts_in(batch: Batch?, corrected: Corrections, model_id: Text) -> [LabeledText] {
-  files = batch?.files.value else return []
+  files = batch?.as_uploaded() else return []
   range_list(0, files.size).map(at => {
     LabeledText {
       label: corrected.seen_by(model_id, at + 1) else files[at].label,
@@ -39,18 +39,11 @@ pub fn files_of(state: State, viewer: access.Viewer, id: Str) -> List<LabeledTex
     invariant files == files_in(state, viewer.key(id), entry.batches[..at])
 
     files.append(viewer.with_batch(state, batch_id, batch => {
-      viewer.with_corrections(state, batch_id, corrected => labeled_for(id, batch, corrected))
+      batch.map_files(:model(id), file => LabeledText { label: file.label, text: file.text })
     }))
   }
 
   files
-}
-
-fn labeled_for(model_id: Str, batch: Batch, corrected: Corrections) -> List<LabeledText> {
-  List.filled_by(batch.files.value.size, at => {
-    file = batch.files.value[at]
-    LabeledText { label: corrected.seen_by(model_id, at + 1) else file.label, text: file.text }
-  })
 }
 
 // `relabeled` is the batch as it would be if it had been uploaded with its latest labels. A model
@@ -61,10 +54,10 @@ pub proof fn correcting_is_like_uploading(
   relabeled: Batch,
   model_id: Text,
 ) {
-  require corrected.are_before(model_id), relabeled.files.value.size == batch.files.value.size
-  require every at, file in batch.files.value {
-    relabeled.files.value[at].text == file.text
-      and relabeled.files.value[at].label == (corrected.latest(at + 1) else file.label)
+  require corrected.are_before(model_id), relabeled.as_uploaded().size == batch.as_uploaded().size
+  require every at, file in batch.as_uploaded() {
+    relabeled.as_uploaded()[at].text == file.text
+      and relabeled.as_uploaded()[at].label == (corrected.latest(at + 1) else file.label)
   }
 
   claim texts_in(batch, corrected, model_id) == texts_in(relabeled, Corrections {}, model_id)

@@ -27,7 +27,7 @@ pub fn inputs_of(state: State, viewer: access.Viewer, id: Str) -> Inputs? {
   files = files_of(state, viewer, id) else panic("no report outlasts its model")
   var places = List<Place>()
   for batch in viewer.model(state, id).batches {
-    file_count = viewer.with_batch(state, batch, it => it.files.value.size)
+    file_count = viewer.with_batch(state, batch, it => it.uploaded.file_count())
     for file in 1..=file_count { places.push(Place { batch, file }) }
   }
 

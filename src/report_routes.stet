@@ -78,10 +78,8 @@ fn mistakes_of(state: State, viewer: access.Viewer, id: Str) -> List<mistakes.Ro
 
 // The row has the label that the model was trained on, even if it's been corrected since.
 pub fn row_for(state: State, viewer: access.Viewer, id: Str, mistake: Mistake) -> mistakes.Row {
-  place = mistake.place
-  corrected = viewer.with_corrections(state, place.batch, it => it.seen_by(id, place.file))
-  viewer.with_batch(state, place.batch, batch => {
-    file = batch.files.value[place.file - 1]
-    mistakes.Row { mistake, name: file.name, label: corrected else file.label }
+  viewer.with_batch(state, mistake.place.batch, batch => {
+    file = batch.file(mistake.place.file, :model(id)) else panic("a batch is never edited")
+    mistakes.Row { mistake, name: file.name, label: file.label }
   })
 }

@@ -1,8 +1,8 @@
 // The stored data, and the rules that it follows. Rows are kept in memory, and each change is
 // synced to a log on disk before its response is sent. Each table's own rows and rules are in a
 // part.
-part state/batch_rows, state/correction_rows, state/model_rows, state/receipt_rows
-part state/removal, state/report_rows
+part state/batch_rows, state/corrected_batch, state/correction_rows, state/model_rows
+part state/receipt_rows, state/removal, state/report_rows
 
 import json { Json }
 import server/private_rows { Private }
@@ -11,7 +11,7 @@ import server/store
 import ./access
 import ./compact { Compact }
 import ./corpus { has_nul, Label, label_fault }
-import ./corrections { Corrections }
+import ./corrections { AsOf, Correction, Corrections }
 import ./model { Model }
 import ./report { Report }
 

@@ -38,7 +38,7 @@ fn save_unless_key_is_used(
   files: NewFiles = Compact(sent)
   database.write(request, caller, (state, tx) => {
     id = tx.new_id()
-    batch = Batch { uploaded_at: tx.now, files }
+    batch = Batch(tx.now, files)
     reply = batch.summary(id)
     state.batches.insert(access.writer_for(tx).key(id), Private(tx.user_id, batch))
     if keyed is some(first) { receipts.save(edit state, tx, first, reply) }

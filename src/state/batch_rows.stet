@@ -7,8 +7,20 @@ pub data File { name: FileName, label: Label, text: Text }
 // Files that were saved under earlier rules may fail this.
 pub fn File.is_fit_to_upload(self) -> Bool { label_fault(@label) is none and not has_nul(@text) }
 
-// The files of one upload, with the labels that they had then.
-pub data Batch { uploaded_at: Moment, files: Compact<List<File>> }
+// The files of one upload, with the labels that they had then. Those may since have been corrected,
+// so other modules read them through a CorrectedBatch.
+pub type Batch { pub readonly uploaded_at: Moment, files: Compact<List<File>> }
+
+pub Batch is store.Row
+
+pub fn Batch.new(uploaded_at: Moment, take files: Compact<List<File>>) -> Batch {
+  Batch { uploaded_at, files }
+}
+
+// This is for claims, which work out a file's label for themselves.
+pub spec fn Batch.as_uploaded(self) -> [File] { @files.value }
+
+pub fn Batch.file_count(self) -> Size { @files.value.size }
 
 pub data BatchSummary is Json { id: Text, uploaded_at: Moment, file_count: Int, bytes: Int }
 
@@ -16,7 +28,7 @@ pub fn Batch.summary(self, id: Str) -> BatchSummary {
   BatchSummary {
     id,
     uploaded_at: @uploaded_at,
-    file_count: @files.value.size,
+    file_count: @file_count(),
     bytes: @files.value.sum(file => file.text.size),
   }
 }
