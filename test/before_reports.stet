@@ -2,7 +2,8 @@
 // had saved when it was killed: a batch of seven files, and nine models of it, the last of which
 // was still in the queue. Today's program can't write it again.
 import io
-import ./service { correct, mistakes_of, shut_down, start, start_report, when_ready, when_reported }
+import ./helpers/client { correct, log_in, mistakes_of, start_report, when_ready, when_reported }
+import ./helpers/server { shut_down, start }
 
 const old_store = embed "store_before_reports/"
 const batch_id = "06647b9d0a12b01620d99e9ab421fb1a"
@@ -24,7 +25,7 @@ fn main() {
   for (name, bytes) in old_store { io.save("data/{name}", bytes) }
   started_at = Clock.now()
   server = start()
-  api = service.log_in()
+  api = log_in()
   if not (when_ready(api, queued_id).finished_at is some(at) and at >= started_at) {
     panic("no training was left in the queue")
   }

@@ -3,11 +3,12 @@
 // restart.
 import uuid
 import web
-import ./service {
-  correct, delete, form_of_size, naming, restart, shut_down, sign_up, sign_up_many, start_report,
-  start_training, start_with_memory, try_upload, upload_files, upload_form, when_ready,
-  when_reported, words_of,
+import ./helpers/client {
+  correct, delete, log_in, naming, sign_up, sign_up_many, start_report, start_training, try_upload,
+  upload_files, upload_form, when_ready, when_reported,
 }
+import ./helpers/forms { form_of_size, words_of }
+import ./helpers/server { restart, shut_down, start_with_memory }
 
 const memory: Setting = "200M"
 
@@ -56,7 +57,7 @@ fn main() {
     crowd.churn(300)
     crowd.fill()
     server = restart(server, memory)
-    _ = service.log_in("ann")
+    _ = log_in("ann")
   }
 
   for path in paths {

@@ -1,10 +1,11 @@
 // A training that fits in memory gives a model, even while another team is filling that memory.
 import tasks
 import web
-import ./service {
-  delete_model_with_key, model_count, naming, shut_down, start_training, start_training_with_key,
-  start_with_memory, upload_labels, when_ready,
+import ./helpers/client {
+  delete_model_with_key, model_count, naming, sign_up, start_training, start_training_with_key,
+  upload_labels, when_ready,
 }
+import ./helpers/server { shut_down, start_with_memory }
 
 // Trains a model of each size, and deletes it.
 fn train_each(api: web.Client, batches: [Text]) {
@@ -23,7 +24,7 @@ fn download_at_once(api: web.Client, id: Str) {
 
 fn main() {
   server = start_with_memory("120M")
-  (ann, bo) = (service.sign_up("ann"), service.sign_up("bo"))
+  (ann, bo) = (sign_up("ann"), sign_up("bo"))
   batches = List.filled_by(9, at => upload_labels(ann, 0, 90 - 10 * at))
   _ = upload_labels(bo, 0, 60)
   saved = when_ready(bo, start_training(bo))

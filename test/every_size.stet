@@ -1,12 +1,13 @@
 // Every training ends, wherever it runs out of memory: in building its model, or in saving it.
-import ./service {
-  delete_model_with_key, model_count, naming, shut_down, start_training_with_key, start_with_memory,
-  upload_labels, when_finished,
+import ./helpers/client {
+  delete_model_with_key, model_count, naming, sign_up, start_training_with_key, upload_labels,
+  when_finished,
 }
+import ./helpers/server { shut_down, start_with_memory }
 
 fn main() {
   server = start_with_memory("120M")
-  api = service.sign_up()
+  api = sign_up()
 
   // Each model has 30,000 more counts than the one before.
   batches = List.filled_by(16, at => upload_labels(api, 15 * at, 15 * (at + 1)))

@@ -2,10 +2,11 @@
 // and reports run. No request here is repeated, so any that's refused or stopped fails the script.
 import tasks
 import web
-import ./service {
-  correct, delete, model_count, naming, Report, shut_down, start, start_report, start_training,
+import ./helpers/client {
+  Report, correct, delete, model_count, naming, sign_up, start_report, start_training,
   upload_labels, when_ready, when_reported,
 }
+import ./helpers/server { shut_down, start }
 
 // Uploads and corrects a batch, trains and reports on it, and deletes them all.
 fn write_each_kind(api: web.Client, label_count: Int) {
@@ -38,7 +39,7 @@ fn download_at_once(api: web.Client, id: Str) {
 
 fn main() {
   server = start()
-  (ann, bo) = (service.sign_up("ann"), service.sign_up("bo"))
+  (ann, bo) = (sign_up("ann"), sign_up("bo"))
 
   // A training of this size fills the memory in crowded.stet.
   _ = upload_labels(bo, 0, 300)

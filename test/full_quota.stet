@@ -1,9 +1,10 @@
 // Corrects labels on the built server, for a team whose files come to exactly its 64 MB.
 import exec
 import web
-import ./service {
-  correct, labels_of, naming, shut_down, start, start_training, upload_files, when_ready,
+import ./helpers/client {
+  correct, labels_of, naming, sign_up, start_training, upload_files, when_ready,
 }
+import ./helpers/server { shut_down, start }
 
 const seven_files: List<(Text, Text)> = [
   ("bug", "app crash"),
@@ -43,7 +44,7 @@ fn check_status(api: web.Client, batch: Str, number: Int, label: Str, expected: 
 
 fn main() {
   var server = start()
-  api = service.sign_up()
+  api = sign_up()
   batch = upload_files(api, seven_files)
   largest = fill(api, 64_000_000 - size_of(seven_files))[0]
 

@@ -3,10 +3,9 @@
 import io
 import tasks
 import web
-import ./service {
-  delete, discard, fill_up, form_of_size, restart, sign_up, sign_up_many, start_with_memory,
-  upload_form,
-}
+import ./helpers/client { delete, fill_up, sign_up, sign_up_many, upload_form }
+import ./helpers/forms { form_of_size }
+import ./helpers/server { discard, restart, start_with_memory }
 
 data Filled { ann: web.Client, bob: web.Client, anns_batches: List<Text> }
 

@@ -5,9 +5,9 @@ import exec
 import json { Json }
 import sha256
 import web
-import ./service {
-  Model, label_count, shut_down, start, start_training, when_ready, words_of, words_per_label,
-}
+import ./helpers/client { Model, sign_up, start_training, upload, when_ready }
+import ./helpers/forms { label_count, words_of, words_per_label }
+import ./helpers/server { shut_down, start }
 
 data Message is Json { text: Text }
 data Verdict is Json { label: Text }
@@ -33,8 +33,8 @@ fn check_results(api: web.Client, model: Model) {
 
 fn main() {
   var server = start()
-  api = service.sign_up()
-  service.upload(api, batch_count)
+  api = sign_up()
+  upload(api, batch_count)
   id = start_training(api)
 
   _ = exec.stop(server, :kill, 0s)

@@ -3,10 +3,10 @@
 import exec
 import random
 import web
-import ./service {
-  mistakes_of, shut_down, start, start_report, start_training, upload_files, when_ready,
-  when_reported,
+import ./helpers/client {
+  mistakes_of, sign_up, start_report, start_training, upload_files, when_ready, when_reported,
 }
+import ./helpers/server { shut_down, start }
 
 // Returns a model of 50,000 files of 200 tokens, under 20 labels. Nearly all of its 45,000 tokens
 // are under every label, which is the slowest kind to judge.
@@ -38,7 +38,7 @@ fn check_longest_file(api: web.Client) {
 
 fn main() {
   var server = start()
-  api = service.sign_up()
+  api = sign_up()
   id = train_on_many_files(api)
   start_report(api, id)
 
@@ -54,6 +54,6 @@ fn main() {
     panic("the report has changed")
   }
 
-  check_longest_file(service.sign_up("bo"))
+  check_longest_file(sign_up("bo"))
   shut_down(server)
 }

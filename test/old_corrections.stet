@@ -3,7 +3,8 @@
 // corrected after each of three models, and a report on the last. Today's program can't write it
 // again.
 import io
-import ./service { labels_for, labels_of, shut_down, start, when_ready, when_reported }
+import ./helpers/client { labels_for, labels_of, log_in, when_ready, when_reported }
+import ./helpers/server { shut_down, start }
 
 const old_store = embed "store_with_corrections/"
 const batch_id = "06647fabeca1e0644ae0170c5aa16b94"
@@ -19,7 +20,7 @@ fn main() {
   io.make_folders("data")
   for (name, bytes) in old_store { io.save("data/{name}", bytes) }
   server = start()
-  api = service.log_in()
+  api = log_in()
   if labels_of(api, batch_id)[5] != "junk" { panic("the latest label has changed") }
   for (id, label, fingerprint) in models {
     if labels_for(api, batch_id, id)[5] != label { panic("a model is shown with the wrong label") }

@@ -5,7 +5,8 @@
 import io
 import json { Json }
 import web
-import ./service { correct, labels_of, Model, shut_down, start, start_training, when_ready }
+import ./helpers/client { correct, labels_of, log_in, start_training, upload_labels, when_ready }
+import ./helpers/server { shut_down, start }
 
 const old_store = embed "old_store/"
 const batch_id = "06647a962a8a70e0121c198e235fc82a"
@@ -30,7 +31,7 @@ fn main() {
   io.make_folders("data")
   for (name, bytes) in old_store { io.save("data/{name}", bytes) }
   server = start()
-  api = service.log_in()
+  api = log_in()
 
   if labels_of(api, batch_id) != ["\u{feff}bug", "cafe\u{301}"] { panic("the labels have changed") }
   check_model(api, model_id)
@@ -47,6 +48,6 @@ fn main() {
   }
 
   // The old batch doesn't get in the way of the team's next upload.
-  _ = service.upload_labels(api, 0, 1)
+  _ = upload_labels(api, 0, 1)
   shut_down(server)
 }

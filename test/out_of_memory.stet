@@ -1,13 +1,13 @@
 // A training that doesn't fit in memory ends as `stopped`, and the server carries on.
-import ./service {
-  naming, shut_down, start, start_training, start_with_memory, upload_labels, when_finished,
-  when_ready,
+import ./helpers/client {
+  naming, sign_up, start_training, upload, upload_labels, when_finished, when_ready,
 }
+import ./helpers/server { shut_down, start, start_with_memory }
 
 fn main() {
   var server = start_with_memory("150M")
-  api = service.sign_up()
-  service.upload(api, 1)
+  api = sign_up()
+  upload(api, 1)
   id = start_training(api)
   if when_finished(api, id).failure != "stopped" { panic("the training wasn't stopped") }
   _ = when_ready(api, start_training(api, naming([upload_labels(api, 0, 1)])))

@@ -1,11 +1,12 @@
 // Whatever kind of row has filled a server, it needs no more memory for them after a restart. Each
 // list or map here is just over a power of two, where one that grew by doubling would waste most.
 import web
-import ./service {
-  delete, discard, fill_up, form_of, form_of_size, log_in, naming, restart, sign_up, sign_up_many,
-  start_report, start_training, start_with_memory, upload_files, upload_form, when_ready,
-  when_reported,
+import ./helpers/client {
+  delete, fill_up, log_in, sign_up, sign_up_many, start_report, start_training, upload_files,
+  upload_form, when_ready, when_reported,
 }
+import ./helpers/forms { form_of_size }
+import ./helpers/server { discard, restart, start_with_memory }
 
 // With much less, the library sets none aside for logins.
 const memory: Setting = "128M"

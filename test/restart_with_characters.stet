@@ -1,5 +1,5 @@
 // A server with 2G starts again on 180 models of Chinese characters, and serves as before.
-import ./many_models
+import ./helpers/many_models
 
 const fingerprint = "f144dcd3b6ecdbefd7ed1ea3af5090cd71aaf5ab957b84d752053c7286609356"
 

@@ -1,5 +1,5 @@
 // A server with 1500M starts again on 120 models of short words, and serves as before.
-import ./many_models
+import ./helpers/many_models
 
 const fingerprint = "81d7e26d0a255eb60626ce7d8e0c2d6f527e25312b8128a783f3025e0711cbcf"
 

@@ -1,12 +1,14 @@
 // A report that doesn't fit in memory ends as `stopped`, and can be asked for again.
-import ./service {
-  naming, shut_down, start, start_report, start_training, start_with_memory, upload_files,
-  upload_labels, when_ready, when_reported, words_of,
+import ./helpers/client {
+  naming, sign_up, start_report, start_training, upload_files, upload_labels, when_ready,
+  when_reported,
 }
+import ./helpers/forms { words_of }
+import ./helpers/server { shut_down, start, start_with_memory }
 
 fn main() {
   var server = start()
-  api = service.sign_up()
+  api = sign_up()
 
   // This has a million tokens, under few enough labels to have a report.
   batch = upload_files(api, List.filled_by(500, at => ("label {at % 2}", words_of(at))))

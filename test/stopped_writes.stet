@@ -2,10 +2,11 @@
 // once if it's repeated with its key.
 import json { Json }
 import web
-import ./service {
-  form_of_labels, shut_down, start_training, start_training_with_key, start_with_memory,
-  upload_labels, when_ready, write_with_key,
+import ./helpers/client {
+  sign_up, start_training, start_training_with_key, upload_labels, when_ready, write_with_key,
 }
+import ./helpers/forms { form_of_labels }
+import ./helpers/server { shut_down, start_with_memory }
 
 data Batch is Json { id: Text }
 data BatchList is Json { batches: List<Batch> }
@@ -14,7 +15,7 @@ fn batches_of(api: web.Client) -> List<Batch> { api.get_json<BatchList>("/batche
 
 fn main() {
   server = start_with_memory("120M")
-  (ann, bo) = (service.sign_up("ann"), service.sign_up("bo"))
+  (ann, bo) = (sign_up("ann"), sign_up("bo"))
 
   // Now and then a write has to copy this model to a new journal, which takes about 20 MB.
   _ = upload_labels(bo, 0, 90)

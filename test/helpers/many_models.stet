@@ -1,9 +1,8 @@
 // What the two scripts on restarting with many models share.
 import json { Json }
 import tasks
-import ./service {
-  log_in, restart, shut_down, sign_up, start_training, start_with_memory, upload_files, when_ready,
-}
+import ./client { log_in, sign_up, start_training, upload_files, when_ready }
+import ./server { restart, shut_down, start_with_memory }
 
 data Listed { fingerprint: Text }
 data ModelList is Json { models: List<Listed> }

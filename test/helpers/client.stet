@@ -1,12 +1,11 @@
-// What the scripts share: starting the built server, and calling it.
-import exec
-import io
+// Calls the built server, and reads its replies.
 import json { Json }
 import multipart
 import settings
 import tasks
 import uuid
 import web
+import ./forms { form_of, form_of_labels, label_count }
 
 data Login is Json { name: Text, password: Text }
 data Joined is Json { token: Text }
@@ -26,43 +25,6 @@ pub data Model is Json {
 data ModelList is Json { models: List<Model> }
 pub data Report is Json { status: Text, failure: Text = "", files: Int = 0, right: Int = 0 }
 
-pub const label_count = 500
-pub const words_per_label = 2_000
-
-// Starts the server, and waits until it says that it's ready.
-pub fn start(variables: List<exec.EnvVar> = [], log: exec.Stdio = :inherit) -> exec.Child {
-  program = settings.program("PROGRAM") else panic("PROGRAM isn't set")
-  options = exec.Start {
-    output: :pipe,
-    error: log,
-    settings: variables,
-    overrides: exec.any_environment(),
-  }
-
-  :started(server) = exec.start(program, options) else panic("the server didn't start")
-  if Exec.stream(server, :output)?.next() is none { panic("the server didn't start") }
-  server
-}
-
-pub fn start_with_memory(limit: Setting, log: exec.Stdio = :inherit) -> exec.Child {
-  start([exec.EnvVar { name: "STET_MEMORY", value: limit }], log)
-}
-
-pub fn restart(take server: exec.Child, limit: Setting) -> exec.Child {
-  shut_down(server)
-  start_with_memory(limit)
-}
-
-// Stops the server, so that the next one starts with no data.
-pub fn discard(take server: exec.Child) {
-  shut_down(server)
-  io.remove_tree("data")
-}
-
-pub fn shut_down(take server: exec.Child) {
-  if exec.stop(server, :term, 30s) is not :exited(0) { panic("the server didn't stop cleanly") }
-}
-
 pub fn sign_up(name: Str = "support") -> web.Client { client_from("/join", name) }
 
 pub fn sign_up_many(count: Int) -> List<web.Client> {
@@ -80,32 +42,12 @@ fn client_from(path: Url, name: Str) -> web.Client {
   api
 }
 
-// No two labels share a word. Each word takes 8 bytes with its space.
-pub fn words_of(label: Int) -> Text {
-  List.filled_by(words_per_label, i => "{1_000_000 + label * words_per_label + i}").join(" ")
-}
-
-// Each file is a label and a text.
-pub fn form_of(files: [(Text, Text)]) -> multipart.EncodedForm {
-  var parts = List<multipart.Part>()
-  for (label, text) in files {
-    parts.extend([:field("label", label), :file("file", "a.txt", "text/plain", text)])
-  }
-
-  multipart.encode(parts)
-}
-
 pub fn upload_form(api: web.Client, form: multipart.EncodedForm) -> Text {
   json.decode<Batch>(api.post("/batches", :bytes(form.content_type, form.body)).body).id
 }
 
 pub fn upload_files(api: web.Client, files: [(Text, Text)]) -> Text {
   upload_form(api, form_of(files))
-}
-
-// Returns a batch of this many files, each of this many bytes.
-pub fn form_of_size(file_count: Int, bytes: Int) -> multipart.EncodedForm {
-  form_of(List.filled(file_count, ("bug", "x".repeat(bytes))))
 }
 
 // Returns the batch's id, or none if the server has no room for it.
@@ -126,13 +68,6 @@ pub fn fill_up(teams: [web.Client], form: multipart.EncodedForm) {
 // It isn't repeated, so this fails unless it succeeds at its first try.
 pub fn delete(api: web.Client, path: Url) {
   _ = api.request(path, web.Request { method: "DELETE" })
-}
-
-// Returns a batch with a file for each of the labels from `first` up to `end`.
-pub fn form_of_labels(first: Int, end: Int) -> multipart.EncodedForm {
-  form_of(List.filled_by(end - first, at => {
-    ("label {first + at}", words_of(first + at) + " ".repeat(2_000))
-  }))
 }
 
 // Uploads that batch, and returns its id.
