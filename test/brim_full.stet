@@ -4,10 +4,10 @@
 import uuid
 import web
 import ./helpers/client {
-  correct, delete, log_in, naming, sign_up, sign_up_many, start_report, start_training, try_upload,
-  upload_files, upload_form, when_ready, when_reported,
+  correct, delete, log_in, naming, sign_up, sign_up_many, start_report, start_training, upload,
+  upload_if_room, when_ready, when_reported,
 }
-import ./helpers/forms { form_of_size, words_of }
+import ./helpers/forms { form_of, form_of_size, words_of }
 import ./helpers/server { restart, shut_down, start_with_memory }
 
 const memory: Setting = "200M"
@@ -19,7 +19,7 @@ fn Crowd.fill(edit self) {
   for form in [form_of_size(500, 1_000), form_of_size(20, 1_000)] {
     loop {
       team = @batches.size % @teams.size
-      @batches.push((team, try_upload(@teams[team], form) else break))
+      @batches.push((team, upload_if_room(@teams[team], form) else break))
     }
   }
 }
@@ -37,9 +37,9 @@ fn Crowd.churn(edit self, rounds: Int) {
 
 // Returns the paths of a large row of each kind, in an order in which they can be deleted.
 fn save_large_rows(api: web.Client) -> List<Url> {
-  wordy = upload_files(api, List.filled_by(100, at => ("label {at % 2}", words_of(at))))
-  largest = upload_form(api, form_of_size(1, 9_999_000))
-  many = List.filled_by(900, _ => upload_form(api, form_of_size(1, 1)))
+  wordy = upload(api, form_of(List.filled_by(100, at => ("label {at % 2}", words_of(at)))))
+  largest = upload(api, form_of_size(1, 9_999_000))
+  many = List.filled_by(900, _ => upload(api, form_of_size(1, 1)))
   for number in 1..=100 { _ = correct(api, wordy, number, "corrected {number % 2}") }
   large_model = when_ready(api, start_training(api, naming([wordy]))).id
   start_report(api, large_model)

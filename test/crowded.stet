@@ -2,9 +2,10 @@
 import tasks
 import web
 import ./helpers/client {
-  delete_model_with_key, model_count, naming, sign_up, start_training, start_training_with_key,
-  upload_labels, when_ready,
+  delete_model_with_key, models_of, naming, sign_up, start_training, start_training_with_key,
+  upload, when_ready,
 }
+import ./helpers/forms { form_of_labels }
 import ./helpers/server { shut_down, start_with_memory }
 
 // Trains a model of each size, and deletes it.
@@ -25,17 +26,20 @@ fn download_at_once(api: web.Client, id: Str) {
 fn main() {
   server = start_with_memory("120M")
   (ann, bo) = (sign_up("ann"), sign_up("bo"))
-  batches = List.filled_by(9, at => upload_labels(ann, 0, 90 - 10 * at))
-  _ = upload_labels(bo, 0, 60)
+  batches = List.filled_by(9, at => upload(ann, form_of_labels(0, 90 - 10 * at)))
+  _ = upload(bo, form_of_labels(0, 60))
   saved = when_ready(bo, start_training(bo))
   train_each(ann, batches)
 
   _ = tasks.all(() => download_at_once(bo, saved.id), () => train_each(ann, batches))
 
   // None of these fits.
-  _ = upload_labels(bo, 0, 300)
+  _ = upload(bo, form_of_labels(0, 300))
   for _ in 0..30 { _ = start_training_with_key(bo) }
   train_each(ann, batches)
-  if model_count(ann) != 0 or model_count(bo) != 31 { panic("a write wasn't done exactly once") }
+  if models_of(ann).size != 0 or models_of(bo).size != 31 {
+    panic("a write wasn't done exactly once")
+  }
+
   shut_down(server)
 }

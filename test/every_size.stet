@@ -1,8 +1,8 @@
 // Every training ends, wherever it runs out of memory: in building its model, or in saving it.
 import ./helpers/client {
-  delete_model_with_key, model_count, naming, sign_up, start_training_with_key, upload_labels,
-  when_finished,
+  delete_model_with_key, models_of, naming, sign_up, start_training_with_key, upload, when_finished,
 }
+import ./helpers/forms { form_of_labels }
 import ./helpers/server { shut_down, start_with_memory }
 
 fn main() {
@@ -10,7 +10,7 @@ fn main() {
   api = sign_up()
 
   // Each model has 30,000 more counts than the one before.
-  batches = List.filled_by(16, at => upload_labels(api, 15 * at, 15 * (at + 1)))
+  batches = List.filled_by(16, at => upload(api, form_of_labels(15 * at, 15 * (at + 1))))
   ids = List.filled_by(batches.size, at => start_training_with_key(api, naming(batches[..at + 1])))
   var endings = List<Text>()
   for id in ids {
@@ -24,6 +24,6 @@ fn main() {
   }
 
   if not endings.all(ending => ending is "ready" | "stopped") { panic("one failed another way") }
-  if model_count(api) != 0 { panic("a write wasn't done exactly once") }
+  if models_of(api).size != 0 { panic("a write wasn't done exactly once") }
   shut_down(server)
 }

@@ -3,14 +3,15 @@
 import tasks
 import web
 import ./helpers/client {
-  Report, correct, delete, model_count, naming, sign_up, start_report, start_training,
-  upload_labels, when_ready, when_reported,
+  Report, correct, delete, models_of, naming, sign_up, start_report, start_training, upload,
+  when_ready, when_reported,
 }
+import ./helpers/forms { form_of_labels }
 import ./helpers/server { shut_down, start }
 
 // Uploads and corrects a batch, trains and reports on it, and deletes them all.
 fn write_each_kind(api: web.Client, label_count: Int) {
-  batch = upload_labels(api, 0, label_count)
+  batch = upload(api, form_of_labels(0, label_count))
   if correct(api, batch, 1, "label 1") != 200 { panic("a correction failed") }
   id = when_ready(api, start_training(api, naming([batch]))).id
   start_report(api, id)
@@ -26,7 +27,7 @@ fn write_until_reported(api: web.Client, other: web.Client, id: Str) {
     panic("the other team's jobs ended too soon to test anything")
   }
 
-  while is_pending(other, id) { delete(api, "/batches/{upload_labels(api, 0, 10)}") }
+  while is_pending(other, id) { delete(api, "/batches/{upload(api, form_of_labels(0, 10))}") }
 }
 
 fn is_pending(api: web.Client, id: Str) -> Bool {
@@ -42,7 +43,7 @@ fn main() {
   (ann, bo) = (sign_up("ann"), sign_up("bo"))
 
   // A training of this size fills the memory in crowded.stet.
-  _ = upload_labels(bo, 0, 300)
+  _ = upload(bo, form_of_labels(0, 300))
   trained = List.filled_by(8, _ => start_training(bo)).map(id => when_ready(bo, id).id)
   queued = trained.map(id => {
     training = start_training(bo)
@@ -58,6 +59,9 @@ fn main() {
 
   for id in queued { _ = when_ready(bo, id) }
   if trained.any(id => when_reported(bo, id).files != 300) { panic("a report failed") }
-  if model_count(ann) != 0 or model_count(bo) != 16 { panic("a write wasn't done exactly once") }
+  if models_of(ann).size != 0 or models_of(bo).size != 16 {
+    panic("a write wasn't done exactly once")
+  }
+
   shut_down(server)
 }

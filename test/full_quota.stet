@@ -2,8 +2,9 @@
 import exec
 import web
 import ./helpers/client {
-  correct, labels_of, naming, sign_up, start_training, upload_files, when_ready,
+  correct, delete, labels_of, naming, sign_up, start_training, upload, when_ready,
 }
+import ./helpers/forms { form_of }
 import ./helpers/server { shut_down, start }
 
 const seven_files: List<(Text, Text)> = [
@@ -22,7 +23,7 @@ fn size_of(files: [(Text, Text)]) -> Int {
 
 // Uploads one file, labeled `filler`, that takes this much of the quota.
 fn upload_of_size(api: web.Client, size: Int) -> Text {
-  upload_files(api, [("filler", "x".repeat(size - size_of([("filler", "")])))])
+  upload(api, form_of([("filler", "x".repeat(size - size_of([("filler", "")])))]))
 }
 
 // Returns the ids of the batches that it takes.
@@ -45,7 +46,7 @@ fn check_status(api: web.Client, batch: Str, number: Int, label: Str, expected: 
 fn main() {
   var server = start()
   api = sign_up()
-  batch = upload_files(api, seven_files)
+  batch = upload(api, form_of(seven_files))
   largest = fill(api, 64_000_000 - size_of(seven_files))[0]
 
   check_status(api, batch, 1, "spam", 409)
@@ -66,7 +67,7 @@ fn main() {
   check_status(api, batch, 2, "spam", 409)
 
   // Deleting a batch gives back what its correction took too.
-  _ = api.request("/batches/{largest}", web.Request { method: "DELETE" })
+  delete(api, "/batches/{largest}")
   _ = upload_of_size(api, 9_999_003)
   check_status(api, batch, 2, "spam", 409)
   shut_down(server)

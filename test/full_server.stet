@@ -3,7 +3,7 @@
 import io
 import tasks
 import web
-import ./helpers/client { delete, fill_up, sign_up, sign_up_many, upload_form }
+import ./helpers/client { delete, fill_up, posting, sign_up, sign_up_many, upload }
 import ./helpers/forms { form_of_size }
 import ./helpers/server { discard, restart, start_with_memory }
 
@@ -12,14 +12,10 @@ data Filled { ann: web.Client, bob: web.Client, anns_batches: List<Text> }
 fn fill() -> Filled {
   (ann, bob, others) = (sign_up("ann"), sign_up("bob"), sign_up_many(14))
   large = form_of_size(500, 18_000)
-  anns_batches = List.filled_by(7, _ => upload_form(ann, large))
-  for _ in 0..3 { _ = upload_form(bob, large) }
+  anns_batches = List.filled_by(7, _ => upload(ann, large))
+  for _ in 0..3 { _ = upload(bob, large) }
   small = form_of_size(500, 1_000)
-  keyed = web.Request {
-    method: "POST",
-    body: :bytes(small.content_type, small.body),
-    headers: [("idempotency-key", "k1")],
-  }
+  keyed = web.Request { ..posting(small), headers: [("idempotency-key", "k1")] }
 
   first = bob.request("/batches", keyed)
   fill_up(others, small)
@@ -32,7 +28,7 @@ fn check_deleting(is_restarted: Bool) {
   filled = fill()
   if is_restarted { server = restart(server, "512M") }
   for id in filled.anns_batches { delete(filled.ann, "/batches/{id}") }
-  _ = upload_form(filled.ann, form_of_size(500, 18_000))
+  _ = upload(filled.ann, form_of_size(500, 18_000))
   discard(server)
 }
 
@@ -44,7 +40,7 @@ fn check_leaving() {
 
   // There's room for these only once Bob's files have gone.
   newcomer = sign_up("cy")
-  for _ in 0..30 { _ = upload_form(newcomer, form_of_size(500, 1_000)) }
+  for _ in 0..30 { _ = upload(newcomer, form_of_size(500, 1_000)) }
   discard(server)
   if io.read_text("log").contains("stuck") { panic("the log says that something is stuck") }
 }

@@ -2,15 +2,11 @@
 // million counts. It's killed as soon as it has accepted the training.
 import codec
 import exec
-import json { Json }
 import sha256
 import web
-import ./helpers/client { Model, sign_up, start_training, upload, when_ready }
-import ./helpers/forms { label_count, words_of, words_per_label }
+import ./helpers/client { Model, classify, sign_up, start_training, upload, when_ready }
+import ./helpers/forms { label_count, largest_form, words_of, words_per_label }
 import ./helpers/server { shut_down, start }
-
-data Message is Json { text: Text }
-data Verdict is Json { label: Text }
 
 const batch_count = 7
 
@@ -26,15 +22,14 @@ fn check_results(api: web.Client, model: Model) {
   if table.text().count("\n") != 1 + label_count * 200 { panic("the table has the wrong size") }
 
   // The 15 labels from 95 to 109 tie, and "label 100" sorts first.
-  message = Message { text: List.filled_by(15, i => words_of(95 + i)).join(" ") }
-  verdict = api.post_json<Verdict>("/models/{model.id}/classify", json.encode(message))
-  if verdict.label != "label 100" { panic("the tie went to the wrong label") }
+  message = List.filled_by(15, i => words_of(95 + i)).join(" ")
+  if classify(api, model.id, message) != "label 100" { panic("the tie went to the wrong label") }
 }
 
 fn main() {
   var server = start()
   api = sign_up()
-  upload(api, batch_count)
+  for _ in 0..batch_count { _ = upload(api, largest_form()) }
   id = start_training(api)
 
   _ = exec.stop(server, :kill, 0s)

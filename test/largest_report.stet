@@ -4,8 +4,9 @@ import exec
 import random
 import web
 import ./helpers/client {
-  mistakes_of, sign_up, start_report, start_training, upload_files, when_ready, when_reported,
+  mistakes_of, sign_up, start_report, start_training, upload, when_ready, when_reported,
 }
+import ./helpers/forms { form_of }
 import ./helpers/server { shut_down, start }
 
 // Returns a model of 50,000 files of 200 tokens, under 20 labels. Nearly all of its 45,000 tokens
@@ -14,9 +15,9 @@ fn train_on_many_files(api: web.Client) -> Text {
   words = List.filled_by(45_000, at => at.to_radix(36, 4))
   var rng = random.new(1)
   for _ in 0..100 {
-    _ = upload_files(api, List.filled_by(500, at => {
+    _ = upload(api, form_of(List.filled_by(500, at => {
       ("label {at % 20}", List.filled_by(200, _ => words[rng.below(words.size)][..]).join(" "))
-    }))
+    })))
   }
 
   when_ready(api, start_training(api)).id
@@ -24,8 +25,8 @@ fn train_on_many_files(api: web.Client) -> Text {
 
 // A file of 10 MB has a lead that wouldn't fit in 64 bits.
 fn check_longest_file(api: web.Client) {
-  batch = upload_files(api, [("b", "x ".repeat(4_999_000))])
-  _ = upload_files(api, [("b", "y ".repeat(4_999_000)), ("a", "x")])
+  batch = upload(api, form_of([("b", "x ".repeat(4_999_000))]))
+  _ = upload(api, form_of([("b", "y ".repeat(4_999_000)), ("a", "x")]))
   id = when_ready(api, start_training(api)).id
   start_report(api, id)
   _ = when_reported(api, id)

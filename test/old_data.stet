@@ -3,9 +3,9 @@
 // `bug` and `a` NUL `b` under `cafe` U+0301, and a model of it. Today's program can't write it
 // again.
 import io
-import json { Json }
 import web
-import ./helpers/client { correct, labels_of, log_in, start_training, upload_labels, when_ready }
+import ./helpers/client { classify, correct, labels_of, log_in, start_training, upload, when_ready }
+import ./helpers/forms { form_of_labels }
 import ./helpers/server { shut_down, start }
 
 const old_store = embed "old_store/"
@@ -13,13 +13,10 @@ const batch_id = "06647a962a8a70e0121c198e235fc82a"
 const model_id = "06647a962ac1204e586ba9fd72d71446"
 const fingerprint = "c2c745312eb791b052d5c2aa92e47dc39d1b5a209c344d648d6ef5ce6fcd7825"
 
-data Labeled is Json { label: Text }
-
 fn check_model(api: web.Client, id: Str) {
   if when_ready(api, id).fingerprint != fingerprint { panic("the fingerprint has changed") }
 
-  verdict = api.post_json<Labeled>("/models/{id}/classify", `{"text": "crash"}`)
-  if verdict.label != "\u{feff}bug" { panic("a message has another label") }
+  if classify(api, id, "crash") != "\u{feff}bug" { panic("a message has another label") }
 
   table = api.get("/models/{id}/top-tokens.csv?label=cafe%CC%81").text()
   if not table.contains("\"cafe\u{301}\",\"2\",\"b\",\"1\",\"-1.098612288668\"") {
@@ -48,6 +45,6 @@ fn main() {
   }
 
   // The old batch doesn't get in the way of the team's next upload.
-  _ = upload_labels(api, 0, 1)
+  _ = upload(api, form_of_labels(0, 1))
   shut_down(server)
 }

@@ -1,12 +1,13 @@
 // A training that an orderly shutdown interrupts is run again, and isn't recorded as failed.
 import tasks
 import ./helpers/client { sign_up, start_training, upload, when_ready }
+import ./helpers/forms { largest_form }
 import ./helpers/server { shut_down, start }
 
 fn main() {
   var server = start()
   api = sign_up()
-  upload(api, 1)
+  _ = upload(api, largest_form())
 
   // A team's trainings run one after another, so once the first is ready, the next is under way.
   // There are enough of them to outlast the second that a shutdown gives an idle connection.

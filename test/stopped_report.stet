@@ -1,9 +1,8 @@
 // A report that doesn't fit in memory ends as `stopped`, and can be asked for again.
 import ./helpers/client {
-  naming, sign_up, start_report, start_training, upload_files, upload_labels, when_ready,
-  when_reported,
+  naming, sign_up, start_report, start_training, upload, when_ready, when_reported,
 }
-import ./helpers/forms { words_of }
+import ./helpers/forms { form_of, form_of_labels, words_of }
 import ./helpers/server { shut_down, start, start_with_memory }
 
 fn main() {
@@ -11,9 +10,9 @@ fn main() {
   api = sign_up()
 
   // This has a million tokens, under few enough labels to have a report.
-  batch = upload_files(api, List.filled_by(500, at => ("label {at % 2}", words_of(at))))
+  batch = upload(api, form_of(List.filled_by(500, at => ("label {at % 2}", words_of(at)))))
   large = when_ready(api, start_training(api, naming([batch])))
-  small = when_ready(api, start_training(api, naming([upload_labels(api, 0, 2)])))
+  small = when_ready(api, start_training(api, naming([upload(api, form_of_labels(0, 2))])))
   shut_down(server)
 
   server = start_with_memory("200M")

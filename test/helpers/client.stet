@@ -5,12 +5,12 @@ import settings
 import tasks
 import uuid
 import web
-import ./forms { form_of, form_of_labels, label_count }
 
 data Login is Json { name: Text, password: Text }
 data Joined is Json { token: Text }
-data Labeled { label: Text }
-data Batch is Json { id: Text, files: List<Labeled> = [] }
+data Labeled is Json { label: Text }
+pub data Batch is Json { id: Text, files: List<Labeled> = [] }
+data BatchList is Json { batches: List<Batch> }
 pub data LabelSummary { tokens: Int }
 
 pub data Model is Json {
@@ -42,18 +42,18 @@ fn client_from(path: Url, name: Str) -> web.Client {
   api
 }
 
-pub fn upload_form(api: web.Client, form: multipart.EncodedForm) -> Text {
-  json.decode<Batch>(api.post("/batches", :bytes(form.content_type, form.body)).body).id
+pub fn posting(form: multipart.EncodedForm) -> web.Request {
+  web.Request { method: "POST", body: :bytes(form.content_type, form.body) }
 }
 
-pub fn upload_files(api: web.Client, files: [(Text, Text)]) -> Text {
-  upload_form(api, form_of(files))
+// Returns the batch's id.
+pub fn upload(api: web.Client, form: multipart.EncodedForm) -> Text {
+  api.request("/batches", posting(form)).parse_json<Batch>().id
 }
 
 // Returns the batch's id, or none if the server has no room for it.
-pub fn try_upload(api: web.Client, form: multipart.EncodedForm) -> Text? {
-  call = web.Request { method: "POST", body: :bytes(form.content_type, form.body) }
-  :response(response) = api.send("/batches", call) else panic("there was no reply")
+pub fn upload_if_room(api: web.Client, form: multipart.EncodedForm) -> Text? {
+  :response(response) = api.send("/batches", posting(form)) else panic("there was no reply")
   if response.status is 500 | 503 | 507 { return none }
   if response.status != 201 { panic("an upload got {response.status}") }
   response.parse_json<Batch>().id
@@ -62,7 +62,7 @@ pub fn try_upload(api: web.Client, form: multipart.EncodedForm) -> Text? {
 // The teams take turns to upload this until one is refused.
 pub fn fill_up(teams: [web.Client], form: multipart.EncodedForm) {
   var turn = 0
-  while try_upload(teams[turn % teams.size], form) is not none { turn += 1 }
+  while upload_if_room(teams[turn % teams.size], form) is not none { turn += 1 }
 }
 
 // It isn't repeated, so this fails unless it succeeds at its first try.
@@ -70,15 +70,7 @@ pub fn delete(api: web.Client, path: Url) {
   _ = api.request(path, web.Request { method: "DELETE" })
 }
 
-// Uploads that batch, and returns its id.
-pub fn upload_labels(api: web.Client, first: Int, end: Int) -> Text {
-  upload_form(api, form_of_labels(first, end))
-}
-
-// Each batch has 9 MB of files, with 500 labels and a million counts.
-pub fn upload(api: web.Client, batch_count: Int) {
-  for _ in 0..batch_count { _ = upload_labels(api, 0, label_count) }
-}
+pub fn batches_of(api: web.Client) -> List<Batch> { api.get_json<BatchList>("/batches").batches }
 
 pub fn labels_of(api: web.Client, batch: Str) -> List<Text> {
   api.get_json<Batch>("/batches/{batch}").files.map(file => file.label)
@@ -120,7 +112,9 @@ pub fn delete_model_with_key(api: web.Client, id: Str) {
   _ = write_with_key(api, "/models/{id}", web.Request { method: "DELETE" })
 }
 
-pub fn model_count(api: web.Client) -> Int { api.get_json<ModelList>("/models").models.size }
+pub fn models_of(api: web.Client) -> List<Model> {
+  api.get_json<ModelList>("/models?limit=200").models
+}
 
 pub fn when_finished(api: web.Client, id: Str) -> Model {
   for _ in 0..600 {
@@ -136,6 +130,11 @@ pub fn when_ready(api: web.Client, id: Str) -> Model {
   model = when_finished(api, id)
   if model.status != "ready" { panic("training failed") }
   model
+}
+
+// Returns the message's label.
+pub fn classify(api: web.Client, id: Str, text: Str) -> Text {
+  api.post_json<Labeled>("/models/{id}/classify", json.object().put("text", text).finish()).label
 }
 
 pub fn start_report(api: web.Client, id: Str) {

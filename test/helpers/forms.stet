@@ -24,9 +24,13 @@ pub fn form_of_size(file_count: Int, bytes: Int) -> multipart.EncodedForm {
   form_of(List.filled(file_count, ("bug", "x".repeat(bytes))))
 }
 
-// Returns a batch with a file for each of the labels from `first` up to `end`.
+// Returns a batch with a file for each of the labels from `first` up to `end`. Spaces pad each
+// file to 18 KB without adding a count, so that seven of the largest nearly fill a team's 64 MB.
 pub fn form_of_labels(first: Int, end: Int) -> multipart.EncodedForm {
   form_of(List.filled_by(end - first, at => {
     ("label {first + at}", words_of(first + at) + " ".repeat(2_000))
   }))
 }
+
+// This has 9 MB of files, with as many labels and counts as a model may have.
+pub fn largest_form() -> multipart.EncodedForm { form_of_labels(0, label_count) }
