@@ -22,6 +22,13 @@ pub fn start_with_memory(limit: Setting, log: exec.Stdio = :inherit) -> exec.Chi
   start([exec.EnvVar { name: "STET_MEMORY", value: limit }], log)
 }
 
+// Starts it on an embedded folder of old_stores/, which an earlier release saved.
+pub fn start_on(old_store: [(Str, [u8])]) -> exec.Child {
+  io.make_folders("data")
+  for (name, bytes) in old_store { io.save("data/{name}", bytes) }
+  start()
+}
+
 pub fn restart(take server: exec.Child, limit: Setting) -> exec.Child {
   shut_down(server)
   start_with_memory(limit)

@@ -1,14 +1,13 @@
 // Data from before uploads were checked for twin labels and NUL bytes still opens, and gives the
-// same answers. old_store/ is what that program saved: one batch, with `app crash` under U+FEFF
-// `bug` and `a` NUL `b` under `cafe` U+0301, and a model of it. Today's program can't write it
-// again.
-import io
+// same answers. old_stores/before_label_checks/ is what that program saved: one batch, with `app
+// crash` under U+FEFF `bug` and `a` NUL `b` under `cafe` U+0301, and a model of it. Today's program
+// can't write it again.
 import web
 import ./helpers/client { classify, correct, labels_of, log_in, start_training, upload, when_ready }
 import ./helpers/forms { form_of_labels }
-import ./helpers/server { shut_down, start }
+import ./helpers/server { shut_down, start_on }
 
-const old_store = embed "old_store/"
+const old_store = embed "old_stores/before_label_checks/"
 const batch_id = "06647a962a8a70e0121c198e235fc82a"
 const model_id = "06647a962ac1204e586ba9fd72d71446"
 const fingerprint = "c2c745312eb791b052d5c2aa92e47dc39d1b5a209c344d648d6ef5ce6fcd7825"
@@ -25,9 +24,7 @@ fn check_model(api: web.Client, id: Str) {
 }
 
 fn main() {
-  io.make_folders("data")
-  for (name, bytes) in old_store { io.save("data/{name}", bytes) }
-  server = start()
+  server = start_on(old_store)
   api = log_in()
 
   if labels_of(api, batch_id) != ["\u{feff}bug", "cafe\u{301}"] { panic("the labels have changed") }

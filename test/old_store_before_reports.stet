@@ -1,11 +1,10 @@
-// A model from before there were reports can have one. store_before_reports/ is what that program
-// had saved when it was killed: a batch of seven files, and nine models of it, the last of which
-// was still in the queue. Today's program can't write it again.
-import io
+// A model from before there were reports can have one. old_stores/before_reports/ is what that
+// program had saved when it was killed: a batch of seven files, and nine models of it, the last of
+// which was still in the queue. Today's program can't write it again.
 import ./helpers/client { correct, log_in, mistakes_of, start_report, when_ready, when_reported }
-import ./helpers/server { shut_down, start }
+import ./helpers/server { shut_down, start_on }
 
-const old_store = embed "store_before_reports/"
+const old_store = embed "old_stores/before_reports/"
 const batch_id = "06647b9d0a12b01620d99e9ab421fb1a"
 const trained_id = "06647b9d0a1a808a9e72c27811d5f295"
 const queued_id = "06647b9d0b08c969183c2ae54cbebc35"
@@ -21,10 +20,8 @@ const report = `{"status":"ready","files":7,"right":5,`
   + `{"at_least":5,"files":0,"right":0},{"at_least":10,"files":0,"right":0}]}`
 
 fn main() {
-  io.make_folders("data")
-  for (name, bytes) in old_store { io.save("data/{name}", bytes) }
   started_at = Clock.now()
-  server = start()
+  server = start_on(old_store)
   api = log_in()
   if not (when_ready(api, queued_id).finished_at is some(at) and at >= started_at) {
     panic("no training was left in the queue")

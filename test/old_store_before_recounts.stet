@@ -1,12 +1,11 @@
 // Models from before a batch could be shown with their labels can be recounted too.
-// store_with_corrections/ is what that program saved: a batch of seven files, whose sixth was
+// old_stores/before_recounts/ is what that program saved: a batch of seven files, whose sixth was
 // corrected after each of three models, and a report on the last. Today's program can't write it
 // again.
-import io
 import ./helpers/client { labels_for, labels_of, log_in, when_ready, when_reported }
-import ./helpers/server { shut_down, start }
+import ./helpers/server { shut_down, start_on }
 
-const old_store = embed "store_with_corrections/"
+const old_store = embed "old_stores/before_recounts/"
 const batch_id = "06647fabeca1e0644ae0170c5aa16b94"
 
 // Each is a model's id, its label for the sixth file, and how its fingerprint begins.
@@ -17,9 +16,7 @@ const models: [(Str, Str, Str); 3] = [
 ]
 
 fn main() {
-  io.make_folders("data")
-  for (name, bytes) in old_store { io.save("data/{name}", bytes) }
-  server = start()
+  server = start_on(old_store)
   api = log_in()
   if labels_of(api, batch_id)[5] != "junk" { panic("the latest label has changed") }
   for (id, label, fingerprint) in models {
