@@ -42,7 +42,7 @@ fn main() {
   server = start()
   (ann, bo) = (sign_up("ann"), sign_up("bo"))
 
-  // A training of this size fills the memory in crowded.stet.
+  // A training of this size fills the memory in training_fits_despite_others.stet.
   _ = upload(bo, form_of_labels(0, 300))
   trained = List.filled_by(8, _ => start_training(bo)).map(id => when_ready(bo, id).id)
   queued = trained.map(id => {
