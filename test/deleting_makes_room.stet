@@ -3,7 +3,9 @@
 import io
 import tasks
 import web
-import ./helpers/client { delete, fill_up, posting, sign_up, sign_up_many, upload }
+import ./helpers/client {
+  batches_of, delete, fill_up, posting, sign_up, sign_up_many, upload, write_with_key,
+}
 import ./helpers/forms { form_of_size }
 import ./helpers/server { discard, restart, start_with_memory }
 
@@ -38,9 +40,14 @@ fn check_leaving() {
   delete(filled.bob, "/me")
   _ = tasks.sleep(5s)
 
-  // There's room for these only once Bob's files have gone.
+  // There's room for these only once Bob's files have gone. They nearly fill the server again, and
+  // a rewrite of the journal may then stop one, as src/deleting.stet explains.
   newcomer = sign_up("cy")
-  for _ in 0..30 { _ = upload(newcomer, form_of_size(500, 1_000)) }
+  for _ in 0..30 {
+    _ = write_with_key(newcomer, "/batches", posting(form_of_size(500, 1_000)))
+  }
+
+  if batches_of(newcomer).size != 30 { panic("an upload wasn't saved exactly once") }
   discard(server)
   if io.read_text("log").contains("stuck") { panic("the log says that something is stuck") }
 }
