@@ -1,23 +1,18 @@
 # Naive Bayes Trainer
 
-An HTTP service that sorts messages into categories such as billing, bug or spam. A team uploads
-labeled text files, and the service trains a naive Bayes model on them in the background, with
-add-one smoothing. The same files always give the same model, so auditors can compare fingerprints.
+This is an HTTP service that sorts a support team's messages into categories such as billing, bug or
+spam. A team uploads labeled text files, and the service trains a naive Bayes model on them in the
+background, with add-one smoothing. The team can then classify new messages. The same files always give
+the same model, so auditors can compare models by their fingerprints.
 
-## Running it
+## Training your first model
+
+Build the server and start it. It listens on 127.0.0.1:8080, and keeps its data in data/.
 
     stet build
     tmp/main
 
-It listens on 127.0.0.1:8080 and keeps its data in data/. Set `HOST`, `PORT` and `DATA` to change
-those.
-
-**Set `JOIN_CODE` whenever others can reach the server.** Without it anyone may sign up, and each
-team may take up to 3 GB of memory. With it, `POST /join` needs a `code` field that equals it, or gets
-403 `bad_code`. Teams that have already joined log in as before. The server won't start with a code
-of under 16 bytes. Wrong guesses aren't limited, so use a random one, as from `openssl rand -hex 16`.
-
-This signs up on a server that has no code, and then trains and uses a model:
+In another shell, sign up a team, upload two files as a batch, train a model and use it:
 
     URL=http://127.0.0.1:8080
     field() { python3 -c "import json, sys; print(json.load(sys.stdin)['$1'])"; }
@@ -33,6 +28,28 @@ This signs up on a server that has no code, and then trains and uses a model:
     api $MODEL/classify --json '{"text": "Where is my refund?"}'    # "label": "billing"
     api "$MODEL/top-tokens.csv?limit=3"
     api $MODEL/export | sha256sum      # the same fingerprint
+
+Before you let others reach the server, read [Running a server](#running-a-server).
+
+## What it promises
+
+SPEC.md makes four promises, and each of them is proved:
+
+1. **A label's token count is the total number of tokens in its files.** Splitting a text into tokens is
+   only tested.
+2. **The same files, in any order, give an identical model,** with the same fingerprint, or else break the
+   same limit. That assumes that the server's memory doesn't run out.
+3. **Every smoothed log probability is finite and at most zero.**
+4. **A message gets the label with the highest score, and a tie goes to the name that sorts first.** A
+   score adds up rounded logarithms, so if two labels are very nearly tied, the less likely may win.
+
+It's also proved that no team can change another's data. It's only tested that valid requests are
+accepted, that replies show what the proved functions return, and that accepted work survives a crash.
+[The last section](#whats-proved-and-whats-only-tested) has the rest. These run the proofs and the tests,
+and each takes several minutes the first time:
+
+    stet prove --thorough
+    stet test --thorough --scripts
 
 ## Reading a report
 
@@ -100,6 +117,8 @@ Each team has its own keys, and an upload that's refused doesn't use one up.
 
 ## Routes
 
+Every route but `/join`, `/login` and `/healthz` needs a team's token, as in the examples.
+
 | Route | What it does |
 |-|-|
 | `POST /join`, `POST /login` | Take a team's `name` and `password`, and return a `token`. Joining also takes the `code`, if one is set |
@@ -127,68 +146,99 @@ Scores and log probabilities are natural logarithms, to 12 places.
 
 | Limit | Past it |
 |-|-|
-| A token lasts 30 days from its login | 401 |
+| A login's token lasts 30 days | 401 |
 | A team has at most 20 logins at once | A 21st ends the least recently used one |
 | An upload is at most 500 files and 10 MB | 413 |
 | A label is 1 to 100 bytes in Unicode's composed form (NFC), with no control or invisible characters and no spaces at its ends. U+200C, U+200D and U+FE00 to U+FE0F are allowed anywhere but first | 400 `bad_label` |
+| A file's name is at most 1,000 bytes | 400 `bad_name` |
 | A file is UTF-8, with no NUL byte | 400 `not_text` |
 | A message is at most 250,000 bytes | 400 |
 | A team keeps at most 1,000 batches, 64 MB of files and 1,000 models | 409 |
 | A team has at most 2,000 trainings and reports queued, counting those of models that it has deleted | 429 |
 | A model has at most 500 labels | Its `failure` is `too_many_labels` |
-| A model has at most a million counts (one for each token of each label), and a 32 MB export | `too_large` |
-| A team's models' exports come to at most 128 MB | `over_quota` |
+| A model has at most a million counts (one for each token of each label), and a 32 MB export | Its `failure` is `too_large` |
+| A team's models' exports come to at most 128 MB | Its `failure` is `over_quota` |
 | For a report, a model's (files + tokens) × labels is at most 250 million | 422 `too_large` |
-| A training or a report has to fit in the server's memory | `stopped` |
+| A training or a report has to fit in the server's memory | Its `failure` is `stopped` |
 
-All data is held in memory, and **a team at its quotas takes up to 3 GB,** before or after a restart. Up
-to 1.9 GB of that is its models' counts, if its tokens are very short. The rest is its files, reports,
-corrections and a day's keys. Data can fill only three quarters of the server's memory, so allow 4 GB for
-each such team.
+A corrected file counts toward the 64 MB with its latest label. A team's password can't be changed.
 
-At these limits a training takes a few hundred MB more, and from one second for ASCII text to six for
-the costliest Unicode. Starting takes up to 150 MB more too, while the largest model is read.
-Making a report takes about as much memory. It takes under ten seconds for 50,000 files of 200 tokens
-under 20 labels, and about half a minute for 500,000 files under 500 labels. Other jobs wait meanwhile.
-A saved report takes up to about 300 KB, which no quota counts, so 1,000 come to 300 MB.
-A corrected file counts toward the 64 MB with its latest label. The earlier ones that are kept for its
-models don't count, and aren't in the 3 GB. It has at most one for each model that there was when it was
-last corrected.
+### Text that may surprise you
 
-Leave room for that. While a job or a burst of downloads has filled the memory, any team's
-request may be refused, or stopped with 500. A write that's stopped may have been saved, so give each
-write an `idempotency-key` header, and repeat it with the same key.
+- Labels are compared exactly, so look-alikes are separate labels. `spam` with a Cyrillic `а` isn't
+  `spam`, and nor is `Spam`, or `spam` followed by U+200D.
+- UTF-16 with no byte-order mark is recognized by its NUL bytes. A file with none, such as one Russian
+  word with no space or line ending, can still be misread as UTF-8. So is any other encoding that happens
+  to be valid UTF-8, such as ISO-2022-JP.
+- Thai isn't split into words, so only whole phrases match. Turkish `İptal`, half-width `ｴﾗｰ` and
+  full-width `ｒｅｆｕｎｄ` don't match their usual spellings, `iptal`, `エラー` and `refund`.
+- A word can be disguised by look-alike letters, or by an invisible character before its accent, which
+  make it another token. Tokens stay as they are, so that auditors' fingerprints don't change.
+- The CSVs don't protect cells that look like dates, so a spreadsheet may show `mar12` as one.
 
-Once saved data fills three quarters of the server's memory (`STET_MEMORY`, or else the machine's), writes
-that add more get 507 or 503. While the server is idle you can still delete a batch, a model or a team,
-however full it is.
+## Running a server
 
-A team's password can't be changed.
+Set `HOST` and `PORT` to say where it listens, and `DATA` to say where it keeps its data. It may use as
+much memory as `STET_MEMORY` says, such as `4G`, or else the machine's.
 
-Labels are compared exactly, so other look-alikes are separate labels. `spam` with a Cyrillic `а` isn't
-`spam`, and nor is `spam` followed by U+200D.
+**Set `JOIN_CODE` whenever others can reach the server.** Without it anyone may sign up, and each
+team may take up to 3 GB of memory. With it, `POST /join` needs a `code` field that equals it, or gets
+403 `bad_code`. Teams that have already joined log in as before. The server won't start with a code
+of under 16 bytes. Wrong guesses aren't limited, so use a random one, as from `openssl rand -hex 16`.
 
-UTF-16 with no byte-order mark is recognized by its NUL bytes. A file with none, such as one Russian
-word with no space or line ending, can still be misread as UTF-8. So is any other encoding that happens to
-be valid UTF-8, such as ISO-2022-JP.
+### How much memory and time it needs
 
-Thai isn't split into words, so only whole phrases match. Turkish `İptal`, half-width `ｴﾗｰ` and full-width
-`ｒｅｆｕｎｄ` don't match their usual spellings, `iptal`, `エラー` and `refund`.
+All data is held in memory, and can fill only three quarters of it, so **allow 4 GB for each team that may
+reach its quotas.** Leave room for the jobs too.
 
-A word can be disguised by look-alike letters, or by an invisible character before its accent, which
-make it another token. Tokens stay as they are, so that auditors' fingerprints don't change.
+- A team at its quotas takes up to 3 GB, before or after a restart. Up to 1.9 GB of that is its models'
+  counts, if its tokens are very short. The rest is its files, reports, corrections and a day's keys.
+- A saved report takes up to about 300 KB, which no quota counts, so 1,000 come to 300 MB.
+- A corrected file's earlier labels are kept for its models. No quota counts them, and they aren't in the
+  3 GB. A file has at most one for each model that there was when it was last corrected.
+- The largest training takes a few hundred MB more, and from one second for ASCII text to six for the
+  costliest Unicode.
+- Making a report takes about as much memory as training. It takes under ten seconds for 50,000 files of
+  200 tokens under 20 labels, and about half a minute for 500,000 files under 500 labels. Other jobs wait
+  meanwhile.
+- Starting takes up to 150 MB more, while the largest model is read.
 
-The CSVs don't protect cells that look like dates, so a spreadsheet may show `mar12` as one.
+### When its memory is full
 
-## What's proved, and what isn't
+- While a job or a burst of downloads has filled the memory, any team's request may be refused, or stopped
+  with 500. A write may also be stopped while a nearly full server rewrites its data on disk.
+- A write that's stopped may have been saved, so give each write an `idempotency-key` header, and repeat
+  it with the same key.
+- Once saved data fills three quarters of the memory, writes that add more get 507 or 503.
+- With `STET_MEMORY` under 112M, a full server also refuses logins, with 503.
+- While the server is idle you can still delete a batch, a model or a team, however full it is.
 
-**Proved, of training:**
-- A label's token count is the total number of tokens in its files. Its count of each token, its
-  count of files and the vocabulary's size are exact too. Splitting a text into tokens is only tested.
-- The same files in any order give an identical model, with the same fingerprint, or else break the
-  same limit. That assumes that the server's memory doesn't run out.
-- An upload is read as all of its files, each with its own label. A request for a model chooses just
-  the batches that it names, or all of the team's. That the routes save these is only tested.
+## What's proved, and what's only tested
+
+This adds to [the four promises](#what-it-promises). A rule that's proved holds for every input. One that's
+checked is tested by the server as it runs, which refuses whatever would break it. The proofs would allow
+a refusal or a panic, so it's only tested that a valid request is accepted, and that a training or a report
+that's within the limits gets its result.
+
+### Uploads
+
+**Proved:**
+- An upload is read as all of its files, each with its own label. That the route saves these is only
+  tested.
+- A new batch is saved only if its files and labels pass the checks for NUL bytes, invisible characters
+  and NFC. That those checks refuse the right things is only tested.
+
+**Checked:** An upload's reply is kept for its key only by the change that saves its batch.
+
+**Only tested:** An upload under a used key gets the first reply if it has the same files, and
+`key_reused` if not, despite restarts, deletions and other uploads at the same time.
+
+### Training
+
+**Proved:**
+- A label's count of each token, its count of files and the vocabulary's size are exact.
+- A request for a model chooses just the batches that it names, or all of the team's. That the route saves
+  these is only tested. A new model is pending, and lists each of its batches once.
 - A training reads every file of the model's batches once, and no others. If it gives a model, that
   has those files' counts and the fingerprint of its own export. It's saved as it was built, unless
   the team has no room for it. It's `stopped` only after four failed tries. That the job queue counts
@@ -197,19 +247,34 @@ The CSVs don't protect cells that look like dates, so a spreadsheet may show `ma
 - An export is JSON that has exactly the model's counts, with its labels and tokens in sorted order.
   That its fingerprint is the SHA-256 of those bytes is only tested.
 
-**Proved, of classifying:**
-- Every smoothed log probability is finite and at most zero, and working one out can't fail.
+**Only tested:**
+- Tokens match a plain version, for every character and for mixes of the tricky ones. A digest of
+  every character's tokens shows if a release would change them.
+- Teams take turns at trainings and reports.
+
+### Classifying
+
+**Proved:**
 - The logarithm of each count is within about 2e-11 of the true one, and a larger count always has a
   larger logarithm. That takes the constant for ln 2 on trust, and tests check it.
 - Each label is scored once. Its score is ln(its share of the files), plus the smoothed log
-  probability of each of the message's tokens that the model has seen.
-- The label that's chosen has the highest score, and a tie goes to the name that sorts first. A score
-  adds up rounded logarithms, so its error grows with the message's length, and its last places may be
-  wrong. If two labels are very nearly tied, the less likely may win.
-- Scoring can't overflow or panic, if the model has a label and the message has at most 400,000 tokens.
+  probability of each of the message's tokens that the model has seen. Those are rounded, so a score's
+  error grows with the message's length, and its last places may be wrong.
+- Working out a smoothed log probability can't fail. Scoring can't overflow or panic, if the model has a
+  label and the message has at most 400,000 tokens.
 
-**Proved, of reports,** provided that a model's files keep the labels that it was trained on (see
-corrections, below):
+**Checked:**
+- A model has at most a billion files, and no smoothed probability has a denominator over a billion.
+  That's checked when it's trained or loaded, and the quotas keep it far below.
+- A model that classifies has a label, and the message has at most 400,000 tokens. A request can't
+  break either, since a batch has a file and a text has no more tokens than bytes, which is tested.
+
+**Only tested:** Probabilities that are equal get equal scores, so labels match a version that uses exact
+fractions.
+
+### Reports
+
+**Proved,** provided that a model's files keep the labels that it was trained on (see Corrections, below):
 - A file's chosen label and lead are those that a model trained without its text would give, however
   long it is. If it's short enough to be a message, they're just what classifying it returns.
 - Each file is counted once: the labels' `files`, and their `chosen`, add up to the number of files.
@@ -221,9 +286,12 @@ corrections, below):
   only tested.
 - Saving a report changes no model, no uploaded file and no other report.
 
-The table of mistakes is only tested: its rows, their order, and the batch and number that each one gives.
+**Only tested:** The table of mistakes has the right rows, in the right order, with each file's batch and
+number, and the label that its model was trained on.
 
-**Proved, of corrections:**
+### Corrections
+
+**Proved:**
 - A correction gives its file the new label, and changes no other file, model or report. One for a file
   that the team doesn't have is refused. That the route saves this, and the batch then shows it, is only
   tested.
@@ -234,52 +302,51 @@ The table of mistakes is only tested: its rows, their order, and the batch and n
   training reads. That the route passes on `?model=`, and that a recount gives the fingerprint, is only
   tested.
 
-The service tells whether a model or a correction came first by their ids. That the ids are in the right
-order is only tested.
+**Checked:** A correction is refused if its label is one that an upload couldn't have, or if it would
+change the labels of a model that has already been asked for.
 
-**Proved, of the stored data,** taking the store's own code on trust:
-- No route or job changes another team's batches, corrections, models, reports or records of keys.
-- None edits an uploaded file's name or text, a finished model or a ready report, or changes which
-  batches a model uses.
-- A new model is pending, and lists each of its batches once.
-- Deleting a batch deletes its corrections, and deleting a model deletes its report.
-- A new batch is saved only if its files and labels pass the checks for NUL bytes, invisible characters
-  and NFC. That those checks refuse the right things is only tested.
+**Only tested:**
+- The ids of models and corrections are in the right order. The service tells by them which came first.
+- The quota counts each file's latest label.
+
+### Teams
+
+**Proved:**
+- No route or job changes another team's batches, corrections, models, reports or records of keys. That
+  takes the store's own code on trust, and is also checked at every change.
 - What a team is told when it reads a batch, a model or a report by its id, even in a refusal, doesn't
   depend on another team's data. That trusts sign-in, and each route to pass on the real caller. It says
   nothing of timing, and the lists and the replies to writes are only tested.
-
-All but the last are also checked at every change. That a batch, a correction, a model or a report stays
-until its team deletes or replaces it is only tested.
-
-**Proved, of signing up:**
 - While the server has a join code, a team is created only by a request whose `code` equals it. That
   takes the library's reading of the field on trust. That `JOIN_CODE` becomes that code is only tested.
 
-**Checked as it runs:**
-- A change is refused if it deletes a batch that a model uses, or takes a team past 1,000 batches, 64 MB
-  of files or 1,000 models. So is one that removes more than five batches, models and reports at once,
-  which could keep other teams waiting.
-- An upload's reply is kept for its key only by the change that saves its batch.
-- A correction is refused if its label is one that an upload couldn't have, or if it would change the
-  labels of a model that has already been asked for.
-- A model has at most a billion files, and no smoothed probability has a denominator over a billion.
-  That's checked when it's trained or loaded, and the quotas keep it far below.
-- A model that classifies has a label, and the message has at most 400,000 tokens. A request can't
-  break either, since a batch has a file and a text has no more tokens than bytes, which is tested.
+**Only tested:**
+- A missing or wrong join code gets the same answer whatever the name and password are, and the code
+  appears in no reply, log or saved file.
+- A team is deleted only with its own password, or with none in the ten minutes after a login.
+
+### Stored data
+
+**Proved,** taking the store's own code on trust, and also checked at every change:
+- No route or job edits an uploaded file's name or text, a finished model or a ready report, or changes
+  which batches a model uses.
+- Deleting a batch deletes its corrections, and deleting a model deletes its report.
+
+**Checked:** A change is refused if it deletes a batch that a model uses, or takes a team past 1,000
+batches, 64 MB of files or 1,000 models. So is one that removes more than five batches, models and reports
+at once, which could keep other teams waiting.
 
 **Only tested:**
-- Tokens match a plain version, for every character and for mixes of the tricky ones. A digest of
-  every character's tokens shows if a release would change them.
-- Probabilities that are equal get equal scores, so labels match a version that uses exact fractions.
-- Valid requests are accepted, and a training or a report that's within the limits gets its result.
-  The proofs would allow a refusal or a panic. Replies and the CSVs show what the proved functions return.
+- A batch, a correction, a model or a report stays until its team deletes or replaces it.
 - A batch that was saved with a label or a file that's now refused still opens, and trains as it did.
 - A model that was saved before there were reports can have one, and old batches can be corrected.
-- A correction that got 200 survives crashes, power failures and disk faults. The quota counts each
-  file's latest label, and the table of mistakes shows the one that its model was trained on.
+
+### Crashes and full memory
+
+**Only tested:**
 - Accepted uploads and trainings survive crashes, power failures, a full disk and an orderly shutdown.
-  Accepted reports survive crashes and disk faults, and one that runs out of memory ends as `stopped`.
+- A correction that got 200 survives crashes, power failures and disk faults.
+- Accepted reports survive crashes and disk faults, and one that runs out of memory ends as `stopped`.
 - A training that runs out of memory, as it's built or saved, ends as `stopped`, and the server
   carries on. One that fits gives a model, despite another team's trainings or a burst of its
   downloads. Requests that keep the memory full through all four tries would still stop it.
@@ -287,10 +354,4 @@ until its team deletes or replaces it is only tested.
 - On a server that's full and idle, deleting a batch, a model or a team succeeds at its first try.
 - With memory to spare, writes succeed at their first try while another team's trainings and
   reports run.
-- An upload under a used key gets the first reply if it has the same files, and `key_reused` if not,
-  despite restarts, deletions and other uploads at the same time.
 - A write that's stopped for want of memory, and repeated with its key, is done exactly once.
-- A missing or wrong join code gets the same answer whatever the name and password are, and the code
-  appears in no reply, log or saved file.
-- A team is deleted only with its own password, or with none in the ten minutes after a login.
-- Teams take turns at trainings and reports, and no route shows one team's data to another.
